@@ -1,0 +1,70 @@
+// A floor plan says what's on each square. It may be unfinished, so see room.stet for one to play
+// in.
+import ./geometry { Square }
+
+pub const shortest_side = 3
+pub const longest_side = 7
+
+pub type Side = Int where shortest_side <= it <= longest_side
+
+// A mark is where a twin starts or finishes. Unlike furniture, it's never in anyone's way.
+pub type Role = empty | mark | furniture
+
+pub table Tile | letter: Str | label: Str      | role: Role {
+  floor        | "."         | "Bare floor"    | :empty
+  nora         | "N"         | "Nora"          | :mark
+  aron         | "A"         | "Aron"          | :mark
+  nora_mat     | "n"         | "Nora's mat"    | :mark
+  aron_mat     | "a"         | "Aron's mat"    | :mark
+  sofa         | "s"         | "Sofa"          | :furniture
+  shelf        | "b"         | "Bookshelf"     | :furniture
+  chest        | "c"         | "Toy chest"     | :furniture
+  teddy        | "t"         | "Teddy bear"    | :furniture
+  drum         | "d"         | "Drum"          | :furniture
+  blocks       | "k"         | "Blocks"        | :furniture
+  horse        | "h"         | "Rocking horse" | :furniture
+  house        | "u"         | "Dollhouse"     | :furniture
+  plant        | "p"         | "Potted plant"  | :furniture
+}
+
+// The tiles go row by row, from the top left.
+pub type Plan { pub readonly width: Side, pub readonly height: Side, tiles: List<Tile> }
+  claim @tiles.size == @width * @height
+
+// This is none beyond the walls.
+pub fn Plan.tile(self, square: Square) -> Tile? {
+  claim (result is not none) == (0 <= square.x < @width and 0 <= square.y < @height)
+
+  if not (0 <= square.x < @width and 0 <= square.y < @height) { return none }
+  @tiles[square.y * @width + square.x]
+}
+
+// Whether a twin could stand here, if the other weren't in the way.
+pub fn Plan.is_clear(self, square: Square) -> Bool {
+  @tile(square) is some(tile) and tile.role != :furniture
+}
+
+pub fn Plan.squares(self) -> List<Square> {
+  List.filled_by(@tiles.size, i => Square { x: i % @width, y: i / @width })
+}
+
+// Reads rows of tiles' letters, with a line break or a dash between rows.
+pub fn parse(text: Str) -> Plan? {
+  rows = text.replace("-", "\n").lines()
+  height = try Side.of(rows.size)
+  width = try Side.of(rows[0].size)
+  if rows.any(row => row.size != width) { return none }
+
+  var tiles = List<Tile>()
+  for letter in rows.join("").bytes {
+    tiles.push(try Tile.all.first_where(tile => tile.letter[0] == letter))
+  }
+
+  if tiles.size != width * height { return none }
+  Plan { width, height, tiles }
+}
+
+// The plan on one line, which needs no escaping in a link.
+pub fn Plan.code(self) -> Text {
+  @tiles.chunks(@width).map(row => row.map(tile => tile.letter).join("")).join("-")
+}

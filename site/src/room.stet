@@ -1,0 +1,42 @@
+// A room is a finished floor plan, with one start and one mat for each twin.
+import ./geometry { Mirror, Square, are_reflections, mirror_between }
+import ./plan { Plan, Tile }
+
+// Why a plan can't be played.
+pub type Flaw = missing(Tile) | repeated(Tile) | not_lined_up
+
+pub type Room {
+  pub readonly plan: Plan,
+  pub readonly nora_start: Square,
+  pub readonly aron_start: Square,
+  pub readonly nora_mat: Square,
+  pub readonly aron_mat: Square,
+  pub readonly first_mirror: Mirror,
+}
+  claim @plan.tile(@nora_start) == some(Tile.nora) and @plan.tile(@aron_start) == some(Tile.aron)
+  claim @plan.tile(@nora_mat) == some(Tile.nora_mat)
+  claim @plan.tile(@aron_mat) == some(Tile.aron_mat)
+  // Even the first mirror is one that the twins truly line up across.
+  claim are_reflections(@first_mirror, @nora_start, @aron_start)
+
+pub fn Room.new(take plan: Plan) -> Room {
+  nora_start = find_mark(plan, :nora)
+  aron_start = find_mark(plan, :aron)
+  nora_mat = find_mark(plan, :nora_mat)
+  aron_mat = find_mark(plan, :aron_mat)
+  first_mirror = mirror_between(nora_start, aron_start) else fail Flaw.not_lined_up
+  Room { plan, nora_start, aron_start, nora_mat, aron_mat, first_mirror }
+}
+
+// This is none if the text isn't a plan, or if the plan has a flaw.
+pub fn from_code(text: Str) -> Room? {
+  Room(try plan.parse(text)) catch _ { return none }
+}
+
+fn find_mark(plan: Plan, mark: Tile) -> Square {
+  claim if succeeds { plan.tile(result) == some(mark) }
+
+  found = plan.squares().filter(square => plan.tile(square) == some(mark))
+  if found.size > 1 { fail Flaw.repeated(mark) }
+  found.first() else fail Flaw.missing(mark)
+}
