@@ -1,0 +1,148 @@
+// Where the twins and their mirror are, and what one move does to them.
+import ./geometry {
+  Direction, Mirror, Square, along, are_lined_up, are_reflections, mirror_between, reflect,
+}
+import ./plan { Plan }
+import ./room { Room }
+
+// Which way up a twin is: what she or he is resting on, and how many somersaults it takes from
+// there to be upright. With only two poses, the square would decide the pose, as it does a
+// chessboard's colors, and "upright" would be no puzzle.
+pub table Pose | to_upright: Int {
+  feet         | 0
+  hands        | 2
+  back         | 1
+}
+
+pub table next_pose(pose: Pose) -> Pose {
+  :feet  => :hands
+  :hands => :back
+  :back  => :feet
+}
+
+claim every pose: Pose { next_pose(pose).to_upright == (pose.to_upright + 2) % 3 }
+
+pub data Twin { square: Square, pose: Pose = :feet }
+
+pub fn Twin.rolled(self, direction: Direction) -> Twin {
+  Twin { square: @square.step(direction), pose: next_pose(@pose) }
+}
+
+pub type Position { pub readonly nora: Twin, pub readonly aron: Twin, pub readonly mirror: Mirror }
+  claim @nora.square != @aron.square
+
+pub type Move = tumble(Direction) | declare
+
+pub const all_moves: List<Move> = Direction.all.map(way => Move.tumble(way)) + [Move.declare]
+
+pub fn start(room: Room) -> Position {
+  Position {
+    nora: Twin { square: room.nora_start },
+    aron: Twin { square: room.aron_start },
+    mirror: room.first_mirror,
+  }
+}
+
+pub fn Position.is_finish(self, room: Room) -> Bool {
+  claim result
+    == (room.nora_mat == @nora.square
+      and room.aron_mat == @aron.square
+      and @nora.pose.to_upright == 0
+      and @aron.pose.to_upright == 0)
+
+  @nora == Twin { square: room.nora_mat } and @aron == Twin { square: room.aron_mat }
+}
+
+// The way that Aron goes when Nora goes in `direction`.
+pub fn Position.copied(self, direction: Direction) -> Direction {
+  reflect(@mirror.slant, direction)
+}
+
+// Both twins try a somersault at once, and each completes it unless something is in the way.
+pub fn Position.tumbled(self, plan: Plan, direction: Direction) -> Position {
+  spec nora_landing = @nora.rolled(direction)
+  spec aron_landing = @aron.rolled(reflect(@mirror.slant, direction))
+  claim result.nora
+    == if completes(plan, @nora, nora_landing, @aron, aron_landing) { nora_landing } else { @nora }
+  claim result.aron
+    == if completes(plan, @aron, aron_landing, @nora, nora_landing) { aron_landing } else { @aron }
+  claim result.mirror == @mirror
+
+  nora = @nora.rolled(direction)
+  aron = @aron.rolled(@copied(direction))
+  if nora.square == aron.square { return self }
+  if nora.square == @aron.square and aron.square == @nora.square { return self }
+
+  nora_has_room = plan.is_clear(nora.square)
+  aron_has_room = plan.is_clear(aron.square)
+  nora_goes = nora_has_room and (aron_has_room or nora.square != @aron.square)
+  aron_goes = aron_has_room and (nora_has_room or aron.square != @nora.square)
+  Position {
+    nora: if nora_goes { nora } else { @nora },
+    aron: if aron_goes { aron } else { @aron },
+    mirror: @mirror,
+  }
+}
+
+// A somersault needs a clear square that the other twin isn't heading for. If the other twin is on
+// it, that twin has to be leaving, and not head on.
+spec fn completes(plan: Plan, twin: Twin, landing: Twin, other: Twin, other_landing: Twin) -> Bool {
+  is_other_leaving = plan.is_clear(other_landing.square) and other_landing.square != twin.square
+  plan.is_clear(landing.square)
+    and landing.square != other_landing.square
+    and (landing.square != other.square or is_other_leaving)
+}
+
+// The new mirror that the twins may declare. It's offered whenever they line up, unless it's the
+// one that they already have.
+pub fn Position.offer(self) -> Mirror? {
+  claim if result is some(mirror) { are_reflections(mirror, @nora.square, @aron.square) }
+  claim (result is not none)
+    == (are_lined_up(@nora.square, @aron.square)
+      and not are_reflections(@mirror, @nora.square, @aron.square))
+
+  mirror = try mirror_between(@nora.square, @aron.square)
+  if mirror == @mirror { none } else { mirror }
+}
+
+// This is none if the move would change nothing, and so doesn't count.
+pub fn Position.after(self, plan: Plan, move: Move) -> Position? {
+  next = match move {
+    :tumble(direction) => @tumbled(plan, direction)
+    :declare => Position { ..self, mirror: try @offer() }
+  }
+
+  if next == self { none } else { next }
+}
+
+// What must never happen, said without regard to how a move is worked out.
+pub proof fn no_move_cheats(plan: Plan, before: Position, move: Move, after: Position) {
+  require before.after(plan, move) == some(after)
+
+  spec (nora, aron) = (after.nora, after.aron)
+  spec (was_nora, was_aron) = (before.nora, before.aron)
+
+  // A twin turns over when, and only when, she or he gets to another square.
+  claim (nora.pose != was_nora.pose) == (nora.square != was_nora.square)
+  claim (aron.pose != was_aron.pose) == (aron.square != was_aron.square)
+
+  // Nobody lands in furniture or beyond a wall, or passes through the other twin.
+  claim nora == was_nora or plan.is_clear(nora.square)
+  claim aron == was_aron or plan.is_clear(aron.square)
+  claim nora.square != was_aron.square or aron.square != was_nora.square
+
+  // The mirror moves only when it's declared, and then to where the twins face each other across
+  // it.
+  claim (after.mirror != before.mirror) == (move == Move.declare)
+  claim if move == Move.declare {
+    nora == was_nora
+      and aron == was_aron
+      and are_reflections(after.mirror, nora.square, aron.square)
+  }
+
+  // Twins who are each other's reflection stay so, until just one of them is stopped.
+  claim if nora != was_nora and aron != was_aron {
+    are_reflections(before.mirror, was_nora.square, was_aron.square)
+      == are_reflections(after.mirror, nora.square, aron.square)
+  }
+}
