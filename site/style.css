@@ -1,4 +1,7 @@
 @import "stet/look";
+@import "./styles/page.css";
+@import "./styles/panel.css";
 @import "./styles/playroom.css";
+@import "./styles/twins.css";
 
 @palette { color: #6d45c9; gray: warm }

@@ -1,13 +1,17 @@
-import ./levels
-import ./scenery { Playroom }
+import site
+import ./keys
+import ./panel { Commentary, Heading, Pad, Twins }
+import ./stage { Stage }
+
+const config = site.Config { base: "./" }
 
 view Page() {
-  <main>
-    <h1>"The Pretend Mirror"</h1>
-    <Playroom
-      plan={levels.all[levels.all.size - 1].room.plan}
-      role="img"
-      aria-label="The playroom"
-    ></Playroom>
-  </main>
+  <div class="page" on.keydown={keys.press(event)}>
+    <header class="masthead"><h1>"The Pretend Mirror"</h1></header>
+    <main class="table">
+      <Heading/>
+      <div class="scene"><Stage/><Commentary/></div>
+      <div class="panel"><Twins/><div class="controls"><Pad/></div></div>
+    </main>
+  </div>
 }

@@ -1,3 +1,4 @@
+import test_tabs { BrowserTab, css }
 import ./position { Move }
 import ./room { Room }
 
@@ -14,3 +15,28 @@ pub fn moves_of(letters: Str) -> List<Move> {
     else => panic("{letters} aren't all moves")
   })
 }
+
+// Presses the keys for moves such as "UURM".
+pub fn play(tab: BrowserTab, letters: Str) {
+  for move in moves_of(letters) {
+    match move {
+      :tumble(direction) => tab.press(direction.name)
+      :declare => tab.press("m")
+    }
+  }
+}
+
+// Where the twins are drawn, and which way up, as in "1,0 hands / 3,0 hands".
+pub fn drawn_twins(tab: BrowserTab) -> Text {
+  "{drawn_twin(tab, "#nora")} / {drawn_twin(tab, "#aron")}"
+}
+
+fn drawn_twin(tab: BrowserTab, id: Str) -> Text {
+  place = tab.attribute(css(id), "transform") else ""
+  square = place.replace("translate(", "").replace("00", "").replace(")", "").replace(" ", ",")
+  turn = tab.attribute(css("{id} .acrobat"), "transform") else ""
+  if turn.contains("rotate(0)") { return "{square} feet" }
+  if turn.contains("rotate(180)") { "{square} hands" } else { "{square} back" }
+}
+
+pub fn text_of(tab: BrowserTab, selector: Str) -> Text { tab.texts(css(selector)).join(" | ") }

@@ -1,0 +1,78 @@
+// What's beside the playroom: how things stand, and the buttons.
+import icons { Icon }
+import ./acrobat { Portrait, Who }
+import ./attempt { resting_on }
+import ./game
+import ./geometry { Direction }
+import ./position { Pose }
+
+pub view Heading() {
+  <header class="heading">
+    <hgroup>
+      <p>"{game.level.act.title} · Room {game.level.number()}"</p>
+      <h2>{game.level.title}</h2>
+    </hgroup>
+    <dl class="score">
+      <div><dt>"Moves"</dt><dd id="moves">{game.routine.moves.size}</dd></div>
+      <div><dt>"Par"</dt><dd id="par">{game.level.par}</dd></div>
+    </dl>
+    <p class="tip">{game.level.tip}</p>
+  </header>
+}
+
+pub view Commentary() {
+  <p class="commentary" role="status">
+    match game.latest {
+      :opened => "Lead Nora with the arrow keys, or the buttons."
+      :tried(attempt) => "{attempt.description(game.routine.room.plan)}"
+    }
+  </p>
+}
+
+pub view Twins() {
+  <div class="twins">
+    for who in Who.all {
+      twin = who.twin(game.routine.position)
+      <div class="twin {who.name}">
+        <p>
+          <strong>"{who.title}, on {resting_on(who, twin.pose)}"</strong>
+          <small>
+            if twin.pose == :feet { "Upright" } else { "Upright in {twin.pose.to_upright} more" }
+          </small>
+          <span class="sr-only">"Column {twin.square.x + 1}, row {twin.square.y + 1}"</span>
+        </p>
+        for pose in Pose.all {
+          <span class="pose" class.current={pose == twin.pose}>
+            <Portrait who={who} pose={pose}/>
+          </span>
+        }
+      </div>
+    }
+  </div>
+}
+
+// Each button shows Nora's direction, and in its corner the one that Aron would take.
+pub view Pad() {
+  <div class="pad" role="group" aria-label="Somersault">
+    for direction in Direction.all {
+      copied = game.routine.position.copied(direction)
+      <button
+        class="plain way-{direction.name}"
+        aria-label="Nora {direction.name}, Aron {copied.name}"
+        on.click={game.tumble(direction)}
+      >
+        <span class="nora"><Arrow direction={direction}/></span>
+        <span class="aron"><Arrow direction={copied}/></span>
+      </button>
+    }
+  </div>
+}
+
+view Arrow(direction: Direction) {
+  match direction {
+    :up => <Icon name={icons.arrow_up}/>
+    :right => <Icon name={icons.arrow_right}/>
+    :down => <Icon name={icons.arrow_down}/>
+    :left => <Icon name={icons.arrow_left}/>
+  }
+}

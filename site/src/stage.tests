@@ -1,0 +1,42 @@
+import test_tabs { css, open_tab }
+import ./helpers { drawn_twins, play, text_of }
+
+with test_tabs
+
+test "the room is drawn from its plan" {
+  tab = open_tab("/?room=grand-finale")
+  expect tab.count(css(".floor")) == 49 and tab.count(css(".piece-sofa")) == 5
+  expect tab.count(css("[transform='translate(100 200)'] > .piece-nora_mat")) == 1
+  expect tab.count(css("[transform='translate(200 200)'] > .piece-aron_mat")) == 1
+  expect drawn_twins(tab) == "6,1 feet / 4,1 feet"
+  expect text_of(tab, "#par") == "22"
+}
+
+test "a key or a button somersaults Nora, and Aron mirrors her" {
+  tab = open_tab("/")
+  tab.press("right")
+  expect drawn_twins(tab) == "1,1 hands / 3,1 hands"
+  tab.click("Nora down, Aron down")
+  expect drawn_twins(tab) == "1,2 back / 3,2 back"
+  expect text_of(tab, "#moves") == "2"
+}
+
+test "a twin who bumps into furniture stays put, and the same way up" {
+  tab = open_tab("/?room=bump")
+  play(tab, "D")
+  expect drawn_twins(tab) == "0,1 hands / 2,0 feet"
+  expect tab.count(css("#nora .tumbling")) == 1 and tab.count(css("#aron .bumping")) == 1
+  expect text_of(tab, ".commentary")
+    == "Nora tumbles down onto her hands. Aron bumps into the teddy bear."
+  expect text_of(tab, ".twin strong") == "Nora, on her hands | Aron, on his feet"
+  expect text_of(tab, ".twin small") == "Upright in 2 more | Upright"
+}
+
+test "a move that neither twin completes isn't counted" {
+  tab = open_tab("/?room=bump")
+  play(tab, "U")
+  expect text_of(tab, ".commentary") == "Nora bumps into the wall. Aron bumps into the wall."
+  play(tab, "R")
+  expect text_of(tab, ".commentary") == "Nora bumps into her twin. Aron bumps into his twin."
+  expect text_of(tab, "#moves") == "0" and drawn_twins(tab) == "0,0 feet / 2,0 feet"
+}
