@@ -3,5 +3,6 @@
 @import "./styles/panel.css";
 @import "./styles/playroom.css";
 @import "./styles/twins.css";
+@import "./styles/mirror.css";
 
 @palette { color: #6d45c9; gray: warm }

@@ -7,6 +7,10 @@ import ./position { Pose, Position }
 
 pub data Attempt { direction: Direction, before: Position, after: Position }
 
+pub fn Attempt.new(plan: Plan, before: Position, direction: Direction) -> Attempt {
+  Attempt { direction, before, after: before.tumbled(plan, direction) }
+}
+
 pub fn Attempt.way(self, who: Who) -> Direction {
   if who == :nora { @direction } else { @before.copied(@direction) }
 }

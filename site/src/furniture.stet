@@ -10,7 +10,7 @@ pub view Piece(tile: Tile, joins_left: Bool = false, joins_right: Bool = false) 
     }
     match tile {
       :sofa => <Sofa joins_left={joins_left} joins_right={joins_right}/>
-      :shelf => <Shelf is_mirrored={joins_left != joins_right}/>
+      :shelf => <Shelf is_mirrored={joins_left}/>
       :chest => <Chest/>
       :teddy => <Teddy/>
       :drum => <Drum/>

@@ -4,6 +4,7 @@ import ./acrobat { Portrait, Who }
 import ./attempt { resting_on }
 import ./game
 import ./geometry { Direction }
+import ./glass
 import ./position { Pose }
 
 pub view Heading() {
@@ -25,6 +26,12 @@ pub view Commentary() {
     match game.latest {
       :opened => "Lead Nora with the arrow keys, or the buttons."
       :tried(attempt) => "{attempt.description(game.routine.room.plan)}"
+      :declared => "“The mirror's here now!” It {glass.effect(game.routine.position.mirror.slant)}."
+      :no_offer => if game.routine.position.is_lined_up() {
+        "The mirror is already halfway between them."
+      } else {
+        "For a new mirror, the twins have to share a row, a column or a diagonal."
+      }
     }
   </p>
 }
@@ -75,4 +82,35 @@ view Arrow(direction: Direction) {
     :down => <Icon name={icons.arrow_down}/>
     :left => <Icon name={icons.arrow_left}/>
   }
+}
+
+// It's never disabled, so that it keeps the focus, and a press can say why there's no offer.
+pub view DeclareButton() {
+  slant = (game.offer else game.routine.position.mirror).slant
+
+  <button
+    class="plain declare"
+    class.offered={game.offer is not none}
+    class.same-slant={game.is_offer_same_slant}
+    aria-disabled={game.offer is none}
+    on.click={game.declare()}
+  >
+    <svg viewBox="-20 -20 40 40" aria-hidden="true">
+      <g transform="rotate({glass.angle(slant)})">
+        <rect x="-19" y="-2.5" width="38" height="5" rx="2"/>
+        <circle class="aron" cy="-12.5" r="5.5"/>
+        <circle class="nora" cy="12.5" r="5.5"/>
+      </g>
+    </svg>
+    if game.is_offer_same_slant {
+      <strong>"Slide the mirror"</strong>
+      <small>"It copies the same way"</small>
+    } else if game.offer is not none {
+      <strong>"Declare mirror!"</strong>
+      <small>"It {glass.effect(slant)}"</small>
+    } else {
+      <strong>"No new mirror"</strong>
+      <small>"This one {glass.effect(slant)}"</small>
+    }
+  </button>
 }

@@ -93,6 +93,8 @@ spec fn completes(plan: Plan, twin: Twin, landing: Twin, other: Twin, other_land
     and (landing.square != other.square or is_other_leaving)
 }
 
+pub fn Position.is_lined_up(self) -> Bool { mirror_between(@nora.square, @aron.square) is not none }
+
 // The new mirror that the twins may declare. It's offered whenever they line up, unless it's the
 // one that they already have.
 pub fn Position.offer(self) -> Mirror? {

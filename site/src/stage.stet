@@ -2,14 +2,55 @@
 import ./acrobat { Acrobat, Who }
 import ./attempt { Attempt }
 import ./game
+import ./geometry { Direction }
+import ./glass { Glass, OnFloor, Outline }
 import ./scenery { Playroom, onto, unit }
 
 pub view Stage() {
   <div class="stage">
     <Playroom plan={game.routine.room.plan} role="img" aria-label="The playroom">
+      <Mirrors/>
       for who in Who.all { <Performer who={who}/> }
+      if not game.routine.is_finished() {
+        for who in Who.all { <Signposts key={game.beat} who={who}/> }
+      }
     </Playroom>
   </div>
+}
+
+view Mirrors() {
+  plan = game.routine.room.plan
+  position = game.routine.position
+
+  <OnFloor plan={plan}>
+    <Glass mirror={position.mirror} plan={plan}/>
+    if game.offer is some(offer) {
+      (from, to) = (position.nora.square, position.aron.square)
+      <g key={game.routine.moves.size} class.same-slant={game.is_offer_same_slant}>
+        <path class="sight" d="M{from.x * unit} {from.y * unit}L{to.x * unit} {to.y * unit}"/>
+        <Outline mirror={offer} plan={plan}/>
+      </g>
+    }
+  </OnFloor>
+}
+
+// Four arrows round a twin. Each has the color of the button that sends that twin its way.
+view Signposts(who: Who) {
+  position = game.routine.position
+
+  <g class="inked signposts" id="round-{who.name}" transform={onto(who.twin(position).square)}>
+    for direction in Direction.all {
+      attempt = Attempt.new(game.routine.room.plan, position, direction)
+      way = attempt.way(who)
+      <g transform="rotate({90 * Int(way)}) translate(0 -54)">
+        <path
+          class="signpost way-{direction.name}"
+          class.blocked={not attempt.is_completed(who)}
+          d="M0 -8l10 12h-20Z"
+        />
+      </g>
+    }
+  </g>
 }
 
 // A twin is drawn where the rules have put her at once, and the styles act out how she got there.

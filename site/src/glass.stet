@@ -1,0 +1,53 @@
+// Mirrors, drawn as lines across the floor.
+import ./geometry { Mirror, Slant }
+import ./plan { Plan }
+import ./scenery { unit }
+
+// The glass is drawn lying along the x axis, and then turned by this many degrees.
+pub table angle(slant: Slant) -> Int {
+  :horizontal => 0
+  :falling    => 45
+  :vertical   => 90
+  :rising     => 135
+}
+
+pub table effect(slant: Slant) -> Str {
+  :vertical   => "swaps left and right"
+  :horizontal => "swaps up and down"
+  :rising     => "swaps up with right, and down with left"
+  :falling    => "swaps up with left, and down with right"
+}
+
+// Whatever is drawn in here is cut off at the walls.
+pub view OnFloor(plan: Plan, children: view()) {
+  (width, height) = (plan.width * unit, plan.height * unit)
+
+  <svg x="-50" y="-50" width={width} height={height} viewBox="-50 -50 {width} {height}">
+    children()
+  </svg>
+}
+
+pub view Glass(mirror: Mirror, plan: Plan) {
+  <Laid class="glass" mirror={mirror} plan={plan}>
+    <path class="glow" d="M-600 0h1200"/>
+    <path class="frame" d="M-600 0h1200"/>
+    <path class="pane" d="M-600 0h1200"/>
+    <path class="glints" d="M-600 0h1200"/>
+  </Laid>
+}
+
+// A mirror that the twins could declare.
+pub view Outline(mirror: Mirror, plan: Plan) {
+  <Laid class="outline" mirror={mirror} plan={plan}><path d="M-600 0h1200"/></Laid>
+}
+
+// It's placed by its nearest point to the middle of the room, so that it swings about there.
+view Laid(mirror: Mirror, plan: Plan, children: view(), ...g) {
+  slant = mirror.slant
+  (middle_x, middle_y) = ((plan.width - 1) * unit / 2, (plan.height - 1) * unit / 2)
+  gap = mirror.offset * unit / 2 - slant.across(middle_x, middle_y)
+  steps = gap / slant.across(slant.across_x, slant.across_y)
+  (x, y) = (middle_x + steps * slant.across_x, middle_y + steps * slant.across_y)
+
+  <g transform="translate({x} {y}) rotate({angle(slant)})" ...>children()</g>
+}

@@ -1,0 +1,67 @@
+import test_tabs { BrowserTab, css, open_tab }
+import ./helpers { drawn_twins, play, text_of }
+
+with test_tabs
+
+fn placement(tab: BrowserTab, selector: Str) -> Text {
+  tab.attribute(css(selector), "transform") else ""
+}
+
+fn signpost(tab: BrowserTab, who: Str, color: Str) -> Text {
+  tab.attribute(css("#round-{who} g:has(.way-{color})"), "transform") else ""
+}
+
+test "the first mirror is drawn halfway between the twins" {
+  (id, expected) = each(
+    ("wallflower", "translate(50 150) rotate(90)"),
+    ("still-pond", "translate(200 200) rotate(0)"),
+    ("on-the-slant", "translate(150 150) rotate(135)"),
+    ("narrow-door", "translate(100 300) rotate(45)"),
+  )
+  tab = open_tab("/?room={id}")
+  expect placement(tab, ".glass") == expected and tab.count(css(".outline")) == 0
+}
+
+test "a mirror is offered when the twins line up, and declaring it changes the copying" {
+  tab = open_tab("/?room=lets-pretend")
+  play(tab, "LUL")
+  expect drawn_twins(tab) == "2,0 feet / 2,1 back"
+  expect placement(tab, ".outline") == "translate(200 50) rotate(0)"
+  expect text_of(tab, ".declare > :not(svg)") == "Declare mirror! | It swaps up and down"
+
+  tab.click(css(".declare"))
+  expect placement(tab, ".glass") == "translate(200 50) rotate(0)"
+  expect tab.count(css(".outline")) == 0 and text_of(tab, "#moves") == "4"
+  expect text_of(tab, ".commentary") == "“The mirror's here now!” It swaps up and down."
+  expect drawn_twins(tab) == "2,0 feet / 2,1 back"
+  tab.click("Nora up, Aron down")
+  expect drawn_twins(tab) == "2,0 feet / 2,2 feet"
+}
+
+test "asking for a mirror that isn't on offer says why, and costs nothing" {
+  tab = open_tab("/?room=lets-pretend")
+  play(tab, "M")
+  expect text_of(tab, ".commentary") == "The mirror is already halfway between them."
+  play(tab, "LUM")
+  expect tab.is_visible("For a new mirror, the twins have to share a row, a column or a diagonal.")
+  expect text_of(tab, "#moves") == "2" and tab.count(css(".outline")) == 0
+  expect text_of(tab, ".declare strong") == "No new mirror"
+}
+
+test "a mirror of the same slant is offered as a slide" {
+  tab = open_tab("/?room=wallflower")
+  play(tab, "R")
+  expect text_of(tab, ".declare > :not(svg)") == "Slide the mirror | It copies the same way"
+  play(tab, "M")
+  expect placement(tab, ".glass") == "translate(100 150) rotate(90)"
+}
+
+test "arrows of one color point the two ways that one button sends the twins" {
+  tab = open_tab("/?room=on-the-slant")
+  expect signpost(tab, "nora", "up").starts_with("rotate(0)")
+  expect signpost(tab, "aron", "up").starts_with("rotate(90)")
+  expect signpost(tab, "nora", "left").starts_with("rotate(270)")
+  expect signpost(tab, "aron", "left").starts_with("rotate(180)")
+  expect tab.count(css("#round-nora .blocked.way-left")) == 1
+  expect tab.count(css("#round-aron .blocked.way-left")) == 0
+}
