@@ -4,5 +4,6 @@
 @import "./styles/playroom.css";
 @import "./styles/twins.css";
 @import "./styles/mirror.css";
+@import "./styles/finish.css";
 
 @palette { color: #6d45c9; gray: warm }

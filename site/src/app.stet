@@ -1,6 +1,6 @@
 import site
 import ./keys
-import ./panel { Commentary, DeclareButton, Heading, Pad, Twins }
+import ./panel { Commentary, Heading, Panel }
 import ./stage { Stage }
 
 const config = site.Config { base: "./" }
@@ -11,7 +11,7 @@ view Page() {
     <main class="table">
       <Heading/>
       <div class="scene"><Stage/><Commentary/></div>
-      <div class="panel"><Twins/><div class="controls"><Pad/><DeclareButton/></div></div>
+      <Panel/>
     </main>
   </div>
 }

@@ -1,8 +1,9 @@
 // The game that's being played.
 import router
 import ./attempt { Attempt }
-import ./geometry { Direction }
 import ./levels { Level }
+import ./position { Move }
+import ./progress
 import ./routine { Routine }
 
 pub var level = levels.all[0]
@@ -24,18 +25,23 @@ fn report(take event: Event) {
 task follow_address {
   restart on router.url
 
-  @level = levels.find(router.query("room") else "") else levels.all[0]
+  @level = levels.find(router.query("room") else "")
+    else return router.replace("?room={progress.first_unfinished().id}")
+
   @routine = Routine(@level.room)
   report(:opened)
 }
 
-pub fn tumble(direction: Direction) {
-  if @routine.is_finished() { return }
-  report(:tried(Attempt(@routine.room.plan, @routine.position, direction)))
-  _ = @routine.perform(:tumble(direction))
-}
+pub fn go_to(level: Level) { router.push("?room={level.id}") }
 
-pub fn declare() {
+pub fn play(move: Move) {
   if @routine.is_finished() { return }
-  report(if @routine.perform(:declare) { :declared } else { :no_offer })
+  before = copy @routine.position
+  is_made = @routine.perform(move)
+  report(match move {
+    :tumble(direction) => :tried(Attempt(@routine.room.plan, before, direction))
+    :declare => if is_made { :declared } else { :no_offer }
+  })
+
+  if @routine.is_finished() { progress.record(@level, @routine.moves.size) }
 }

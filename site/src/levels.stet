@@ -17,6 +17,8 @@ pub fn Level.number(self) -> Int {
   (all.find_where(level => level.id == @id) else panic("{@id} isn't listed")) + 1
 }
 
+pub fn Level.next(self) -> Level? { all.get(@number()) }
+
 // The letters are those of `plan.Tile`.
 fn drawn(rows: Str) -> Room {
   room.from_code(rows) else panic("this isn't a room:\n{rows}")

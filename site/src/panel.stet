@@ -2,6 +2,7 @@
 import icons { Icon }
 import ./acrobat { Portrait, Who }
 import ./attempt { resting_on }
+import ./finish { Applause }
 import ./game
 import ./geometry { Direction }
 import ./glass
@@ -24,6 +25,7 @@ pub view Heading() {
 pub view Commentary() {
   <p class="commentary" role="status">
     match game.latest {
+      _ if game.routine.is_finished() => "Both twins are upright on their own mats!"
       :opened => "Lead Nora with the arrow keys, or the buttons."
       :tried(attempt) => "{attempt.description(game.routine.room.plan)}"
       :declared => "“The mirror's here now!” It {glass.effect(game.routine.position.mirror.slant)}."
@@ -36,7 +38,18 @@ pub view Commentary() {
   </p>
 }
 
-pub view Twins() {
+pub view Panel() {
+  <div class="panel">
+    if game.routine.is_finished() {
+      <Applause/>
+    } else {
+      <Twins/>
+      <div class="controls"><Pad/><DeclareButton/></div>
+    }
+  </div>
+}
+
+view Twins() {
   <div class="twins">
     for who in Who.all {
       twin = who.twin(game.routine.position)
@@ -59,14 +72,14 @@ pub view Twins() {
 }
 
 // Each button shows Nora's direction, and in its corner the one that Aron would take.
-pub view Pad() {
+view Pad() {
   <div class="pad" role="group" aria-label="Somersault">
     for direction in Direction.all {
       copied = game.routine.position.copied(direction)
       <button
         class="plain way-{direction.name}"
         aria-label="Nora {direction.name}, Aron {copied.name}"
-        on.click={game.tumble(direction)}
+        on.click={game.play(:tumble(direction))}
       >
         <span class="nora"><Arrow direction={direction}/></span>
         <span class="aron"><Arrow direction={copied}/></span>
@@ -85,7 +98,7 @@ view Arrow(direction: Direction) {
 }
 
 // It's never disabled, so that it keeps the focus, and a press can say why there's no offer.
-pub view DeclareButton() {
+view DeclareButton() {
   slant = (game.offer else game.routine.position.mirror).slant
 
   <button
@@ -93,7 +106,7 @@ pub view DeclareButton() {
     class.offered={game.offer is not none}
     class.same-slant={game.is_offer_same_slant}
     aria-disabled={game.offer is none}
-    on.click={game.declare()}
+    on.click={game.play(:declare)}
   >
     <svg viewBox="-20 -20 40 40" aria-hidden="true">
       <g transform="rotate({glass.angle(slant)})">

@@ -1,6 +1,7 @@
 // The playroom with the twins in it.
 import ./acrobat { Acrobat, Who }
 import ./attempt { Attempt }
+import ./finish { Confetti }
 import ./game
 import ./geometry { Direction }
 import ./glass { Glass, OnFloor, Outline }
@@ -11,7 +12,10 @@ pub view Stage() {
     <Playroom plan={game.routine.room.plan} role="img" aria-label="The playroom">
       <Mirrors/>
       for who in Who.all { <Performer who={who}/> }
-      if not game.routine.is_finished() {
+      if game.routine.is_finished() {
+        <Confetti square={game.routine.room.nora_mat}/>
+        <Confetti square={game.routine.room.aron_mat}/>
+      } else {
         for who in Who.all { <Signposts key={game.beat} who={who}/> }
       }
     </Playroom>
@@ -58,7 +62,7 @@ view Signposts(who: Who) {
 view Performer(who: Who) {
   live twin = who.twin(game.routine.position)
 
-  <g id={who.name} transform={onto(@twin.square)}>
+  <g id={who.name} class.cheering={game.routine.is_finished()} transform={onto(@twin.square)}>
     if game.latest is :tried(attempt) {
       <g
         key={game.beat}

@@ -1,0 +1,64 @@
+// What's shown once both twins are upright on their mats.
+import icons { Icon }
+import ./furniture { Star }
+import ./game
+import ./progress
+import ./scenery { onto }
+import ./scores
+import ./geometry { Square }
+
+pub view Applause() {
+  moves = game.routine.moves.size
+  par = game.level.par
+  stars = scores.stars(moves, par)
+
+  <section class="applause" aria-label="Finished">
+    <Stars count={stars}/>
+    <h3>{cheer(stars)}</h3>
+    <p>
+      if moves <= par {
+        "{moves} moves, right on par."
+      } else {
+        "{moves} moves, {moves - par} over par."
+      }
+      if progress.best(game.level) is some(best) and best < moves { " Your best is {best}." }
+    </p>
+    if game.level.next() is some(next) {
+      <button class="primary" autofocus on.click={game.go_to(next)}>
+        "Next room"
+        <Icon name={icons.arrow_right}/>
+      </button>
+    }
+  </section>
+}
+
+table cheer(stars: Int) -> Str {
+  3    => "A perfect routine!"
+  2    => "Bravo!"
+  else => "Ta-da!"
+}
+
+pub view Stars(count: Int) {
+  <span class="stars" role="img" aria-label="{count} of {scores.most_stars} stars">
+    for place in 0..scores.most_stars {
+      <svg viewBox="-24 -25 48 48" class.earned={place < count}><Star/></svg>
+    }
+  </span>
+}
+
+// The scraps fan out by the golden angle, which scatters them evenly with no need for chance.
+pub view Confetti(square: Square) {
+  <g class="confetti" transform={onto(square)}>
+    for scrap in 0..24 {
+      <g transform="rotate({scrap * 137})">
+        <rect
+          class="scrap-{scrap % 4}"
+          style.--reach="{80 + scrap * 6}px"
+          width="13"
+          height="8"
+          rx="2"
+        />
+      </g>
+    }
+  </g>
+}

@@ -1,0 +1,19 @@
+// The scores that this browser has saved.
+import storage
+import ./levels { Level }
+import ./scores { Scores }
+
+live saved = storage.slot("pretend-mirror-scores", Scores {})
+
+pub fn best(level: Level) -> Int? { @saved.value.best.get(level.id) }
+
+pub fn stars(level: Level) -> Int {
+  best(level).map(moves => scores.stars(moves, level.par)) else 0
+}
+
+pub fn record(level: Level, moves: Int) { @saved.change(it => it.record(level.id, moves)) }
+
+// Where someone who comes back is taken.
+pub fn first_unfinished() -> Level {
+  levels.all.first_where(level => best(level) is none) else levels.all[0]
+}
