@@ -28,6 +28,9 @@ pub view Commentary() {
       _ if game.routine.is_finished() => "Both twins are upright on their own mats!"
       :opened => "Lead Nora with the arrow keys, or the buttons."
       :tried(attempt) => "{attempt.description(game.routine.room.plan)}"
+      :undone => "Taken back."
+      :redone => "Done again."
+      :restarted => "Back to the start."
       :declared => "“The mirror's here now!” It {glass.effect(game.routine.position.mirror.slant)}."
       :no_offer => if game.routine.position.is_lined_up() {
         "The mirror is already halfway between them."
@@ -46,6 +49,21 @@ pub view Panel() {
       <Twins/>
       <div class="controls"><Pad/><DeclareButton/></div>
     }
+    <Tools/>
+  </div>
+}
+
+view Tools() {
+  <div class="tools">
+    <button disabled={not game.history.can_undo()} on.click={game.take_back()}>
+      <Icon name={icons.undo_2}/>"Undo"
+    </button>
+    <button disabled={not game.history.can_redo()} on.click={game.redo()}>
+      <Icon name={icons.redo_2}/>"Redo"
+    </button>
+    <button disabled={game.routine.moves.is_empty()} on.click={game.start_over()}>
+      <Icon name={icons.rotate_ccw}/>"Restart"
+    </button>
   </div>
 }
 
@@ -79,7 +97,7 @@ view Pad() {
       <button
         class="plain way-{direction.name}"
         aria-label="Nora {direction.name}, Aron {copied.name}"
-        on.click={game.play(:tumble(direction))}
+        on.click={game.make(:tumble(direction))}
       >
         <span class="nora"><Arrow direction={direction}/></span>
         <span class="aron"><Arrow direction={copied}/></span>
@@ -106,7 +124,7 @@ view DeclareButton() {
     class.offered={game.offer is not none}
     class.same-slant={game.is_offer_same_slant}
     aria-disabled={game.offer is none}
-    on.click={game.play(:declare)}
+    on.click={game.make(:declare)}
   >
     <svg viewBox="-20 -20 40 40" aria-hidden="true">
       <g transform="rotate({glass.angle(slant)})">

@@ -36,6 +36,19 @@
 
 .controls { display: flex; gap: 0.75rem; justify-content: center }
 
+.tools { display: grid; grid-auto-columns: 1fr; grid-auto-flow: column; gap: 0.4rem }
+.tools button {
+  flex-direction: column;
+  gap: 0.1rem;
+  height: auto;
+  padding: 0.45rem 0;
+  border-color: var(--edge);
+  background: var(--sheet);
+  font-size: 0.8rem;
+  touch-action: manipulation;
+}
+.tools button:enabled:hover { border-color: var(--primary) }
+
 .way-up { --way: #ffd23f }
 .way-right { --way: #7ed08d }
 .way-down { --way: #c4a5f5 }
