@@ -1,6 +1,7 @@
 import site
+import ./commentary { Commentary }
 import ./keys
-import ./panel { Commentary, Heading, Panel }
+import ./panel { Heading, Panel }
 import ./stage { Stage }
 
 const config = site.Config { base: "./" }

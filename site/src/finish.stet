@@ -23,12 +23,15 @@ pub view Applause() {
       }
       if progress.best(game.level) is some(best) and best < moves { " Your best is {best}." }
     </p>
-    if game.level.next() is some(next) {
-      <button class="primary" autofocus on.click={game.go_to(next)}>
-        "Next room"
-        <Icon name={icons.arrow_right}/>
-      </button>
-    }
+    <div class="row">
+      <button on.click={game.show_par()}><Icon name={icons.play}/>"Watch par"</button>
+      if game.level.next() is some(next) {
+        <button class="primary" autofocus on.click={game.go_to(next)}>
+          "Next room"
+          <Icon name={icons.arrow_right}/>
+        </button>
+      }
+    </div>
   </section>
 }
 

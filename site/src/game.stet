@@ -6,9 +6,15 @@ import ./levels { Level }
 import ./position { Move }
 import ./progress
 import ./routine { Routine }
+import ./solver
 
 pub var level = levels.all[0]
-pub var routine = Routine(levels.all[0].room)
+var own = Routine(levels.all[0].room)
+
+// While the twins show off the par routine, it's drawn in place of the player's own.
+var show: Routine? = none
+pub live is_showing = @show is not none
+pub live routine = @show else @own
 
 pub var history = undo.History<Routine>.new()
 
@@ -16,7 +22,17 @@ pub live offer = if @routine.is_finished() { none } else { @routine.position.off
 pub live is_offer_same_slant = @offer?.slant == some(@routine.position.mirror.slant)
 
 // What the player did last. `beat` counts such events, so that the same one twice is shown twice.
-pub type Event = opened | tried(Attempt) | declared | no_offer | undone | redone | restarted
+pub type Event =
+  | opened
+  | tried(Attempt)
+  | declared
+  | no_offer
+  | undone
+  | redone
+  | restarted
+  // A shortest way to finish from here, if there is one.
+  | hinted(List<Move>?)
+
 pub var latest = Event.opened
 pub var beat = 0
 
@@ -25,44 +41,79 @@ fn report(take event: Event) {
   @beat += 1
 }
 
+pub live suggestion: Move? = if @latest is :hinted(some(moves)) { moves.first() } else { none }
+
 task follow_address {
   restart on router.url
 
   @level = levels.find(router.query("room") else "")
     else return router.replace("?room={progress.first_unfinished().id}")
 
-  @routine = Routine(@level.room)
+  @own = Routine(@level.room)
   @history.clear()
-  report(:opened)
+  end_show()
 }
 
 pub fn go_to(level: Level) { router.push("?room={level.id}") }
 
 pub fn make(move: Move) {
-  if @routine.is_finished() { return }
-  before = copy @routine
-  is_made = @routine.perform(move)
+  if @own.is_finished() or @is_showing { return }
+  before = copy @own
+  is_made = @own.perform(move)
   if is_made { @history.record(before) }
-  report(match move {
+  report(event_for(before, move, is_made))
+  if @own.is_finished() { progress.record(@level, @own.moves.size) }
+}
+
+fn event_for(before: Routine, move: Move, is_made: Bool) -> Event {
+  match move {
     :tumble(direction) => :tried(Attempt(before.room.plan, before.position, direction))
     :declare => if is_made { :declared } else { :no_offer }
-  })
-
-  if @routine.is_finished() { progress.record(@level, @routine.moves.size) }
+  }
 }
 
 pub fn take_back() {
-  if @history.undo(edit @routine) { report(:undone) }
+  if not @is_showing and @history.undo(edit @own) { report(:undone) }
 }
 
 pub fn redo() {
-  if @history.redo(edit @routine) { report(:redone) }
+  if not @is_showing and @history.redo(edit @own) { report(:redone) }
 }
 
 // This can be undone too, so a slip of the finger loses nothing.
 pub fn start_over() {
-  if @routine.moves.is_empty() { return }
-  @history.record(@routine)
-  @routine = Routine(@routine.room)
+  if @own.moves.is_empty() or @is_showing { return }
+  @history.record(@own)
+  @own = Routine(@own.room)
   report(:restarted)
+}
+
+pub fn ask_for_hint() {
+  if @own.is_finished() or @is_showing { return }
+  report(:hinted(solver.shortest_finish(@own.room, @own.position)))
+}
+
+pub action show_par() {
+  skip if running
+
+  var shown = Routine(@own.room)
+  moves = solver.par_routine(shown.room) else panic("a room with no finish was opened")
+  @show = shown
+  report(:opened)
+  for move in moves {
+    await sleep(900ms)
+    before = copy shown
+    report(event_for(before, move, shown.perform(move)))
+    @show = shown
+  }
+
+  await sleep(2s)
+  @show = none
+  report(:opened)
+}
+
+pub fn end_show() {
+  show_par.stop()
+  @show = none
+  report(:opened)
 }

@@ -1,4 +1,4 @@
-import test_tabs { css, open_tab }
+import test_tabs { css, open_tab, wait }
 import ./helpers { drawn_twins, play, text_of }
 
 with test_tabs
@@ -47,4 +47,59 @@ test "Undo doesn't reach back into the room before" {
   tab.click("Next room")
   tab.press("z")
   expect drawn_twins(tab) == "1,1 feet / 3,1 feet" and tab.is_disabled("Undo")
+}
+
+test "a hint names the next move of a shortest finish, and goes once a move is made" {
+  tab = open_tab("/?room=lets-pretend")
+  tab.click("Hint")
+  expect text_of(tab, ".commentary") == "Send Nora left. From here you can finish in 5 moves."
+  expect tab.count(css(".suggested")) == 1 and tab.count(css(".way-left.suggested")) == 1
+  expect text_of(tab, "#moves") == "0"
+  play(tab, "LUL")
+  expect tab.count(css(".suggested")) == 0
+  tab.press("h")
+  expect text_of(tab, ".commentary")
+    == "Declare the new mirror. From here you can finish in 2 moves."
+}
+
+test "following the hints finishes every room on par" {
+  set_time_limit(120s)
+  listed = levels.all[each(0..levels.all.size)]
+  tab = open_tab("/?room={listed.id}")
+  for _ in 0..listed.par {
+    tab.click("Hint")
+    tab.click(css(".suggested"))
+  }
+
+  expect text_of(tab, ".applause p") == "{listed.par} moves, right on par."
+    and tab.is_disabled("Hint")
+}
+
+test "the par routine is shown without touching the player's own routine or score" {
+  tab = open_tab("/")
+  play(tab, "RLRLRLRDD")
+  tab.click("Watch par")
+  expect drawn_twins(tab) == "0,1 feet / 4,1 feet"
+  wait(1s)
+  for key in ["up", "z", "r", "h"] { tab.press(key) }
+  expect drawn_twins(tab) == "1,1 hands / 3,1 hands" and text_of(tab, "#moves") == "1"
+  wait(2s)
+  expect drawn_twins(tab) == "1,3 feet / 3,3 feet" and text_of(tab, "#moves") == "3"
+  wait(2s)
+  expect text_of(tab, ".applause p") == "9 moves, 6 over par."
+}
+
+test "the show stops when it's told to, or when the room changes" {
+  tab = open_tab("/")
+  play(tab, "RDD")
+  tab.click("Next room")
+  play(tab, "DDUDUD")
+  tab.click("Watch par")
+  tab.click("Stop watching")
+  wait(1s)
+  expect text_of(tab, "#moves") == "6"
+  tab.click("Watch par")
+  tab.back()
+  wait(2s)
+  expect text_of(tab, "h2") == "First Steps" and drawn_twins(tab) == "0,1 feet / 4,1 feet"
 }

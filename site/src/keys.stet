@@ -3,7 +3,7 @@ import widgets/shortcuts { Command }
 import ./game
 import ./position { Move }
 
-type Action = make(Move) | undo | redo | start_over
+type Action = make(Move) | undo | redo | start_over | hint
 
 const commands: List<Command<Action>> = [
   Command { id: :make(:tumble(:up)), label: "Somersault up", keys: "up" },
@@ -14,6 +14,7 @@ const commands: List<Command<Action>> = [
   Command { id: :undo, label: "Undo", keys: "z" },
   Command { id: :redo, label: "Redo", keys: "y" },
   Command { id: :start_over, label: "Restart", keys: "r" },
+  Command { id: :hint, label: "Hint", keys: "h" },
 ]
 
 // These do the same as some of the above, for hands that expect them.
@@ -36,5 +37,6 @@ pub fn press(event: KeyEvent) {
     :undo => game.take_back()
     :redo => game.redo()
     :start_over => game.start_over()
+    :hint => if not event.repeat { game.ask_for_hint() }
   }
 }

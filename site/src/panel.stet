@@ -6,7 +6,7 @@ import ./finish { Applause }
 import ./game
 import ./geometry { Direction }
 import ./glass
-import ./position { Pose }
+import ./position { Move, Pose }
 
 pub view Heading() {
   <header class="heading">
@@ -22,34 +22,20 @@ pub view Heading() {
   </header>
 }
 
-pub view Commentary() {
-  <p class="commentary" role="status">
-    match game.latest {
-      _ if game.routine.is_finished() => "Both twins are upright on their own mats!"
-      :opened => "Lead Nora with the arrow keys, or the buttons."
-      :tried(attempt) => "{attempt.description(game.routine.room.plan)}"
-      :undone => "Taken back."
-      :redone => "Done again."
-      :restarted => "Back to the start."
-      :declared => "“The mirror's here now!” It {glass.effect(game.routine.position.mirror.slant)}."
-      :no_offer => if game.routine.position.is_lined_up() {
-        "The mirror is already halfway between them."
-      } else {
-        "For a new mirror, the twins have to share a row, a column or a diagonal."
-      }
-    }
-  </p>
-}
-
 pub view Panel() {
   <div class="panel">
-    if game.routine.is_finished() {
+    if game.is_showing {
+      <Twins/>
+      <button autofocus on.click={game.end_show()}>
+        <Icon name={icons.square}/>"Stop watching"
+      </button>
+    } else if game.routine.is_finished() {
       <Applause/>
     } else {
       <Twins/>
       <div class="controls"><Pad/><DeclareButton/></div>
     }
-    <Tools/>
+    if not game.is_showing { <Tools/> }
   </div>
 }
 
@@ -63,6 +49,9 @@ view Tools() {
     </button>
     <button disabled={game.routine.moves.is_empty()} on.click={game.start_over()}>
       <Icon name={icons.rotate_ccw}/>"Restart"
+    </button>
+    <button disabled={game.routine.is_finished()} on.click={game.ask_for_hint()}>
+      <Icon name={icons.lightbulb}/>"Hint"
     </button>
   </div>
 }
@@ -96,6 +85,7 @@ view Pad() {
       copied = game.routine.position.copied(direction)
       <button
         class="plain way-{direction.name}"
+        class.suggested={game.suggestion == some(Move.tumble(direction))}
         aria-label="Nora {direction.name}, Aron {copied.name}"
         on.click={game.make(:tumble(direction))}
       >
@@ -121,6 +111,7 @@ view DeclareButton() {
 
   <button
     class="plain declare"
+    class.suggested={game.suggestion is some(:declare)}
     class.offered={game.offer is not none}
     class.same-slant={game.is_offer_same_slant}
     aria-disabled={game.offer is none}
