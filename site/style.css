@@ -5,5 +5,6 @@
 @import "./styles/twins.css";
 @import "./styles/mirror.css";
 @import "./styles/finish.css";
+@import "./styles/dialogs.css";
 
 @palette { color: #6d45c9; gray: warm }

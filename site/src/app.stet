@@ -1,6 +1,8 @@
 import site
 import ./commentary { Commentary }
+import ./game
 import ./keys
+import ./masthead { Masthead }
 import ./panel { Heading, Panel }
 import ./stage { Stage }
 
@@ -8,7 +10,8 @@ const config = site.Config { base: "./" }
 
 view Page() {
   <div class="page" on.keydown={keys.press(event)}>
-    <header class="masthead"><h1>"The Pretend Mirror"</h1></header>
+    <title>"{game.level.title} · The Pretend Mirror"</title>
+    <Masthead/>
     <main class="table">
       <Heading/>
       <div class="scene"><Stage/><Commentary/></div>

@@ -2,6 +2,7 @@
 import icons { Icon }
 import ./furniture { Star }
 import ./game
+import ./masthead
 import ./progress
 import ./scenery { onto }
 import ./scores
@@ -30,6 +31,8 @@ pub view Applause() {
           "Next room"
           <Icon name={icons.arrow_right}/>
         </button>
+      } else {
+        <button class="primary" autofocus on.click={masthead.show_rooms()}>"Choose a room"</button>
       }
     </div>
   </section>

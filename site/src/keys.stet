@@ -3,9 +3,9 @@ import widgets/shortcuts { Command }
 import ./game
 import ./position { Move }
 
-type Action = make(Move) | undo | redo | start_over | hint
+pub type Action = make(Move) | undo | redo | start_over | hint
 
-const commands: List<Command<Action>> = [
+pub const commands: List<Command<Action>> = [
   Command { id: :make(:tumble(:up)), label: "Somersault up", keys: "up" },
   Command { id: :make(:tumble(:right)), label: "Somersault right", keys: "right" },
   Command { id: :make(:tumble(:down)), label: "Somersault down", keys: "down" },

@@ -9,6 +9,7 @@
 }
 
 html, body { background: var(--paper) }
+.page :where(p, h2, h3) { margin: 0 }
 h2 { font-family: var(--font-heading) }
 
 .page {
@@ -20,7 +21,19 @@ h2 { font-family: var(--font-heading) }
 }
 
 .masthead { display: flex; align-items: center; justify-content: space-between; gap: 0.5rem; height: 5rem }
-.masthead h1 { font-size: 1.7rem; line-height: 1; white-space: nowrap }
+.masthead nav { display: flex; gap: 0.15rem }
+.masthead h1 { position: relative; margin-bottom: 0.5em; font-size: 1.9rem; line-height: 1; white-space: nowrap }
+
+/* The title has a reflection of its own. */
+.masthead h1 span {
+  position: absolute;
+  top: 0.72em;
+  left: 0;
+  scale: 1 -1;
+  color: #2583d6;
+  mask-image: linear-gradient(transparent 25%, rgb(0 0 0 / 0.55));
+  user-select: none;
+}
 
 .table {
   display: grid;
@@ -35,7 +48,10 @@ h2 { font-family: var(--font-heading) }
 @media (max-width: 50rem) {
   .page { --stage-height: max(17rem, 100dvh - 29rem); max-width: 36rem; padding-inline: 0.75rem }
   .masthead { height: 3.4rem }
-  .masthead h1 { font-size: 1.2rem }
+  .masthead h1 { font-size: min(1.3rem, 5.2vw) }
+  .masthead nav { gap: 0 }
+  .masthead nav button { min-width: 0; padding-inline: 0.6rem }
+  .masthead nav span { display: none }
   .table { grid-template: "heading" "scene" "panel" / minmax(0, 1fr); gap: 0.5rem }
   .panel { gap: 0.6rem }
 }

@@ -42,7 +42,7 @@
   gap: 0.1rem;
   height: auto;
   padding: 0.45rem 0;
-  border-color: var(--edge);
+  border: 1px solid var(--edge);
   background: var(--sheet);
   font-size: 0.8rem;
   touch-action: manipulation;

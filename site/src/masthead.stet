@@ -1,0 +1,29 @@
+// The top of the page, and the dialogs that it opens.
+import icons { Icon }
+import ./help { Help }
+import ./rooms_menu { RoomsMenu }
+
+type Dialog = rooms | help
+
+var shown: Dialog? = none
+
+pub fn show_rooms() { @shown = :rooms }
+
+pub view Masthead() {
+  <header class="masthead">
+    <h1>"The Pretend Mirror"<span aria-hidden="true">"The Pretend Mirror"</span></h1>
+    <nav>
+      <button class="ghost" aria-label="Rooms" on.click={show_rooms()}>
+        <Icon name={icons.layout_grid}/><span>"Rooms"</span>
+      </button>
+      <button class="ghost" aria-label="How to play" on.click={@shown = :help}>
+        <Icon name={icons.circle_question_mark}/><span>"How to play"</span>
+      </button>
+    </nav>
+  </header>
+  match @shown {
+    some(:rooms) => <RoomsMenu on.close={@shown = none}/>
+    some(:help) => <Help on.close={@shown = none}/>
+    none => {}
+  }
+}

@@ -1,0 +1,55 @@
+import test_tabs { css, open_tab }
+import ./helpers { play, text_of }
+
+with test_tabs
+
+test "the list of rooms shows each par, best and star" {
+  tab = open_tab("/")
+  play(tab, "RLRLRLRDD")
+  tab.click("Next room")
+  play(tab, "DDUDUD")
+  tab.click("Rooms")
+  expect tab.count(css(".door")) == 18 and text_of(tab, "#star-total") == "4 of 54 stars"
+  expect tab.texts(css(".door small"))[..3] == ["Par 3 · best 9", "Par 6 · best 6", "Par 4"]
+  expect tab.count(css("#door-first-steps .earned")) == 1
+  expect tab.count(css("#door-long-way-round[aria-current] .earned")) == 3
+}
+
+test "choosing a room opens it, and Back returns to the one before" {
+  tab = open_tab("/")
+  tab.click("Rooms")
+  tab.click(css("#door-drum-roll"))
+  expect tab.count(css("dialog")) == 0 and text_of(tab, "h2") == "Drum Roll"
+  expect text_of(tab, ".heading hgroup p") == "New mirrors · Room 9"
+  tab.back()
+  expect text_of(tab, "h2") == "First Steps"
+}
+
+test "the twins stay still while a dialog is open, and go on afterward" {
+  tab = open_tab("/")
+  play(tab, "R")
+  tab.click(each("Rooms", "How to play"))
+  play(tab, "D")
+  expect tab.count(css("dialog")) == 1 and text_of(tab, "#moves") == "1"
+  tab.press("escape")
+  play(tab, "D")
+  expect tab.count(css("dialog")) == 0 and text_of(tab, "#moves") == "2"
+}
+
+test "the help shows what each mirror does" {
+  tab = open_tab("/")
+  tab.click("How to play")
+  expect tab.texts(css("figcaption")) == [
+    "This swaps left and right.",
+    "This swaps up and down.",
+    "This swaps up with right, and down with left.",
+    "This swaps up with left, and down with right.",
+  ]
+}
+
+test "the last room ends by offering the list" {
+  tab = open_tab("/?room=grand-finale")
+  play(tab, "DDLLMDLDDLMLDLMULUUMRU")
+  tab.click("Choose a room")
+  expect text_of(tab, "#door-grand-finale small") == "Par 22 · best 22"
+}
