@@ -11,7 +11,7 @@ fn comment() -> Text {
 
   match game.latest {
     :opened if game.is_showing => "Watch closely…"
-    :opened => "Lead Nora with the arrow keys, or the buttons."
+    :opened => "Lead Nora with the arrows, a swipe, or a tap beside her."
     :tried(attempt) => attempt.description(routine.room.plan)
     :declared => "“The mirror's here now!” It {glass.effect(routine.position.mirror.slant)}."
     :no_offer if routine.position.is_lined_up() => "The mirror is already halfway between them."

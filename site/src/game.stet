@@ -15,6 +15,7 @@ var own = Routine(levels.all[0].room)
 var show: Routine? = none
 pub live is_showing = @show is not none
 pub live routine = @show else @own
+pub live takes_moves = not @own.is_finished() and not @is_showing
 
 pub var history = undo.History<Routine>.new()
 
@@ -57,7 +58,7 @@ task follow_address {
 pub fn go_to(level: Level) { router.push("?room={level.id}") }
 
 pub fn make(move: Move) {
-  if @own.is_finished() or @is_showing { return }
+  if not @takes_moves { return }
   before = copy @own
   is_made = @own.perform(move)
   if is_made { @history.record(before) }
@@ -89,7 +90,7 @@ pub fn start_over() {
 }
 
 pub fn ask_for_hint() {
-  if @own.is_finished() or @is_showing { return }
+  if not @takes_moves { return }
   report(:hinted(solver.shortest_finish(@own.room, @own.position)))
 }
 

@@ -3,7 +3,7 @@
 import ./acrobat { Acrobat, Who }
 import ./furniture { Piece }
 import ./geometry { Square }
-import ./plan { Plan }
+import ./plan { Plan, longest_side }
 
 pub const unit = 100
 
@@ -12,6 +12,16 @@ const side_wall = 14
 
 // The transform that puts a drawing on a square.
 pub fn onto(square: Square) -> Text { "translate({square.x * unit} {square.y * unit})" }
+
+// The square under the pointer, for an event on a Playroom. It may be beyond the walls.
+pub fn square_under(plan: Plan, event: PointerEvent) -> Square {
+  scale = F64(plan.width * unit + 2 * side_wall) / event.width
+  Square { x: squares_in(event.x * scale, side_wall), y: squares_in(event.y * scale, back_wall) }
+}
+
+fn squares_in(distance: F64, wall: Int) -> Int {
+  ((distance - F64(wall)) / F64(unit)).floor().to_int_clamped(-1, longest_side)
+}
 
 // An SVG of the room and all that's fixed in it. The children are drawn on top.
 pub view Playroom(plan: Plan, children: view(), ...svg) {

@@ -5,12 +5,24 @@ import ./finish { Confetti }
 import ./game
 import ./geometry { Direction }
 import ./glass { Glass, OnFloor, Outline }
+import ./pointing
 import ./scenery { Playroom, onto, unit }
 
 pub view Stage() {
   <div class="stage">
-    <Playroom plan={game.routine.room.plan} role="img" aria-label="The playroom">
+    <Playroom
+      plan={game.routine.room.plan}
+      role="img"
+      aria-label="The playroom"
+      class.aiming={pointing.aim is not none}
+      on.pointerdown={pointing.press(event)}
+      on.pointermove={pointing.move(event)}
+      on.pointerup={pointing.lift(event)}
+      on.pointercancel={pointing.cancel(event)}
+      on.pointerleave={pointing.leave()}
+    >
       <Mirrors/>
+      if pointing.aim is some(direction) and game.takes_moves { <Ghosts direction={direction}/> }
       for who in Who.all { <Performer who={who}/> }
       if game.routine.is_finished() {
         <Confetti square={game.routine.room.nora_mat}/>
@@ -36,6 +48,18 @@ view Mirrors() {
       </g>
     }
   </OnFloor>
+}
+
+// Where a somersault would land each twin, and which way up.
+view Ghosts(direction: Direction) {
+  attempt = Attempt(game.routine.room.plan, game.routine.position, direction)
+
+  for who in Who.all if attempt.is_completed(who) {
+    twin = who.twin(attempt.after)
+    <g class="preview" id="ghost-{who.name}" transform={onto(twin.square)}>
+      <Acrobat who={who} pose={twin.pose}/>
+    </g>
+  }
 }
 
 // Four arrows round a twin. Each has the color of the button that sends that twin its way.

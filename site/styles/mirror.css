@@ -1,8 +1,8 @@
 /* The mirror, the one that's on offer, and the arrows that show how moves are copied. */
 :root { --magic: #7440d8 }
 
-.glass { fill: none; opacity: 0.8; transition: transform 550ms ease-in-out }
-.glass .glow { stroke: #b5ecff; stroke-width: 40; opacity: 0.4 }
+.glass { fill: none; opacity: 0.72; transition: transform 550ms ease-in-out }
+.glass .glow { stroke: #b5ecff; stroke-width: 36; opacity: 0.3 }
 .glass .frame { stroke: #7d8fc9; stroke-width: 17 }
 .glass .pane { stroke: #c9f1ff; stroke-width: 12 }
 .glass .glints {
@@ -34,6 +34,7 @@
   border: 2px dashed var(--edge);
   border-radius: 14px;
   color: var(--muted-foreground);
+  opacity: 1;
   font-size: 0.85rem;
   line-height: 1.2;
   text-align: center;

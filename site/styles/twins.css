@@ -26,3 +26,7 @@
 }
 @keyframes bump { 35% { translate: calc(0.24 * var(--dx)) calc(0.24 * var(--dy)) } }
 @keyframes wobble { 20% { rotate: -13deg } 50% { rotate: 9deg } 75% { rotate: -4deg } }
+
+.stage .playroom { touch-action: none; box-shadow: 0 10px 30px rgb(70 40 20 / 0.25) }
+.aiming { cursor: pointer }
+.preview { opacity: 0.38 }
