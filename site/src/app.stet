@@ -1,4 +1,5 @@
 import site
+import widgets/toasts
 import ./commentary { Commentary }
 import ./game
 import ./keys
@@ -10,12 +11,13 @@ const config = site.Config { base: "./" }
 
 view Page() {
   <div class="page" on.keydown={keys.press(event)}>
-    <title>"{game.level.title} · The Pretend Mirror"</title>
+    <title>"{game.current.title()} · The Pretend Mirror"</title>
     <Masthead/>
     <main class="table">
       <Heading/>
       <div class="scene"><Stage/><Commentary/></div>
       <Panel/>
     </main>
+    <toasts.ToastList/>
   </div>
 }

@@ -1,5 +1,6 @@
 // What's shown once both twins are upright on their mats.
 import icons { Icon }
+import ./address
 import ./furniture { Star }
 import ./game
 import ./masthead
@@ -10,7 +11,7 @@ import ./geometry { Square }
 
 pub view Applause() {
   moves = game.routine.moves.size
-  par = game.level.par
+  par = game.current.par
   stars = scores.stars(moves, par)
 
   <section class="applause" aria-label="Finished">
@@ -22,20 +23,34 @@ pub view Applause() {
       } else {
         "{moves} moves, {moves - par} over par."
       }
-      if progress.best(game.level) is some(best) and best < moves { " Your best is {best}." }
+      if game.current.level() is some(level)
+          and progress.best(level) is some(best)
+          and best < moves {
+        " Your best is {best}."
+      }
     </p>
     <div class="row">
       <button on.click={game.show_par()}><Icon name={icons.play}/>"Watch par"</button>
-      if game.level.next() is some(next) {
-        <button class="primary" autofocus on.click={game.go_to(next)}>
-          "Next room"
-          <Icon name={icons.arrow_right}/>
-        </button>
-      } else {
-        <button class="primary" autofocus on.click={masthead.show_rooms()}>"Choose a room"</button>
-      }
+      <Onward/>
     </div>
   </section>
+}
+
+view Onward() {
+  match game.current.origin {
+    :listed(level) if level.next() is some(next) => {
+      <button class="primary" autofocus on.click={address.go_to_level(next)}>
+        "Next room"
+        <Icon name={icons.arrow_right}/>
+      </button>
+    }
+    :surprise => <button class="primary" autofocus on.click={address.go_to_surprise()}>
+      "Another surprise"
+    </button>
+    else => <button class="primary" autofocus on.click={masthead.show_rooms()}>
+      "Choose a room"
+    </button>
+  }
 }
 
 table cheer(stars: Int) -> Str {

@@ -1,14 +1,16 @@
 // The game that's being played.
 import router
 import extra/undo
+import ./address
 import ./attempt { Attempt }
-import ./levels { Level }
+import ./levels
 import ./position { Move }
 import ./progress
+import ./puzzle
 import ./routine { Routine }
 import ./solver
 
-pub var level = levels.all[0]
+pub var current = puzzle.of_level(levels.all[0])
 var own = Routine(levels.all[0].room)
 
 // While the twins show off the par routine, it's drawn in place of the player's own.
@@ -47,15 +49,11 @@ pub live suggestion: Move? = if @latest is :hinted(some(moves)) { moves.first() 
 task follow_address {
   restart on router.url
 
-  @level = levels.find(router.query("room") else "")
-    else return router.replace("?room={progress.first_unfinished().id}")
-
-  @own = Routine(@level.room)
+  @current = address.named_puzzle() else return address.fall_back()
+  @own = Routine(@current.room)
   @history.clear()
   end_show()
 }
-
-pub fn go_to(level: Level) { router.push("?room={level.id}") }
 
 pub fn make(move: Move) {
   if not @takes_moves { return }
@@ -63,7 +61,9 @@ pub fn make(move: Move) {
   is_made = @own.perform(move)
   if is_made { @history.record(before) }
   report(event_for(before, move, is_made))
-  if @own.is_finished() { progress.record(@level, @own.moves.size) }
+  if @own.is_finished() and @current.level() is some(level) {
+    progress.record(level, @own.moves.size)
+  }
 }
 
 fn event_for(before: Routine, move: Move, is_made: Bool) -> Event {

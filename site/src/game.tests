@@ -103,3 +103,11 @@ test "the show stops when it's told to, or when the room changes" {
   wait(2s)
   expect text_of(tab, "h2") == "First Steps" and drawn_twins(tab) == "0,1 feet / 4,1 feet"
 }
+
+test "a hint says when there's no way to finish" {
+  tab = open_tab("/?room=second-thoughts")
+  play(tab, "URRM")
+  tab.click("Hint")
+  expect text_of(tab, ".commentary") == "There's no way to finish from here. Undo, or restart."
+  expect tab.count(css(".suggested")) == 0
+}

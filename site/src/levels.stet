@@ -8,7 +8,7 @@ pub table Act | title: Str {
 }
 
 // The id names a level in links and in saved scores, so it mustn't change.
-pub data Level { key id: Text, act: Act, title: Text, tip: Text, par: Int, room: Room }
+pub data Level { key id: Text, act: Act, title: Text, tip: Text, par: Size, room: Room }
 
 pub fn find(id: Str) -> Level? { all.first_where(level => level.id == id) }
 

@@ -1,6 +1,7 @@
 // What's beside the playroom: how things stand, and the buttons.
 import icons { Icon }
 import ./acrobat { Portrait, Who }
+import ./address
 import ./attempt { resting_on }
 import ./finish { Applause }
 import ./game
@@ -11,14 +12,14 @@ import ./position { Move, Pose }
 pub view Heading() {
   <header class="heading">
     <hgroup>
-      <p>"{game.level.act.title} · Room {game.level.number()}"</p>
-      <h2>{game.level.title}</h2>
+      <p>{game.current.series()}</p>
+      <h2>{game.current.title()}</h2>
     </hgroup>
     <dl class="score">
       <div><dt>"Moves"</dt><dd id="moves">{game.routine.moves.size}</dd></div>
-      <div><dt>"Par"</dt><dd id="par">{game.level.par}</dd></div>
+      <div><dt>"Par"</dt><dd id="par">{game.current.par}</dd></div>
     </dl>
-    <p class="tip">{game.level.tip}</p>
+    <p class="tip">{game.current.tip()}</p>
   </header>
 }
 
@@ -53,6 +54,9 @@ view Tools() {
     <button disabled={game.routine.is_finished()} on.click={game.ask_for_hint()}>
       <Icon name={icons.lightbulb}/>"Hint"
     </button>
+    if game.current.level() is none {
+      <button on.click={address.copy_link()}><Icon name={icons.link}/>"Copy link"</button>
+    }
   </div>
 }
 

@@ -31,6 +31,12 @@ pub table Tile | letter: Str | label: Str      | role: Role {
 pub type Plan { pub readonly width: Side, pub readonly height: Side, tiles: List<Tile> }
   claim @tiles.size == @width * @height
 
+pub fn of_tiles(width: Side, height: Side, take tiles: List<Tile>) -> Plan {
+  require tiles.size == width * height
+
+  Plan { width, height, tiles }
+}
+
 // This is none beyond the walls.
 pub fn Plan.tile(self, square: Square) -> Tile? {
   claim (result is not none) == (0 <= square.x < @width and 0 <= square.y < @height)

@@ -1,6 +1,7 @@
 // The dialog in which a room is chosen.
 import icons { Icon }
 import widgets/dialog
+import ./address
 import ./finish { Stars }
 import ./game
 import ./levels { Act, Level }
@@ -15,6 +16,14 @@ pub view RoomsMenu(on.close) {
     <header>
       <h2>"Rooms"</h2>
       <p id="star-total">"{earned} of {levels.all.size * scores.most_stars} stars"</p>
+      <button
+        on.click={
+          address.go_to_surprise()
+          on.close()
+        }
+      >
+        <Icon name={icons.dices}/>"Surprise me"
+      </button>
       <button class="ghost icon" aria-label="Close" on.click={on.close()}>
         <Icon name={icons.x}/>
       </button>
@@ -26,7 +35,7 @@ pub view RoomsMenu(on.close) {
           <Door
             level={level}
             on.open={
-              game.go_to(level)
+              address.go_to_level(level)
               on.close()
             }
           />
@@ -37,7 +46,7 @@ pub view RoomsMenu(on.close) {
 }
 
 view Door(level: Level, on.open) {
-  is_current = level.id == game.level.id
+  is_current = game.current.level()?.id == level.id
 
   <button
     class="plain door"

@@ -4,16 +4,16 @@ import json { Json }
 pub const most_stars = 3
 
 // A finish within this many moves earns two stars.
-pub fn two_star_limit(par: Int) -> Int { par + max(par / 2, 3) }
+pub fn two_star_limit(par: Size) -> Int { par + max(par / 2, 3) }
 
-pub fn stars(moves: Int, par: Int) -> Int {
+pub fn stars(moves: Int, par: Size) -> Int {
   claim 1 <= result <= most_stars
   claim (result == most_stars) == (moves <= par)
 
   if moves <= par { 3 } else if moves <= two_star_limit(par) { 2 } else { 1 }
 }
 
-pub proof fn fewer_moves_never_lose_a_star(fewer: Int, more: Int, par: Int) {
+pub proof fn fewer_moves_never_lose_a_star(fewer: Int, more: Int, par: Size) {
   require fewer <= more
   claim stars(fewer, par) >= stars(more, par)
 }

@@ -4,7 +4,7 @@
 dialog.booklet { display: block; width: min(58rem, 100vw - 1rem); max-width: none; background: var(--paper) }
 dialog.help { width: min(42rem, 100vw - 1rem) }
 dialog.booklet > * { margin-block: 0 0.5rem }
-.booklet > header { display: flex; align-items: center; gap: 0.75rem }
+.booklet > header { display: flex; flex-wrap: wrap; align-items: center; gap: 0.25rem 0.6rem }
 .booklet > header h2 { flex: 1; font-size: 1.6rem }
 dialog.booklet > h3 { margin-top: 1.1rem; font: 700 1.15rem var(--font-heading) }
 

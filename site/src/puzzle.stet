@@ -1,0 +1,46 @@
+// A puzzle is a room that's known to have a finish, with its par and where it came from.
+import ./levels { Level }
+import ./room { Room }
+import ./solver
+
+pub type Origin = listed(Level) | surprise | homemade
+
+pub type Puzzle { pub readonly origin: Origin, pub readonly room: Room, pub readonly par: Size }
+
+pub fn of_level(level: Level) -> Puzzle {
+  Puzzle { origin: :listed(level), room: level.room, par: level.par }
+}
+
+// Reads the plan in a link. Its par is worked out afresh, since anyone can write a link.
+pub fn of_code(code: Str, is_surprise: Bool) -> Puzzle? {
+  found = try room.from_code(code)
+  moves = try solver.par_routine(found)
+  Puzzle { origin: if is_surprise { :surprise } else { :homemade }, room: found, par: moves.size }
+}
+
+pub fn Puzzle.level(self) -> Level? {
+  if @origin is :listed(level) { level } else { none }
+}
+
+pub fn Puzzle.series(self) -> Text {
+  match @origin {
+    :listed(level) => "{level.act.title} · Room {level.number()}"
+    :surprise | :homemade => "Bonus room"
+  }
+}
+
+pub fn Puzzle.title(self) -> Text {
+  match @origin {
+    :listed(level) => level.title
+    :surprise => "Surprise!"
+    :homemade => "Homemade"
+  }
+}
+
+pub fn Puzzle.tip(self) -> Text {
+  match @origin {
+    :listed(level) => level.tip
+    :surprise => "The toys fell where they fell. Matching par takes at least one new mirror."
+    :homemade => "Somebody arranged this room by hand. Get both twins upright on their own mats."
+  }
+}

@@ -1,0 +1,27 @@
+// Makes up new rooms, by scattering furniture until the result is worth playing.
+import random
+import ./plan { Tile }
+import ./room { Room }
+import ./solver
+
+const width = 6
+const height = 5
+const furniture_count = 8
+
+pub fn room_from(seed: u32) -> Room {
+  var rng = random.new(seed)
+  kinds = Tile.all.filter(tile => tile.role == :furniture)
+  loop {
+    var tiles = Tile.all.filter(tile => tile.role == :mark)
+    for _ in 0..furniture_count { tiles.push(kinds[rng.below(kinds.size)]) }
+    tiles.grow_by(width * height - tiles.size, :floor)
+    rng.shuffle(edit tiles)
+    scattered = Room(plan.of_tiles(width, height, tiles)) catch _ { continue }
+    if is_worth_playing(scattered) { return scattered }
+  }
+}
+
+fn is_worth_playing(room: Room) -> Bool {
+  moves = solver.par_routine(room) else return false
+  7 <= moves.size <= 13 and moves.has(:declare)
+}
