@@ -6,5 +6,6 @@
 @import "./styles/mirror.css";
 @import "./styles/finish.css";
 @import "./styles/dialogs.css";
+@import "./styles/builder.css";
 
 @palette { color: #6d45c9; gray: warm }

@@ -9,6 +9,8 @@ import ./puzzle { Puzzle }
 import ./room { Room }
 import ./surprise
 
+pub live is_building = router.query("build") is not none
+
 // This is none if the address names no puzzle.
 pub fn named_puzzle() -> Puzzle? {
   if router.query("plan") is some(code) {
@@ -28,10 +30,15 @@ pub fn fall_back() {
 
 pub fn go_to_level(level: Level) { router.push("?room={level.id}") }
 
+pub fn go_to_builder() {
+  if not @is_building { router.push("?build=room") }
+}
+
 // The plan never comes last, since chat apps drop the dots from the end of a link.
+pub fn go_to_homemade(made: Room) { router.push("?plan={made.plan.code()}&from=home") }
+
 pub fn go_to_surprise() {
-  made = surprise.room_from(u32(Random.below(1_000_000_000)))
-  router.push("?plan={made.plan.code()}&from=surprise")
+  router.push("?plan={surprise.any_room().plan.code()}&from=surprise")
 }
 
 pub action copy_link() {

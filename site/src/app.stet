@@ -1,5 +1,7 @@
 import site
 import widgets/toasts
+import ./address
+import ./builder { Builder }
 import ./commentary { Commentary }
 import ./game
 import ./keys
@@ -10,14 +12,18 @@ import ./stage { Stage }
 const config = site.Config { base: "./" }
 
 view Page() {
-  <div class="page" on.keydown={keys.press(event)}>
-    <title>"{game.current.title()} · The Pretend Mirror"</title>
+  <div class="page" on.keydown={if not address.is_building { keys.press(event) }}>
     <Masthead/>
-    <main class="table">
-      <Heading/>
-      <div class="scene"><Stage/><Commentary/></div>
-      <Panel/>
-    </main>
+    if address.is_building { <Builder/> } else { <Game/> }
     <toasts.ToastList/>
   </div>
+}
+
+view Game() {
+  <title>"{game.current.title()} · The Pretend Mirror"</title>
+  <main class="table">
+    <Heading/>
+    <div class="scene"><Stage/><Commentary/></div>
+    <Panel/>
+  </main>
 }

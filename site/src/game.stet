@@ -49,10 +49,15 @@ pub live suggestion: Move? = if @latest is :hinted(some(moves)) { moves.first() 
 task follow_address {
   restart on router.url
 
-  @current = address.named_puzzle() else return address.fall_back()
-  @own = Routine(@current.room)
-  @history.clear()
   end_show()
+  if address.is_building { return }
+  named = address.named_puzzle() else return address.fall_back()
+
+  // Someone who only looked in at the workshop finds the twins where they were.
+  if named == @current { return }
+  @own = Routine(named.room)
+  @current = named
+  @history.clear()
 }
 
 pub fn make(move: Move) {

@@ -1,5 +1,6 @@
 // The top of the page, and the dialogs that it opens.
 import icons { Icon }
+import ./address
 import ./help { Help }
 import ./rooms_menu { RoomsMenu }
 
@@ -15,6 +16,9 @@ pub view Masthead() {
     <nav>
       <button class="ghost" aria-label="Rooms" on.click={show_rooms()}>
         <Icon name={icons.layout_grid}/><span>"Rooms"</span>
+      </button>
+      <button class="ghost" aria-label="Build a room" on.click={address.go_to_builder()}>
+        <Icon name={icons.hammer}/><span>"Build a room"</span>
       </button>
       <button class="ghost" aria-label="How to play" on.click={@shown = :help}>
         <Icon name={icons.circle_question_mark}/><span>"How to play"</span>

@@ -54,6 +54,27 @@ pub fn Plan.squares(self) -> List<Square> {
   List.filled_by(@tiles.size, i => Square { x: i % @width, y: i / @width })
 }
 
+// Each mark belongs in one place, so putting it down takes it from where it was.
+pub fn Plan.put(edit self, square: Square, tile: Tile) {
+  require @tile(square) is not none
+  claim @tile(square) == some(tile)
+
+  if tile.role == :mark {
+    @tiles = @tiles.map(other => if other == tile { Tile.floor } else { other })
+  }
+
+  @tiles[square.y * @width + square.x] = tile
+}
+
+// The right and bottom walls move, and whatever ends up beyond them is lost.
+pub fn Plan.resized(self, width: Side, height: Side) -> Plan {
+  tiles = List.filled_by(width * height, i => {
+    @tile(Square { x: i % width, y: i / width }) else Tile.floor
+  })
+
+  Plan { width, height, tiles }
+}
+
 // Reads rows of tiles' letters, with a line break or a dash between rows.
 pub fn parse(text: Str) -> Plan? {
   rows = text.replace("-", "\n").lines()

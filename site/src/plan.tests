@@ -32,3 +32,16 @@ test "any plan reads back from its code" (width: Side, height: Side, some_tiles:
 }
 
 test "no text makes the reader panic" (text: Text) { _ = parse(text) }
+
+test "putting down a mark moves it, and putting down furniture adds more" {
+  var plan = parse("N.A-t..-n.a") else panic("no plan")
+  plan.put(Square { x: 1, y: 0 }, :nora)
+  plan.put(Square { x: 2, y: 1 }, :teddy)
+  expect plan.code() == ".NA-t.t-n.a"
+}
+
+test "resizing keeps the top left corner" {
+  plan = parse("N.At-t..s-n.ad") else panic("no plan")
+  expect plan.resized(3, 4).code() == "N.A-t..-n.a-..."
+  expect plan.resized(5, 3).code() == "N.At.-t..s.-n.ad."
+}

@@ -46,7 +46,7 @@ pub view RoomsMenu(on.close) {
 }
 
 view Door(level: Level, on.open) {
-  is_current = game.current.level()?.id == level.id
+  is_current = not address.is_building and game.current.level()?.id == level.id
 
   <button
     class="plain door"

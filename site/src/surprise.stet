@@ -8,7 +8,9 @@ const width = 6
 const height = 5
 const furniture_count = 8
 
-pub fn room_from(seed: u32) -> Room {
+pub fn any_room() -> Room { room_from(u32(Random.below(1_000_000_000))) }
+
+fn room_from(seed: u32) -> Room {
   var rng = random.new(seed)
   kinds = Tile.all.filter(tile => tile.role == :furniture)
   loop {

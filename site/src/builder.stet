@@ -1,0 +1,155 @@
+// The screen on which someone builds a room of their own.
+import icons { Icon }
+import ./acrobat { Acrobat }
+import ./address
+import ./draft { Verdict }
+import ./furniture { Piece }
+import ./geometry { Square }
+import ./glass { Glass, OnFloor }
+import ./plan { Side, Tile, longest_side, shortest_side }
+import ./scenery { Playroom, Starters, onto }
+import ./surprise
+
+var brush = Tile.sofa
+
+pub view Builder() {
+  <title>"Build a room · The Pretend Mirror"</title>
+  <main class="table builder">
+    <header class="heading">
+      <hgroup><p>"Workshop"</p><h2>"Build a room"</h2></hgroup>
+      <p class="tip">
+        "Pick something up, and put it on a square. Then play the room, and send its link to a friend."
+      </p>
+    </header>
+    <div class="scene">
+      <Floor/>
+      <p class="commentary" role="status">{explain(draft.verdict)}</p>
+    </div>
+    <div class="panel"><Toybox/><Sizes/><Actions/></div>
+  </main>
+}
+
+fn explain(verdict: Verdict) -> Text {
+  match verdict {
+    :flawed(:missing(mark)) => "{mark.label} needs a square."
+    :flawed(:repeated(mark)) => "{mark.label} is on more than one square."
+    :flawed(:not_lined_up) => "The twins have to start on the same row, column or diagonal."
+    :impossible => "There's no way to finish this room yet. Try moving something."
+    :playable(par, 0) => "Par is {par}, with no new mirror."
+    :playable(par, mirrors) =>
+      "Par is {par}, with {mirrors.with_noun("new mirror", "new mirrors")}."
+  }
+}
+
+view Floor() {
+  <Playroom plan={draft.current} role="group" aria-label="The floor">
+    if draft.checked_room is some(room) {
+      <OnFloor plan={room.plan}><Glass mirror={room.first_mirror} plan={room.plan}/></OnFloor>
+    }
+    <Starters plan={draft.current}/>
+    for square in draft.current.squares() key (square.x, square.y) { <Spot square={square}/> }
+  </Playroom>
+}
+
+view Spot(square: Square) {
+  tile = draft.current.tile(square) else return
+
+  <rect
+    class="spot"
+    id="spot-{square.x}-{square.y}"
+    role="button"
+    tabindex="0"
+    aria-label="Column {square.x + 1}, row {square.y + 1}: {tile.label}"
+    transform={onto(square)}
+    x="-48"
+    y="-48"
+    width="96"
+    height="96"
+    rx="10"
+    on.click={draft.put(square, @brush)}
+    on.keydown.enter={draft.put(square, @brush)}
+    on.keydown.space.prevent={draft.put(square, @brush)}
+  />
+}
+
+view Toybox() {
+  <div class="toybox" role="group" aria-label="What to put down">
+    for tile in Tile.all {
+      <button
+        class="plain"
+        aria-label={tile.label}
+        aria-pressed={tile == @brush}
+        on.click={@brush = tile}
+      >
+        <svg viewBox="-54 -54 108 108" aria-hidden="true">
+          match tile {
+            :floor => <path class="inked eraser" d="M-22 -22l44 44M22 -22l-44 44"/>
+            :nora => <Acrobat who={:nora} pose={:feet}/>
+            :aron => <Acrobat who={:aron} pose={:feet}/>
+            else => <Piece tile={tile}/>
+          }
+        </svg>
+      </button>
+    }
+    <p>"In hand: "<strong>{@brush.label}</strong></p>
+  </div>
+}
+
+view Sizes() {
+  <div class="sizes">
+    <Stepper
+      side={draft.current.width}
+      label="wide"
+      less="Narrower"
+      more="Wider"
+      on.resize={draft.resize(value, draft.current.height)}
+    />
+    <Stepper
+      side={draft.current.height}
+      label="deep"
+      less="Shallower"
+      more="Deeper"
+      on.resize={draft.resize(draft.current.width, value)}
+    />
+  </div>
+}
+
+view Stepper(side: Side, label: Str, less: Str, more: Str, on.resize: Side) {
+  <div>
+    <button
+      class="ghost icon"
+      aria-label={less}
+      disabled={side == shortest_side}
+      on.click={on.resize(side - 1)}
+    >
+      <Icon name={icons.minus}/>
+    </button>
+    <span>"{side} {label}"</span>
+    <button
+      class="ghost icon"
+      aria-label={more}
+      disabled={side == longest_side}
+      on.click={on.resize(side + 1)}
+    >
+      <Icon name={icons.plus}/>
+    </button>
+  </div>
+}
+
+view Actions() {
+  <div class="tools">
+    <button disabled={not draft.history.can_undo()} on.click={draft.take_back()}>
+      <Icon name={icons.undo_2}/>"Undo"
+    </button>
+    <button on.click={draft.change_to(surprise.any_room().plan)}>
+      <Icon name={icons.dices}/>"Jumble"
+    </button>
+  </div>
+  <button
+    class="primary"
+    disabled={draft.verdict is not :playable(_, _)}
+    on.click={if draft.checked_room is some(room) { address.go_to_homemade(room) }}
+  >
+    <Icon name={icons.play}/>"Play this room"
+  </button>
+}

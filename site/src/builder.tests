@@ -1,0 +1,85 @@
+import test_tabs { BrowserTab, css, open_tab }
+import ./helpers { drawn_twins, play, text_of }
+
+with test_tabs
+
+fn place(tab: BrowserTab, label: Str, x: Int, y: Int) {
+  tab.click(label)
+  tab.click(css("#spot-{x}-{y}"))
+}
+
+test "a room is built, given its par, played, and found again by Back" {
+  tab = open_tab("/")
+  tab.click("Build a room")
+  place(tab, "Nora's mat", 1, 4)
+  place(tab, "Aron's mat", 3, 4)
+  expect text_of(tab, ".commentary") == "Par is 3, with no new mirror."
+  tab.click("Play this room")
+  expect drawn_twins(tab) == "1,1 feet / 3,1 feet" and text_of(tab, "#par") == "3"
+  tab.back()
+  tab.reload()
+  expect tab.is_visible("Column 2, row 5: Nora's mat")
+    and tab.count(css(".playroom .piece-nora_mat")) == 1
+}
+
+test "the par of a room that needs mirrors says how many" {
+  tab = open_tab("/?build=room")
+  tab.store(:local, "pretend-mirror-draft", `"....p-.hN.A-.ss.a-....n-kd..."`)
+  expect text_of(tab, ".commentary") == "Par is 9, with 2 new mirrors."
+}
+
+test "a room that can't be played says why" {
+  tab = open_tab("/?build=room")
+  place(tab, "Aron", 3, 2)
+  expect tab.is_visible("The twins have to start on the same row, column or diagonal.")
+  expect tab.is_disabled("Play this room")
+  tab.click("Undo")
+  expect not tab.is_disabled("Play this room")
+  place(tab, "Sofa", 0, 3)
+  place(tab, "Sofa", 1, 4)
+  expect tab.is_visible("There's no way to finish this room yet. Try moving something.")
+  expect tab.is_disabled("Play this room")
+  place(tab, "Bare floor", 1, 1)
+  expect tab.is_visible("Nora needs a square.")
+}
+
+test "the same furniture put down twice is taken away, by the keyboard too" {
+  tab = open_tab("/?build=room")
+  place(tab, "Drum", 2, 2)
+  expect tab.is_visible("Column 3, row 3: Bare floor")
+  tab.press_in(css("#spot-2-2"), "enter")
+  expect tab.is_visible("Column 3, row 3: Drum")
+}
+
+test "the walls move between 3 and 7 squares apart, and Undo brings back what they cut off" {
+  tab = open_tab("/?build=room")
+  for label in ["Narrower", "Narrower", "Deeper", "Deeper"] { tab.click(label) }
+  expect tab.count(css(".floor")) == 21 and text_of(tab, ".sizes span") == "3 wide | 7 deep"
+  expect tab.is_disabled("Narrower") and tab.is_disabled("Deeper")
+  expect tab.is_visible("Aron needs a square.")
+  for _ in 0..4 { tab.click("Undo") }
+  expect tab.is_visible("Column 5, row 5: Aron's mat") and tab.is_disabled("Undo")
+}
+
+test "Jumble makes a room that can be played" {
+  tab = open_tab("/?build=room")
+  tab.click("Jumble")
+  expect tab.count(css(".floor")) == 30 and not tab.is_disabled("Play this room")
+}
+
+test "Undo can't erase what another tab has built" {
+  (first, second) = (open_tab("/?build=room"), open_tab("/?build=room"))
+  place(first, "Sofa", 2, 0)
+  place(second, "Blocks", 2, 4)
+  expect first.is_visible("Column 3, row 5: Blocks") and second.is_visible("Column 3, row 1: Sofa")
+  expect first.is_disabled("Undo")
+}
+
+test "a game waits during a visit to the workshop, where its keys do nothing" {
+  tab = open_tab("/")
+  play(tab, "R")
+  tab.click("Build a room")
+  play(tab, "DD")
+  tab.back()
+  expect drawn_twins(tab) == "1,1 hands / 3,1 hands" and text_of(tab, "#moves") == "1"
+}

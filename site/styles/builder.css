@@ -1,0 +1,26 @@
+/* The workshop. */
+.spot { fill: transparent; outline: none; cursor: pointer }
+.spot:hover, .spot:focus-visible { stroke: var(--magic); stroke-width: 4 }
+
+.toybox { display: grid; grid-template-columns: repeat(5, 1fr); gap: 0.35rem }
+.toybox button { padding: 0.15rem; border: 3px solid transparent; border-radius: var(--radius); background: #f8e6c0 }
+.toybox button[aria-pressed="true"] { border-color: var(--primary); background: #fff }
+.toybox svg { display: block; width: 100%; height: auto }
+.toybox p { grid-column: 1 / -1; text-align: center }
+.eraser { stroke-width: 9 }
+
+.sizes { display: grid; grid-template-columns: 1fr 1fr; gap: 0.4rem }
+.sizes div {
+  display: flex;
+  align-items: center;
+  justify-content: space-between;
+  border: 1px solid var(--edge);
+  border-radius: var(--radius);
+  background: var(--sheet);
+}
+
+.panel > button { min-height: 2.8rem }
+
+@media (max-width: 50rem) {
+  .toybox { grid-template-columns: repeat(7, 1fr); gap: 0.2rem }
+}
