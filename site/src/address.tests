@@ -1,10 +1,10 @@
-import test_tabs { css, open_tab }
-import ./helpers { drawn_twins, play, text_of }
+import test_tabs { css }
+import ./helpers { drawn_twins, open_quietly, play, text_of }
 
 with test_tabs
 
 test "a room in a link is played with its own par, and earns no listed room's stars" {
-  tab = open_tab("/?plan=N.A-...-n.a&from=home")
+  tab = open_quietly("/?plan=N.A-...-n.a&from=home")
   expect text_of(tab, "h2") == "Homemade" and text_of(tab, "#par") == "6"
   play(tab, "DDUDUD")
   expect text_of(tab, ".applause p") == "6 moves, right on par."
@@ -13,24 +13,24 @@ test "a room in a link is played with its own par, and earns no listed room's st
 }
 
 test "a link that's damaged, or whose room has no finish, says so and opens a listed room" {
-  tab = open_tab("/?plan={each("", "N.A-..", "N.A-sss-n.a", "N..-..A-n.a", "NNA-...-n.a")}")
+  tab = open_quietly("/?plan={each("", "N.A-..", "N.A-sss-n.a", "N..-..A-n.a", "NNA-...-n.a")}")
   expect tab.is_visible("That link doesn't hold a room that can be finished.")
   expect text_of(tab, "h2") == "First Steps"
 }
 
 test "a surprise room's link opens the same room for a friend" {
-  tab = open_tab("/")
+  tab = open_quietly("/")
   tab.click("Rooms")
   tab.click("Surprise me")
   tab.click("Copy link")
   (_, query) = (tab.copied() else "").cut('?')
-  friend = open_tab("/?{query else ""}", browser: "phone")
+  friend = open_quietly("/?{query else ""}", browser: "phone")
   expect text_of(friend, "h2") == "Surprise!" and drawn_twins(friend) == drawn_twins(tab)
   expect text_of(friend, "#par") == text_of(tab, "#par")
 }
 
 test "a finished surprise leads to another" {
-  tab = open_tab("/?plan=N.A-...-...-n.a&from=surprise")
+  tab = open_quietly("/?plan=N.A-...-...-n.a&from=surprise")
   play(tab, "DDD")
   tab.click("Another surprise")
   expect tab.count(css(".floor")) == 30 and text_of(tab, "#moves") == "0"

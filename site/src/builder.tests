@@ -1,5 +1,5 @@
-import test_tabs { BrowserTab, css, open_tab }
-import ./helpers { drawn_twins, play, text_of }
+import test_tabs { BrowserTab, css }
+import ./helpers { drawn_twins, open_quietly, play, text_of }
 
 with test_tabs
 
@@ -9,7 +9,7 @@ fn place(tab: BrowserTab, label: Str, x: Int, y: Int) {
 }
 
 test "a room is built, given its par, played, and found again by Back" {
-  tab = open_tab("/")
+  tab = open_quietly("/")
   tab.click("Build a room")
   place(tab, "Nora's mat", 1, 4)
   place(tab, "Aron's mat", 3, 4)
@@ -23,13 +23,13 @@ test "a room is built, given its par, played, and found again by Back" {
 }
 
 test "the par of a room that needs mirrors says how many" {
-  tab = open_tab("/?build=room")
+  tab = open_quietly("/?build=room")
   tab.store(:local, "pretend-mirror-draft", `"....p-.hN.A-.ss.a-....n-kd..."`)
   expect text_of(tab, ".commentary") == "Par is 9, with 2 new mirrors."
 }
 
 test "a room that can't be played says why" {
-  tab = open_tab("/?build=room")
+  tab = open_quietly("/?build=room")
   place(tab, "Aron", 3, 2)
   expect tab.is_visible("The twins have to start on the same row, column or diagonal.")
   expect tab.is_disabled("Play this room")
@@ -44,7 +44,7 @@ test "a room that can't be played says why" {
 }
 
 test "the same furniture put down twice is taken away, by the keyboard too" {
-  tab = open_tab("/?build=room")
+  tab = open_quietly("/?build=room")
   place(tab, "Drum", 2, 2)
   expect tab.is_visible("Column 3, row 3: Bare floor")
   tab.press_in(css("#spot-2-2"), "enter")
@@ -52,7 +52,7 @@ test "the same furniture put down twice is taken away, by the keyboard too" {
 }
 
 test "the walls move between 3 and 7 squares apart, and Undo brings back what they cut off" {
-  tab = open_tab("/?build=room")
+  tab = open_quietly("/?build=room")
   for label in ["Narrower", "Narrower", "Deeper", "Deeper"] { tab.click(label) }
   expect tab.count(css(".floor")) == 21 and text_of(tab, ".sizes span") == "3 wide | 7 deep"
   expect tab.is_disabled("Narrower") and tab.is_disabled("Deeper")
@@ -62,13 +62,13 @@ test "the walls move between 3 and 7 squares apart, and Undo brings back what th
 }
 
 test "Jumble makes a room that can be played" {
-  tab = open_tab("/?build=room")
+  tab = open_quietly("/?build=room")
   tab.click("Jumble")
   expect tab.count(css(".floor")) == 30 and not tab.is_disabled("Play this room")
 }
 
 test "Undo can't erase what another tab has built" {
-  (first, second) = (open_tab("/?build=room"), open_tab("/?build=room"))
+  (first, second) = (open_quietly("/?build=room"), open_quietly("/?build=room"))
   place(first, "Sofa", 2, 0)
   place(second, "Blocks", 2, 4)
   expect first.is_visible("Column 3, row 5: Blocks") and second.is_visible("Column 3, row 1: Sofa")
@@ -76,7 +76,7 @@ test "Undo can't erase what another tab has built" {
 }
 
 test "a game waits during a visit to the workshop, where its keys do nothing" {
-  tab = open_tab("/")
+  tab = open_quietly("/")
   play(tab, "R")
   tab.click("Build a room")
   play(tab, "DD")

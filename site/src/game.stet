@@ -9,6 +9,7 @@ import ./progress
 import ./puzzle
 import ./routine { Routine }
 import ./solver
+import ./sounds
 
 pub var current = puzzle.of_level(levels.all[0])
 var own = Routine(levels.all[0].room)
@@ -40,6 +41,12 @@ pub var latest = Event.opened
 pub var beat = 0
 
 fn report(take event: Event) {
+  if event is :tried(attempt) {
+    sounds.tumble(attempt)
+    if attempt.after.is_finish(@own.room) { sounds.fanfare() }
+  }
+
+  if event is :declared { sounds.shimmer() }
   @latest = event
   @beat += 1
 }

@@ -1,10 +1,10 @@
-import test_tabs { css, open_tab, wait }
-import ./helpers { drawn_twins, play, text_of }
+import test_tabs { css, wait }
+import ./helpers { drawn_twins, open_quietly, play, text_of }
 
 with test_tabs
 
 test "Undo takes back a mirror or a somersault, and Redo makes it again" {
-  tab = open_tab("/?room=lets-pretend")
+  tab = open_quietly("/?room=lets-pretend")
   expect tab.is_disabled("Undo") and tab.is_disabled("Redo") and tab.is_disabled("Restart")
   play(tab, "LULM")
   tab.click("Undo")
@@ -18,13 +18,13 @@ test "Undo takes back a mirror or a somersault, and Redo makes it again" {
 }
 
 test "a move that changed nothing leaves nothing to undo" {
-  tab = open_tab("/")
+  tab = open_quietly("/")
   play(tab, "LM")
   expect tab.is_disabled("Undo")
 }
 
 test "a restart can be undone, even if it was pressed twice" {
-  tab = open_tab("/")
+  tab = open_quietly("/")
   play(tab, "RD")
   tab.click("Restart")
   tab.press("r")
@@ -34,7 +34,7 @@ test "a restart can be undone, even if it was pressed twice" {
 }
 
 test "the keys go on working after the finish is undone" {
-  tab = open_tab("/")
+  tab = open_quietly("/")
   play(tab, "RDD")
   tab.press("ctrl+z")
   tab.press("w")
@@ -42,7 +42,7 @@ test "the keys go on working after the finish is undone" {
 }
 
 test "Undo doesn't reach back into the room before" {
-  tab = open_tab("/")
+  tab = open_quietly("/")
   play(tab, "RDD")
   tab.click("Next room")
   tab.press("z")
@@ -50,7 +50,7 @@ test "Undo doesn't reach back into the room before" {
 }
 
 test "a hint names the next move of a shortest finish, and goes once a move is made" {
-  tab = open_tab("/?room=lets-pretend")
+  tab = open_quietly("/?room=lets-pretend")
   tab.click("Hint")
   expect text_of(tab, ".commentary") == "Send Nora left. From here you can finish in 5 moves."
   expect tab.count(css(".suggested")) == 1 and tab.count(css(".way-left.suggested")) == 1
@@ -65,7 +65,7 @@ test "a hint names the next move of a shortest finish, and goes once a move is m
 test "following the hints finishes every room on par" {
   set_time_limit(120s)
   listed = levels.all[each(0..levels.all.size)]
-  tab = open_tab("/?room={listed.id}")
+  tab = open_quietly("/?room={listed.id}")
   for _ in 0..listed.par {
     tab.click("Hint")
     tab.click(css(".suggested"))
@@ -76,7 +76,7 @@ test "following the hints finishes every room on par" {
 }
 
 test "the par routine is shown without touching the player's own routine or score" {
-  tab = open_tab("/")
+  tab = open_quietly("/")
   play(tab, "RLRLRLRDD")
   tab.click("Watch par")
   expect drawn_twins(tab) == "0,1 feet / 4,1 feet"
@@ -90,7 +90,7 @@ test "the par routine is shown without touching the player's own routine or scor
 }
 
 test "the show stops when it's told to, or when the room changes" {
-  tab = open_tab("/")
+  tab = open_quietly("/")
   play(tab, "RDD")
   tab.click("Next room")
   play(tab, "DDUDUD")
@@ -105,7 +105,7 @@ test "the show stops when it's told to, or when the room changes" {
 }
 
 test "a hint says when there's no way to finish" {
-  tab = open_tab("/?room=second-thoughts")
+  tab = open_quietly("/?room=second-thoughts")
   play(tab, "URRM")
   tab.click("Hint")
   expect text_of(tab, ".commentary") == "There's no way to finish from here. Undo, or restart."

@@ -32,7 +32,7 @@ pub view Glass(mirror: Mirror, plan: Plan) {
     <path class="glow" d="M-600 0h1200"/>
     <path class="frame" d="M-600 0h1200"/>
     <path class="pane" d="M-600 0h1200"/>
-    <path class="glints" d="M-600 0h1200"/>
+    <path class="glints" d="M-750 0h1350"/>
   </Laid>
 }
 

@@ -1,5 +1,5 @@
-import test_tabs { BrowserTab, css, open_tab }
-import ./helpers { drawn_twins, play, text_of }
+import test_tabs { BrowserTab, css }
+import ./helpers { drawn_twins, open_quietly, play, text_of }
 
 with test_tabs
 
@@ -18,12 +18,12 @@ test "the first mirror is drawn halfway between the twins" {
     ("on-the-slant", "translate(150 150) rotate(135)"),
     ("narrow-door", "translate(100 300) rotate(45)"),
   )
-  tab = open_tab("/?room={id}")
+  tab = open_quietly("/?room={id}")
   expect placement(tab, ".glass") == expected and tab.count(css(".outline")) == 0
 }
 
 test "a mirror is offered when the twins line up, and declaring it changes the copying" {
-  tab = open_tab("/?room=lets-pretend")
+  tab = open_quietly("/?room=lets-pretend")
   play(tab, "LUL")
   expect drawn_twins(tab) == "2,0 feet / 2,1 back"
   expect placement(tab, ".outline") == "translate(200 50) rotate(0)"
@@ -39,7 +39,7 @@ test "a mirror is offered when the twins line up, and declaring it changes the c
 }
 
 test "asking for a mirror that isn't on offer says why, and costs nothing" {
-  tab = open_tab("/?room=lets-pretend")
+  tab = open_quietly("/?room=lets-pretend")
   play(tab, "M")
   expect text_of(tab, ".commentary") == "The mirror is already halfway between them."
   play(tab, "LUM")
@@ -49,7 +49,7 @@ test "asking for a mirror that isn't on offer says why, and costs nothing" {
 }
 
 test "a mirror of the same slant is offered as a slide" {
-  tab = open_tab("/?room=wallflower")
+  tab = open_quietly("/?room=wallflower")
   play(tab, "R")
   expect text_of(tab, ".declare > :not(svg)") == "Slide the mirror | It copies the same way"
   play(tab, "M")
@@ -57,7 +57,7 @@ test "a mirror of the same slant is offered as a slide" {
 }
 
 test "arrows of one color point the two ways that one button sends the twins" {
-  tab = open_tab("/?room=on-the-slant")
+  tab = open_quietly("/?room=on-the-slant")
   expect signpost(tab, "nora", "up").starts_with("rotate(0)")
   expect signpost(tab, "aron", "up").starts_with("rotate(90)")
   expect signpost(tab, "nora", "left").starts_with("rotate(270)")

@@ -1,4 +1,4 @@
-import test_tabs { BrowserTab, css }
+import test_tabs { BrowserTab, css, open_blank_tab }
 import ./position { Move }
 import ./room { Room }
 
@@ -40,3 +40,12 @@ fn drawn_twin(tab: BrowserTab, id: Str) -> Text {
 }
 
 pub fn text_of(tab: BrowserTab, selector: Str) -> Text { tab.texts(css(selector)).join(" | ") }
+
+// Opens the page with its sound off, since a test that plays any has to move to Chromium, which is
+// slow.
+pub fn open_quietly(address: Str, browser: Str = "laptop") -> BrowserTab {
+  tab = open_blank_tab(browser: browser)
+  tab.store(:local, "pretend-mirror-muted", "true")
+  tab.visit(address)
+  tab
+}

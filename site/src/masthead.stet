@@ -3,6 +3,7 @@ import icons { Icon }
 import ./address
 import ./help { Help }
 import ./rooms_menu { RoomsMenu }
+import ./sounds
 
 type Dialog = rooms | help
 
@@ -22,6 +23,14 @@ pub view Masthead() {
       </button>
       <button class="ghost" aria-label="How to play" on.click={@shown = :help}>
         <Icon name={icons.circle_question_mark}/><span>"How to play"</span>
+      </button>
+      <button
+        class="ghost icon"
+        aria-label="Sound"
+        aria-pressed={sounds.is_on}
+        on.click={sounds.toggle()}
+      >
+        if sounds.is_on { <Icon name={icons.volume_2}/> } else { <Icon name={icons.volume_x}/> }
       </button>
     </nav>
   </header>

@@ -1,10 +1,10 @@
-import test_tabs { css, open_tab }
-import ./helpers { play, text_of }
+import test_tabs { css }
+import ./helpers { open_quietly, play, text_of }
 
 with test_tabs
 
 test "the list of rooms shows each par, best and star" {
-  tab = open_tab("/")
+  tab = open_quietly("/")
   play(tab, "RLRLRLRDD")
   tab.click("Next room")
   play(tab, "DDUDUD")
@@ -16,7 +16,7 @@ test "the list of rooms shows each par, best and star" {
 }
 
 test "choosing a room opens it, and Back returns to the one before" {
-  tab = open_tab("/")
+  tab = open_quietly("/")
   tab.click("Rooms")
   tab.click(css("#door-drum-roll"))
   expect tab.count(css("dialog")) == 0 and text_of(tab, "h2") == "Drum Roll"
@@ -26,7 +26,7 @@ test "choosing a room opens it, and Back returns to the one before" {
 }
 
 test "the twins stay still while a dialog is open, and go on afterward" {
-  tab = open_tab("/")
+  tab = open_quietly("/")
   play(tab, "R")
   tab.click(each("Rooms", "How to play"))
   play(tab, "D")
@@ -37,7 +37,7 @@ test "the twins stay still while a dialog is open, and go on afterward" {
 }
 
 test "the help shows what each mirror does" {
-  tab = open_tab("/")
+  tab = open_quietly("/")
   tab.click("How to play")
   expect tab.texts(css("figcaption")) == [
     "This swaps left and right.",
@@ -48,7 +48,7 @@ test "the help shows what each mirror does" {
 }
 
 test "the last room ends by offering the list" {
-  tab = open_tab("/?room=grand-finale")
+  tab = open_quietly("/?room=grand-finale")
   play(tab, "DDLLMDLDDLMLDLMULUUMRU")
   tab.click("Choose a room")
   expect text_of(tab, "#door-grand-finale small") == "Par 22 · best 22"

@@ -1,5 +1,5 @@
-import test_tabs { BrowserTab, css, open_tab }
-import ./helpers { drawn_twins, text_of }
+import test_tabs { BrowserTab, css }
+import ./helpers { drawn_twins, open_quietly, text_of }
 
 with test_tabs
 
@@ -17,7 +17,7 @@ fn click_square(tab: BrowserTab, x: Int, y: Int) {
 }
 
 test "a click beside either twin sends that twin there, and one elsewhere does nothing" {
-  tab = open_tab("/")
+  tab = open_quietly("/")
   click_square(tab, 2, 3)
   expect text_of(tab, "#moves") == "0"
   click_square(tab, 0, 2)
@@ -27,7 +27,7 @@ test "a click beside either twin sends that twin there, and one elsewhere does n
 }
 
 test "pointing beside a twin shows where each would land" {
-  tab = open_tab("/?room=on-the-slant")
+  tab = open_quietly("/?room=on-the-slant")
   point_at_square(tab, 2, 3)
   expect tab.count(css(".preview")) == 1
   expect tab.attribute(css("#ghost-aron"), "transform") == "translate(200 300)"
@@ -36,7 +36,7 @@ test "pointing beside a twin shows where each would land" {
 }
 
 test "a swipe makes one somersault, however long it is" {
-  tab = open_tab("/")
+  tab = open_quietly("/")
   tab.finger_down(playroom, 100.0, 100.0)
   tab.finger_move(playroom, 300.0, 140.0)
   tab.finger_up()
@@ -48,7 +48,7 @@ test "a swipe makes one somersault, however long it is" {
 }
 
 test "a swipe that's drawn back, or a pinch, makes no move" {
-  tab = open_tab("/")
+  tab = open_quietly("/")
   tab.finger_down(playroom, 100.0, 100.0)
   tab.finger_move(playroom, 300.0, 100.0)
   tab.finger_move(playroom, 105.0, 100.0)
@@ -62,7 +62,7 @@ test "a swipe that's drawn back, or a pinch, makes no move" {
 }
 
 test "a phone shows the playroom and all of the buttons at once" {
-  tab = open_tab("/?room={each("lets-pretend", "grand-finale")}")
+  tab = open_quietly("/?room={each("lets-pretend", "grand-finale")}")
   tab.resize(390, 780)
   tools = tab.bounding_box(css(".tools"))
   expect not tab.overflows_horizontally(css("html")) and tools.y + tools.height <= 780.0

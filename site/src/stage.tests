@@ -1,10 +1,10 @@
-import test_tabs { css, open_tab }
-import ./helpers { drawn_twins, play, text_of }
+import test_tabs { css }
+import ./helpers { drawn_twins, open_quietly, play, text_of }
 
 with test_tabs
 
 test "the room is drawn from its plan" {
-  tab = open_tab("/?room=grand-finale")
+  tab = open_quietly("/?room=grand-finale")
   expect tab.count(css(".floor")) == 49 and tab.count(css(".piece-sofa")) == 5
   expect tab.count(css("[transform='translate(100 200)'] > .piece-nora_mat")) == 1
   expect tab.count(css("[transform='translate(200 200)'] > .piece-aron_mat")) == 1
@@ -13,7 +13,7 @@ test "the room is drawn from its plan" {
 }
 
 test "a key or a button somersaults Nora, and Aron mirrors her" {
-  tab = open_tab("/")
+  tab = open_quietly("/")
   tab.press("right")
   expect drawn_twins(tab) == "1,1 hands / 3,1 hands"
   tab.click("Nora down, Aron down")
@@ -22,7 +22,7 @@ test "a key or a button somersaults Nora, and Aron mirrors her" {
 }
 
 test "a twin who bumps into furniture stays put, and the same way up" {
-  tab = open_tab("/?room=bump")
+  tab = open_quietly("/?room=bump")
   play(tab, "D")
   expect drawn_twins(tab) == "0,1 hands / 2,0 feet"
   expect tab.count(css("#nora .tumbling")) == 1 and tab.count(css("#aron .bumping")) == 1
@@ -33,7 +33,7 @@ test "a twin who bumps into furniture stays put, and the same way up" {
 }
 
 test "a move that neither twin completes isn't counted" {
-  tab = open_tab("/?room=bump")
+  tab = open_quietly("/?room=bump")
   play(tab, "U")
   expect text_of(tab, ".commentary") == "Nora bumps into the wall. Aron bumps into the wall."
   play(tab, "R")

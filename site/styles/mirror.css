@@ -12,7 +12,7 @@
   stroke-dasharray: 34 12 4 100;
   animation: glint 5s linear infinite;
 }
-@keyframes glint { to { stroke-dashoffset: -150 } }
+@keyframes glint { to { translate: 150px } }
 
 .outline, .sight { fill: none; stroke: var(--magic); stroke-linecap: round; animation: appear 250ms 250ms backwards }
 .outline { stroke-width: 6; stroke-dasharray: 15 15 }

@@ -22,6 +22,7 @@ h2 { font-family: var(--font-heading) }
 
 .masthead { display: flex; align-items: center; justify-content: space-between; gap: 0.5rem; height: 5rem }
 .masthead nav { display: flex; gap: 0.15rem }
+.masthead [aria-pressed]:not(:hover) { background: none; color: inherit }
 .masthead h1 { position: relative; margin-bottom: 0.5em; font-size: 1.9rem; line-height: 1; white-space: nowrap }
 
 /* The title has a reflection of its own. */

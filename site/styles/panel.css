@@ -73,7 +73,7 @@
   touch-action: manipulation;
 }
 .controls .suggested { outline: 4px solid #ff9f1c; outline-offset: 2px; animation: beckon 700ms infinite alternate }
-@keyframes beckon { to { outline-offset: 5px; scale: 1.04 } }
+@keyframes beckon { to { scale: 1.05 } }
 .pad button:active { translate: 0 3px; box-shadow: none }
 .pad span { position: absolute; display: grid; place-items: center; aspect-ratio: 1; border-radius: 50%; background: var(--own); color: #fff }
 .pad span svg { width: 72%; height: 72%; stroke-width: 3.2 }
