@@ -42,6 +42,7 @@ fn square_under(event: PointerEvent) -> Square {
 }
 
 pub fn press(event: PointerEvent) {
+  if event.button != 0 { return }
   @pointers.press(event)
   @dragged = (0.0, 0.0)
 }

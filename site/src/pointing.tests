@@ -26,6 +26,13 @@ test "a click beside either twin sends that twin there, and one elsewhere does n
   expect drawn_twins(tab) == "1,2 back / 3,2 back"
 }
 
+test "a right click makes no move" {
+  tab = open_quietly("/")
+  point_at_square(tab, 0, 2)
+  tab.right_click(playroom)
+  expect text_of(tab, "#moves") == "0"
+}
+
 test "pointing beside a twin shows where each would land" {
   tab = open_quietly("/?room=on-the-slant")
   point_at_square(tab, 2, 3)
