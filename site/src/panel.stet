@@ -124,8 +124,8 @@ view DeclareButton() {
     <svg viewBox="-20 -20 40 40" aria-hidden="true">
       <g transform="rotate({glass.angle(slant)})">
         <rect x="-19" y="-2.5" width="38" height="5" rx="2"/>
-        <circle class="aron" cy="-12.5" r="5.5"/>
-        <circle class="nora" cy="12.5" r="5.5"/>
+        <circle cy="-12.5" r="5.5"/>
+        <circle cy="12.5" r="5.5"/>
       </g>
     </svg>
     if game.is_offer_same_slant {

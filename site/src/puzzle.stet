@@ -40,7 +40,7 @@ pub fn Puzzle.title(self) -> Text {
 pub fn Puzzle.tip(self) -> Text {
   match @origin {
     :listed(level) => level.tip
-    :surprise => "The toys fell where they fell. Matching par takes at least one new mirror."
+    :surprise => "The toys fell where they fell. The par routine declares at least one new mirror."
     :homemade => "Somebody arranged this room by hand. Get both twins upright on their own mats."
   }
 }

@@ -14,8 +14,10 @@ pub view RoomsMenu(on.close) {
 
   <dialog.Dialog class="booklet" aria-label="Rooms" on.close={on.close()}>
     <header>
-      <h2>"Rooms"</h2>
-      <p id="star-total">"{earned} of {levels.all.size * scores.most_stars} stars"</p>
+      <hgroup>
+        <h2>"Rooms"</h2>
+        <p id="star-total">"{earned} of {levels.all.size * scores.most_stars} stars"</p>
+      </hgroup>
       <button
         on.click={
           address.go_to_surprise()

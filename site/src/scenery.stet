@@ -36,7 +36,7 @@ pub view Playroom(plan: Plan, children: view(), ...svg) {
     style.--shape={F64(@width) / F64(@height)}
     ...
   >
-    <rect class="walls" x={left} y={top} width={@width} height={@height} rx="16"/>
+    <rect class="walls" x={left} y={top} width={@width} height={@height}/>
     <g transform="translate({-unit / 2} {-unit / 2})"><BackWall squares={plan.width}/></g>
     for square in plan.squares() key (square.x, square.y) {
       <rect

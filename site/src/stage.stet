@@ -5,6 +5,7 @@ import ./finish { Confetti }
 import ./game
 import ./geometry { Direction }
 import ./glass { Glass, OnFloor, Outline }
+import ./plan { Plan }
 import ./pointing
 import ./scenery { Playroom, onto, unit }
 
@@ -13,7 +14,7 @@ pub view Stage() {
     <Playroom
       plan={game.routine.room.plan}
       role="img"
-      aria-label="The playroom"
+      aria-label={in_words(game.routine.room.plan)}
       class.aiming={pointing.aim is not none}
       on.pointerdown={pointing.press(event)}
       on.pointermove={pointing.move(event)}
@@ -32,6 +33,18 @@ pub view Stage() {
       }
     </Playroom>
   </div>
+}
+
+// What's in the room, for someone who can't see it. The panel says where the twins are.
+fn in_words(plan: Plan) -> Text {
+  var words = "A playroom of {plan.width} columns and {plan.height} rows."
+  for square in plan.squares() {
+    if plan.tile(square) is some(tile) and tile is not :floor | :nora | :aron {
+      words.add(" {tile.label} at column {square.x + 1}, row {square.y + 1}.")
+    }
+  }
+
+  words
 }
 
 view Mirrors() {

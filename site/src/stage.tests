@@ -40,3 +40,11 @@ test "a move that neither twin completes isn't counted" {
   expect text_of(tab, ".commentary") == "Nora bumps into her twin. Aron bumps into his twin."
   expect text_of(tab, "#moves") == "0" and drawn_twins(tab) == "0,0 feet / 2,0 feet"
 }
+
+test "a screen reader is told where everything is" {
+  tab = open_quietly("/?plan=N.A.-.t..-....-n.a.&from=home")
+  expect tab.attribute(css(".stage .playroom"), "aria-label")
+    == "A playroom of 4 columns and 4 rows. Teddy bear at column 2, row 2. Nora's mat at column 1, row 4. Aron's mat at column 3, row 4."
+  play(tab, "D")
+  expect text_of(tab, ".twin .sr-only") == "Column 1, row 2 | Column 3, row 2"
+}

@@ -11,7 +11,7 @@
   animation: appear 300ms 300ms backwards;
 }
 .applause h3 { font: 700 1.45rem/1.1 var(--font-heading) }
-.applause .row { justify-content: center }
+.applause .row { justify-content: center; margin-top: 0.3rem }
 
 .stars { display: inline-flex }
 .stars svg { width: 1.2rem }

@@ -13,7 +13,7 @@ html, body { background: var(--paper) }
 h2 { font-family: var(--font-heading) }
 
 .page {
-  --stage-height: max(20rem, 100dvh - 10.5rem);
+  --stage-height: max(17rem, 100dvh - 10.5rem);
   max-width: 76rem;
   margin-inline: auto;
   padding: 0 1.5rem 1rem;
@@ -43,18 +43,24 @@ h2 { font-family: var(--font-heading) }
 }
 
 .heading { grid-area: heading }
-.scene { grid-area: scene }
+.scene { grid-area: scene; position: sticky; top: 0.5rem; align-self: start }
 .panel { grid-area: panel; display: grid; gap: 1.1rem; align-content: start }
 
 @media (max-width: 50rem) {
-  .page { --stage-height: max(17rem, 100dvh - 29rem); max-width: 36rem; padding-inline: 0.75rem }
+  .page { --stage-height: max(16rem, 100dvh - 29rem); max-width: 36rem; padding-inline: 0.75rem }
   .masthead { height: 3.4rem }
   .masthead h1 { font-size: min(1.3rem, 5.2vw) }
   .masthead nav { gap: 0 }
   .masthead nav button { min-width: 0; padding-inline: 0.6rem }
   .masthead nav span { display: none }
   .table { grid-template: "heading" "scene" "panel" / minmax(0, 1fr); gap: 0.5rem }
+  .scene { position: static }
   .panel { gap: 0.6rem }
+}
+
+/* On a short screen the buttons come before the twins' cards, which only repeat what the room shows. */
+@media (max-height: 46rem) and (max-width: 50rem), (max-height: 32rem) {
+  .twins { order: 1 }
 }
 
 @media (prefers-reduced-motion: reduce) {
