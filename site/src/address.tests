@@ -22,7 +22,7 @@ test "a surprise room's link opens the same room for a friend" {
   tab = open_quietly("/")
   tab.click("Rooms")
   tab.click("Surprise me")
-  tab.click("Copy link")
+  tab.click("Share")
   (_, query) = (tab.copied() else "").cut('?')
   friend = open_quietly("/?{query else ""}", browser: "phone")
   expect text_of(friend, "h2") == "Surprise!" and drawn_twins(friend) == drawn_twins(tab)

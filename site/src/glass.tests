@@ -65,3 +65,10 @@ test "arrows of one color point the two ways that one button sends the twins" {
   expect tab.count(css("#round-nora .blocked.way-left")) == 1
   expect tab.count(css("#round-aron .blocked.way-left")) == 0
 }
+
+test "each button draws Nora's direction, and Aron's reflection of it" {
+  tab = open_quietly("/?room=narrow-door")
+  for (nora, aron) in [("up", "left"), ("left", "up"), ("down", "right"), ("right", "down")] {
+    expect tab.count(css(".pad .way-{nora} .nora.toward-{nora} + .aron.toward-{aron}")) == 1
+  }
+}

@@ -55,7 +55,7 @@ view Tools() {
       <Icon name={icons.lightbulb}/>"Hint"
     </button>
     if game.current.level() is none {
-      <button on.click={address.copy_link()}><Icon name={icons.link}/>"Copy link"</button>
+      <button on.click={address.copy_link()}><Icon name={icons.link}/>"Share"</button>
     }
   </div>
 }
@@ -93,20 +93,15 @@ view Pad() {
         aria-label="Nora {direction.name}, Aron {copied.name}"
         on.click={game.make(:tumble(direction))}
       >
-        <span class="nora"><Arrow direction={direction}/></span>
-        <span class="aron"><Arrow direction={copied}/></span>
+        <Arrow who={:nora} direction={direction}/>
+        <Arrow who={:aron} direction={copied}/>
       </button>
     }
   </div>
 }
 
-view Arrow(direction: Direction) {
-  match direction {
-    :up => <Icon name={icons.arrow_up}/>
-    :right => <Icon name={icons.arrow_right}/>
-    :down => <Icon name={icons.arrow_down}/>
-    :left => <Icon name={icons.arrow_left}/>
-  }
+view Arrow(who: Who, direction: Direction) {
+  <span class="{who.name} toward-{direction.name}"><Icon name={icons.arrow_up}/></span>
 }
 
 // It's never disabled, so that it keeps the focus, and a press can say why there's no offer.

@@ -38,6 +38,7 @@ test "pointing beside a twin shows where each would land" {
   point_at_square(tab, 2, 3)
   expect tab.count(css(".preview")) == 1
   expect tab.attribute(css("#ghost-aron"), "transform") == "translate(200 300)"
+  expect tab.count(css("#ghost-aron [transform*='rotate(180)']")) == 1
   tab.hover(css("h2"))
   expect tab.count(css(".preview")) == 0
 }

@@ -30,6 +30,8 @@ test "a twin who bumps into furniture stays put, and the same way up" {
     == "Nora tumbles down onto her hands. Aron bumps into the teddy bear."
   expect text_of(tab, ".twin strong") == "Nora, on her hands | Aron, on his feet"
   expect text_of(tab, ".twin small") == "Upright in 2 more | Upright"
+  expect tab.count(css(".twin.nora .current [transform*='rotate(180)']")) == 1
+  expect tab.count(css(".twin.aron .current [transform*='rotate(0)']")) == 1
 }
 
 test "a move that neither twin completes isn't counted" {

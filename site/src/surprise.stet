@@ -25,5 +25,5 @@ fn room_from(seed: u32) -> Room {
 
 fn is_worth_playing(room: Room) -> Bool {
   moves = solver.par_routine(room) else return false
-  7 <= moves.size <= 13 and moves.has(:declare)
+  7 <= moves.size <= 13 and moves.any(move => move is :declare)
 }

@@ -77,6 +77,9 @@
 .pad button:active { translate: 0 3px; box-shadow: none }
 .pad span { position: absolute; display: grid; place-items: center; aspect-ratio: 1; border-radius: 50%; background: var(--own); color: #fff }
 .pad span svg { width: 72%; height: 72%; stroke-width: 3.2 }
+.toward-right { rotate: 90deg }
+.toward-down { rotate: 180deg }
+.toward-left { rotate: 270deg }
 .pad .nora { top: 7%; left: 7%; width: 58% }
 .pad .aron { right: 5%; bottom: 5%; width: 40% }
 
