@@ -40,18 +40,21 @@ pub type Event =
 pub var latest = Event.opened
 pub var beat = 0
 
-fn report(take event: Event) {
-  if event is :tried(attempt) {
-    sounds.tumble(attempt)
-    if attempt.after.is_finish(@own.room) { sounds.fanfare() }
-  }
+pub live suggestion: Move? = if @latest is :hinted(some(moves)) { moves.first() } else { none }
 
-  if event is :declared { sounds.shimmer() }
+fn report(take event: Event) {
+  sound_out(event)
   @latest = event
   @beat += 1
 }
 
-pub live suggestion: Move? = if @latest is :hinted(some(moves)) { moves.first() } else { none }
+fn sound_out(event: Event) {
+  if event is :declared { sounds.shimmer() }
+  if event is :tried(attempt) {
+    sounds.tumble(attempt)
+    if attempt.after.is_finish(@own.room) { sounds.fanfare() }
+  }
+}
 
 task follow_address {
   restart on router.url

@@ -1,6 +1,6 @@
 // Where the twins and their mirror are, and what one move does to them.
 import ./geometry {
-  Direction, Mirror, Square, along, are_lined_up, are_reflections, mirror_between, reflect,
+  Direction, Mirror, Square, are_lined_up, are_reflections, mirror_between, reflect,
 }
 import ./plan { Plan }
 import ./room { Room }
