@@ -10,6 +10,13 @@ pub table Direction | dx: Int | dy: Int {
 }
 
 pub fn Square.step(self, direction: Direction) -> Square {
+  claim match direction {
+    :up => result.x == @x and result.y == @y - 1
+    :right => result.x == @x + 1 and result.y == @y
+    :down => result.x == @x and result.y == @y + 1
+    :left => result.x == @x - 1 and result.y == @y
+  }
+
   Square { x: @x + direction.dx, y: @y + direction.dy }
 }
 

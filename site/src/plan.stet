@@ -40,6 +40,7 @@ pub fn of_tiles(width: Side, height: Side, take tiles: List<Tile>) -> Plan {
 // This is none beyond the walls.
 pub fn Plan.tile(self, square: Square) -> Tile? {
   claim (result is not none) == (0 <= square.x < @width and 0 <= square.y < @height)
+  claim if result is some(tile) { @tiles.get(square.y * @width + square.x) == some(tile) }
 
   if not (0 <= square.x < @width and 0 <= square.y < @height) { return none }
   @tiles[square.y * @width + square.x]
@@ -47,6 +48,14 @@ pub fn Plan.tile(self, square: Square) -> Tile? {
 
 // Whether a twin could stand here, if the other weren't in the way.
 pub fn Plan.is_clear(self, square: Square) -> Bool {
+  // This names every tile, so that a wrong role in the table is caught, even a new tile's.
+  claim match @tile(square) {
+    some(:floor | :nora | :aron | :nora_mat | :aron_mat) => result
+    some(:sofa | :shelf | :chest | :teddy | :drum | :blocks | :horse | :house | :plant) =>
+      not result
+    none => not result
+  }
+
   @tile(square) is some(tile) and tile.role != :furniture
 }
 

@@ -14,6 +14,13 @@ test "furniture and walls are in the way, but mats and starting squares aren't" 
   expect not plan.is_clear(Square { x: -1, y: 1 })
 }
 
+test "each kind of furniture is read from its own letter, and is in the way" {
+  plan = parse("sbc-tdk-hup") else panic("no plan")
+  expect plan.squares().filter_map(square => plan.tile(square))
+    == [:sofa, :shelf, :chest, :teddy, :drum, :blocks, :horse, :house, :plant]
+  expect not plan.squares().any(square => plan.is_clear(square))
+}
+
 test "text that isn't a plan is refused" {
   text = each("", "-", "...-...", "..-..-..", "...-....-..", "...-.?.-...", "é.-...-...")
   expect parse(text) is none

@@ -25,6 +25,9 @@ claim every pose: Pose { next_pose(pose).to_upright == (pose.to_upright + 2) % 3
 pub data Twin { square: Square, pose: Pose = :feet }
 
 pub fn Twin.rolled(self, direction: Direction) -> Twin {
+  claim result.square == @square.step(direction)
+  claim (@pose, result.pose) is (:feet, :hands) | (:hands, :back) | (:back, :feet)
+
   Twin { square: @square.step(direction), pose: next_pose(@pose) }
 }
 
@@ -109,6 +112,13 @@ pub fn Position.offer(self) -> Mirror? {
 
 // This is none if the move would change nothing, and so doesn't count.
 pub fn Position.after(self, plan: Plan, move: Move) -> Position? {
+  claim if move is :tumble(direction) {
+    landed = @tumbled(plan, direction)
+    if landed == self { result is none } else { result == some(landed) }
+  }
+
+  claim if move is :declare { result?.mirror == @offer() }
+
   next = match move {
     :tumble(direction) => @tumbled(plan, direction)
     :declare => Position { ..self, mirror: try @offer() }
@@ -147,4 +157,24 @@ pub proof fn no_move_cheats(plan: Plan, before: Position, move: Move, after: Pos
     are_reflections(before.mirror, was_nora.square, was_aron.square)
       == are_reflections(after.mirror, nora.square, aron.square)
   }
+}
+
+// Nobody leaps, or strays from the way that was asked. This is said in plain numbers, so it shares
+// neither `step` nor `reflect` with the code.
+pub proof fn no_somersault_strays(plan: Plan, before: Position, way: Direction, after: Position) {
+  require before.after(plan, :tumble(way)) == some(after)
+
+  spec x = if way == :right { 1 } else if way == :left { -1 } else { 0 }
+  spec y = if way == :down { 1 } else if way == :up { -1 } else { 0 }
+  claim stays_or_shifts(before.nora, after.nora, x, y)
+  claim match before.mirror.slant {
+    :vertical => stays_or_shifts(before.aron, after.aron, -x, y)
+    :horizontal => stays_or_shifts(before.aron, after.aron, x, -y)
+    :rising => stays_or_shifts(before.aron, after.aron, -y, -x)
+    :falling => stays_or_shifts(before.aron, after.aron, y, x)
+  }
+}
+
+spec fn stays_or_shifts(was: Twin, now: Twin, x: Int, y: Int) -> Bool {
+  now == was or (now.square.x == was.square.x + x and now.square.y == was.square.y + y)
 }
