@@ -60,7 +60,14 @@ pub fn Plan.is_clear(self, square: Square) -> Bool {
 }
 
 pub fn Plan.squares(self) -> List<Square> {
-  List.filled_by(@tiles.size, i => Square { x: i % @width, y: i / @width })
+  claim every square: Square { result.has(square) == (@tile(square) is not none) }
+
+  squares = List.filled_by(@tiles.size, i => Square { x: i % @width, y: i / @width })
+  prove every square: Square {
+    if @tile(square) is not none { squares[square.y * @width + square.x] == square }
+  }
+
+  squares
 }
 
 // Each mark belongs in one place, so putting it down takes it from where it was.

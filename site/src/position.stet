@@ -2,7 +2,7 @@
 import ./geometry {
   Direction, Mirror, Square, are_lined_up, are_reflections, mirror_between, reflect,
 }
-import ./plan { Plan }
+import ./plan { Plan, Tile }
 import ./room { Room }
 
 // Which way up a twin is: what she or he is resting on, and how many somersaults it takes from
@@ -21,6 +21,7 @@ pub table next_pose(pose: Pose) -> Pose {
 }
 
 claim every pose: Pose { next_pose(pose).to_upright == (pose.to_upright + 2) % 3 }
+claim every pose: Pose { (pose.to_upright == 0) == (pose == :feet) }
 
 pub data Twin { square: Square, pose: Pose = :feet }
 
@@ -39,6 +40,13 @@ pub type Move = tumble(Direction) | declare
 pub const all_moves: List<Move> = Direction.all.map(way => Move.tumble(way)) + [Move.declare]
 
 pub fn start(room: Room) -> Position {
+  claim room.plan.tile(result.nora.square) == some(Tile.nora) and result.nora.pose == :feet
+  claim room.plan.tile(result.aron.square) == some(Tile.aron) and result.aron.pose == :feet
+  claim result.mirror == room.first_mirror
+
+  // No room opens already won, or with a mirror to declare.
+  claim not result.is_finish(room) and result.offer() is none
+
   Position {
     nora: Twin { square: room.nora_start },
     aron: Twin { square: room.aron_start },

@@ -13,13 +13,19 @@ pub type Room {
   pub readonly aron_mat: Square,
   pub readonly first_mirror: Mirror,
 }
-  claim @plan.tile(@nora_start) == some(Tile.nora) and @plan.tile(@aron_start) == some(Tile.aron)
-  claim @plan.tile(@nora_mat) == some(Tile.nora_mat)
-  claim @plan.tile(@aron_mat) == some(Tile.aron_mat)
+  claim is_only_at(@plan, :nora, @nora_start) and is_only_at(@plan, :aron, @aron_start)
+  claim is_only_at(@plan, :nora_mat, @nora_mat) and is_only_at(@plan, :aron_mat, @aron_mat)
   // Even the first mirror is one that the twins truly line up across.
   claim are_reflections(@first_mirror, @nora_start, @aron_start)
 
+spec fn is_only_at(plan: Plan, mark: Tile, square: Square) -> Bool {
+  plan.tile(square) == some(mark)
+    and every other: Square { other == square or plan.tile(other) != some(mark) }
+}
+
 pub fn Room.new(take plan: Plan) -> Room {
+  claim if succeeds { result.plan == plan }
+
   nora_start = find_mark(plan, :nora)
   aron_start = find_mark(plan, :aron)
   nora_mat = find_mark(plan, :nora_mat)
@@ -34,7 +40,7 @@ pub fn from_code(text: Str) -> Room? {
 }
 
 fn find_mark(plan: Plan, mark: Tile) -> Square {
-  claim if succeeds { plan.tile(result) == some(mark) }
+  claim if succeeds { is_only_at(plan, mark, result) }
 
   found = plan.squares().filter(square => plan.tile(square) == some(mark))
   if found.size > 1 { fail Flaw.repeated(mark) }

@@ -21,6 +21,8 @@ pub spec fn replayed(plan: Plan, from: Position, moves: [Move]) -> Position? {
 }
 
 pub fn Routine.new(take room: Room) -> Routine {
+  claim result.room == room and result.moves.is_empty()
+
   Routine { position: position.start(room), room, moves: [] }
 }
 
@@ -28,7 +30,8 @@ pub fn Routine.is_finished(self) -> Bool { @position.is_finish(@room) }
 
 // Returns false if the move would change nothing, or if the routine is over.
 pub fn Routine.perform(edit self, move: Move) -> Bool {
-  claim result == (not old @is_finished() and old @position.after(@room.plan, move) is not none)
+  claim result
+    == (not old @position.is_finish(@room) and old @position.after(@room.plan, move) is not none)
   claim if result { @moves == old @moves + [move] } else { identical(self, old self) }
   claim identical(@room, old @room)
 
