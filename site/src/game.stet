@@ -106,7 +106,7 @@ pub fn start_over() {
 
 pub fn ask_for_hint() {
   if not @takes_moves { return }
-  report(:hinted(solver.shortest_finish(@own.room, @own.position)))
+  report(:hinted(solver.hint(@own)))
 }
 
 pub action show_par() {
