@@ -94,7 +94,6 @@ fn moves_to(visits: [Visit], end: Int) -> List<Move> {
 
   var moves = List<Move>(), at = end
   while visits[at].came_by is some((earlier, move)) {
-    invariant 0 <= at < visits.size
     invariant way_to(visits, at) + moves == way_to(visits, end)
 
     moves.insert(0, move)

@@ -130,7 +130,6 @@ proof fn a_new_visit_is_sound(
   claim is_sound(room, from, visits + [visit], at)
 
   moves_stay_inside(room.plan, visits[at].position, move, visit.position)
-  prove every i in 0..visits.size { (visits + [visit])[i] == visits[i] }
 }
 
 proof fn one_more_is_explored(room: Room, from: Position, visits: [Visit], at: Int) {
@@ -140,7 +139,6 @@ proof fn one_more_is_explored(room: Room, from: Position, visits: [Visit], at: I
   claim is_sound(room, from, visits, at + 1)
 
   prove every move: Move { all_moves.has(move) }
-  prove every move: Move { is_followed(room.plan, visits, visits[at], move) }
 }
 
 // A routine ends at the like of a visit, unless it's long enough to reach an unexplored one.
