@@ -16,6 +16,10 @@ pub fn moves_of(letters: Str) -> List<Move> {
   })
 }
 
+pub fn letter_of(move: Move) -> Text {
+  if move is :tumble(direction) { direction.name[..1].upper_ascii() } else { "M" }
+}
+
 // Presses the keys for moves such as "UURM".
 pub fn play(tab: BrowserTab, letters: Str) {
   for move in moves_of(letters) {

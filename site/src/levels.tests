@@ -1,8 +1,11 @@
+import ./model { Floor }
 import ./solver
 
 test "each level's par is the length of its shortest routine" {
   level = all[each(0..all.size)]
   expect solver.par_routine(level.room)?.size == level.par
+  floor = Floor(level.room.plan.code())
+  expect floor.fewest_moves(floor.start()) == level.par
 }
 
 test "a par routine declares a mirror in every level after the warm-up, and in none before" {

@@ -1,5 +1,7 @@
 import random
-import ./helpers { moves_of, room_of }
+import ./helpers { letter_of, moves_of, room_of }
+import ./model { Floor }
+import ./plan { Side }
 
 test "a straight run is found" {
   expect par_routine(room_of("N.A-...-...-n.a")) == moves_of("DDD")
@@ -45,4 +47,38 @@ test "the search agrees with a plain one on jumbled rooms" (seed: u32, is_wide: 
   code = letters.chunks(if is_wide { 4 } else { 3 }).map(row => row.join("")).join("-")
   jumbled = room.from_code(code) else return
   expect par_routine(jumbled)?.size == plain_par(jumbled)
+}
+
+// Wanders through a jumbled room, and checks the hint from wherever that ends.
+fn expect_models_hint(seed: u32, width: Side, height: Side) {
+  code = model.jumbled_code(seed, width, height)
+  floor = Floor(code)
+  var routine = Routine(room_of(code)), scene = floor.start(), rng = random.new(seed)
+  for _ in 0..rng.below(40) {
+    letter = model.moves[rng.below(model.moves.size)]
+    next = if floor.is_won(scene) { scene } else { floor.after(scene, letter) }
+    expect routine.perform(moves_of(letter)[0]) == (next != scene)
+    scene = next
+  }
+
+  found = hint(routine)
+  expect found?.size == floor.fewest_moves(scene)
+  moves = found else return
+  for move in moves { scene = floor.after(scene, letter_of(move)) }
+  expect floor.is_won(scene)
+}
+
+test "a hint from anywhere is as short as the model's, in a room of each size" {
+  set_time_limit(120s)
+  (width, height) = (each(3..=7), each(3..=7))
+  expect_models_hint(u32(each(0..8) * 100 + width * 10 + height), width, height)
+}
+
+test "a hint from anywhere is as short as the model's, in any room" (
+  seed: u32,
+  width: Side,
+  height: Side,
+) {
+  set_time_limit(120s)
+  expect_models_hint(seed, width, height)
 }
