@@ -36,6 +36,15 @@ test "a worse finish earns fewer stars, and keeps the best" {
   expect tab.count(css(".applause .earned")) == 1
 }
 
+test "one move makes the difference between two stars and one" {
+  (moves, stars, cheer) = each(("RMRMRMDDD", 2, "Bravo!"), ("RMDDDRRDDD", 1, "Ta-da!"))
+  tab = open_quietly("/?room=wallflower")
+  play(tab, moves)
+  expect tab.count(css(".applause .earned")) == stars and text_of(tab, ".applause h3") == cheer
+  tab.click("Rooms")
+  expect tab.count(css("#door-wallflower .earned")) == stars
+}
+
 test "someone who comes back starts at the first room that they haven't finished" {
   play(open_quietly("/"), "RDD")
   expect text_of(open_quietly("/"), "h2") == "The Long Way Round"

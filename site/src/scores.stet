@@ -10,6 +10,9 @@ pub fn stars(moves: Int, par: Size) -> Int {
   claim 1 <= result <= most_stars
   claim (result == most_stars) == (moves <= par)
 
+  // Two stars allow half as many moves again, or three more.
+  claim (result >= 2) == (2 * moves <= 3 * par or moves <= par + 3)
+
   if moves <= par { 3 } else if moves <= two_star_limit(par) { 2 } else { 1 }
 }
 
@@ -25,6 +28,9 @@ Scores is Json
 pub fn Scores.record(edit self, id: Str, moves: Int) {
   claim @best.get(id) == some(min(moves, (old @best).get(id) else moves))
   claim every other, best in old @best { other == id or @best.get(other) == some(best) }
+
+  // No other level gains a score.
+  claim every other, _ in @best { other == id or (old @best).has(other) }
 
   @best[id] = min(moves, @best.get(id) else moves)
 }
