@@ -8,8 +8,24 @@ import ./keys
 import ./masthead { Masthead }
 import ./panel { Heading, Panel }
 import ./stage { Stage }
+import ./progress
+import ./pointing
+import ./draft
+import ./sounds
 
 const config = site.Config { base: "./" }
+
+// Only a move saves a score, and only the player's keys, gestures and buttons make moves.
+claim never uses progress.record except [game.make]
+claim never uses game.make except [keys.press, pointing.lift, panel.Pad, panel.DeclareButton]
+
+// All else that's saved is the workshop's room, and whether the sound is on.
+claim never uses Storage.set except [
+  progress.record,
+  draft.change_to,
+  draft.take_back,
+  sounds.toggle,
+]
 
 view Page() {
   <div class="page" on.keydown={if not address.is_building { keys.press(event) }}>

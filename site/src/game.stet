@@ -76,9 +76,7 @@ pub fn make(move: Move) {
   is_made = @own.perform(move)
   if is_made { @history.record(before) }
   report(event_for(before, move, is_made))
-  if @own.is_finished() and @current.level() is some(level) {
-    progress.record(level, @own.moves.size)
-  }
+  if is_made and @current.level_won_by(@own) is some(level) { progress.record(level, @own) }
 }
 
 fn event_for(before: Routine, move: Move, is_made: Bool) -> Event {
@@ -111,6 +109,8 @@ pub fn ask_for_hint() {
 
 pub action show_par() {
   skip if running
+
+  claim never uses progress.record
 
   var shown = Routine(@own.room)
   moves = solver.par_routine(shown.room) else panic("a room with no finish was opened")

@@ -45,6 +45,8 @@ fn drawn_twin(tab: BrowserTab, id: Str) -> Text {
 
 pub fn text_of(tab: BrowserTab, selector: Str) -> Text { tab.texts(css(selector)).join(" | ") }
 
+pub fn saved_scores(tab: BrowserTab) -> Text? { tab.stored(:local, "pretend-mirror-scores") }
+
 // Opens the page with its sound off, since a test that plays any has to move to Chromium, which is
 // slow.
 pub fn open_quietly(address: Str, browser: Str = "laptop") -> BrowserTab {

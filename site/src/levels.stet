@@ -1,5 +1,6 @@
 // The rooms that come with the game, in the order that they're meant to be played.
 import ./room { Room }
+import ./routine { Routine }
 
 pub table Act | title: Str {
   warm_up     | "Warm-up"
@@ -18,6 +19,10 @@ pub fn Level.number(self) -> Int {
 }
 
 pub fn Level.next(self) -> Level? { all.get(@number()) }
+
+pub spec fn is_finished_by(level: Level, routine: Routine) -> Bool {
+  routine.room == level.room and routine.position.is_finish(level.room)
+}
 
 // The letters are those of `plan.Tile`.
 fn drawn(rows: Str) -> Room {

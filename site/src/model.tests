@@ -49,7 +49,9 @@ pub fn Floor.is_won(self, scene: Scene) -> Bool {
 
 // A move that's refused leaves the scene as it was.
 pub fn Floor.after(self, scene: Scene, move: Str) -> Scene {
-  if move == "M" { return Scene { ..scene, mirror: scene.offer() else scene.mirror } }
+  if move == "M" {
+    return Scene { ..scene, mirror: scene.offer() else scene.mirror }
+  }
 
   var nora = scene.nora.sent(arrow(move)), aron = scene.aron.sent(scene.mirror.image(arrow(move)))
   if nora.meets(scene.aron) and aron.meets(scene.nora) { return scene }

@@ -1,6 +1,7 @@
 // The scores that this browser has saved.
 import storage
 import ./levels { Level }
+import ./routine { Routine }
 import ./scores { Scores }
 
 live saved = storage.slot("pretend-mirror-scores", Scores {})
@@ -11,7 +12,11 @@ pub fn stars(level: Level) -> Int {
   best(level).map(moves => scores.stars(moves, level.par)) else 0
 }
 
-pub fn record(level: Level, moves: Int) { @saved.change(it => it.record(level.id, moves)) }
+pub fn record(level: Level, routine: Routine) {
+  proved require levels.is_finished_by(level, routine)
+
+  @saved.change(it => it.record(level, routine))
+}
 
 // Where someone who comes back is taken.
 pub fn first_unfinished() -> Level {

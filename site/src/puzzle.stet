@@ -1,11 +1,13 @@
 // A puzzle is a room that's known to have a finish, with its par and where it came from.
 import ./levels { Level }
 import ./room { Room }
+import ./routine { Routine }
 import ./solver
 
 pub type Origin = listed(Level) | surprise | homemade
 
 pub type Puzzle { pub readonly origin: Origin, pub readonly room: Room, pub readonly par: Size }
+  claim if @origin is :listed(level) { @room == level.room and @par == level.par }
 
 pub fn of_level(level: Level) -> Puzzle {
   Puzzle { origin: :listed(level), room: level.room, par: level.par }
@@ -20,6 +22,17 @@ pub fn of_code(code: Str, is_surprise: Bool) -> Puzzle? {
 
 pub fn Puzzle.level(self) -> Level? {
   if @origin is :listed(level) { level } else { none }
+}
+
+// The level for which a routine has earned a score, if it has earned one.
+pub fn Puzzle.level_won_by(self, routine: Routine) -> Level? {
+  claim if @origin is :listed(level) and levels.is_finished_by(level, routine) {
+    result == some(level)
+  } else {
+    result is none
+  }
+
+  if routine.is_finished() and routine.room == @room { @level() } else { none }
 }
 
 pub fn Puzzle.series(self) -> Text {

@@ -1,5 +1,7 @@
 // Stars, and the fewest moves in which each level has been finished.
 import json { Json }
+import ./levels { Level }
+import ./routine { Routine }
 
 pub const most_stars = 3
 
@@ -25,12 +27,16 @@ pub proof fn fewer_moves_never_lose_a_star(fewer: Int, more: Int, par: Size) {
 pub data Scores { best: Map<Text, Int> = Map() }
 Scores is Json
 
-pub fn Scores.record(edit self, id: Str, moves: Int) {
-  claim @best.get(id) == some(min(moves, (old @best).get(id) else moves))
-  claim every other, best in old @best { other == id or @best.get(other) == some(best) }
+pub fn Scores.record(edit self, level: Level, routine: Routine) {
+  proved require levels.is_finished_by(level, routine)
+
+  spec score = routine.moves.size
+  claim @best.get(level.id) == some(min(score, (old @best).get(level.id) else score))
+  claim every id, best in old @best { id == level.id or @best.get(id) == some(best) }
 
   // No other level gains a score.
-  claim every other, _ in @best { other == id or (old @best).has(other) }
+  claim every id, _ in @best { id == level.id or (old @best).has(id) }
 
-  @best[id] = min(moves, @best.get(id) else moves)
+  moves = routine.moves.size
+  @best[level.id] = min(moves, @best.get(level.id) else moves)
 }

@@ -1,0 +1,30 @@
+import test_tabs { wait }
+import ./helpers { open_quietly, play, saved_scores, text_of }
+
+with test_tabs
+
+test "a score is saved by the last move, and by no earlier one" {
+  tab = open_quietly("/?room=bump")
+  play(tab, "DRR")
+  expect saved_scores(tab) is none
+  play(tab, "D")
+  expect saved_scores(tab) == `{"best":{"bump":4}}`
+}
+
+test "the par show saves nothing, whatever is pressed while its twins stand on their mats" {
+  tab = open_quietly("/")
+  play(tab, "RLRLRLRDD")
+  tab.click("Watch par")
+  wait(3s)
+  expect tab.is_visible("Both twins are upright on their own mats!")
+  for key in ["up", "m", "z", "y", "r", "h"] { tab.press(key) }
+  expect text_of(tab, "#moves") == "3"
+  wait(3s)
+  expect saved_scores(tab) == `{"best":{"first-steps":9}}`
+}
+
+test "a homemade copy of a listed room earns no score" {
+  tab = open_quietly("/?plan={levels.all[0].room.plan.code()}&from=home")
+  play(tab, "RDD")
+  expect tab.is_visible("3 moves, right on par.") and saved_scores(tab) is none
+}
