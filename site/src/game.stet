@@ -40,6 +40,7 @@ pub type Event =
 pub var latest = Event.opened
 pub var beat = 0
 
+// Test this with `is`. In a page, Stet 56 finds any somersault `== some(Move.declare)`.
 pub live suggestion: Move? = if @latest is :hinted(some(moves)) { moves.first() } else { none }
 
 fn report(take event: Event) {

@@ -62,6 +62,22 @@ test "a hint names the next move of a shortest finish, and goes once a move is m
     == "Declare the new mirror. From here you can finish in 2 moves."
 }
 
+test "a hint marks its own button and no other, for each of the five moves" {
+  (id, moves, advice, button) = each(
+    ("lets-pretend", "LULM", "Send Nora up.", ".way-up"),
+    ("bump", "DR", "Send Nora right.", ".way-right"),
+    ("bump", "DRR", "Send Nora down.", ".way-down"),
+    ("lets-pretend", "", "Send Nora left.", ".way-left"),
+    ("lets-pretend", "LUL", "Declare the new mirror.", ".declare"),
+  )
+  tab = open_quietly("/?room={id}")
+  play(tab, moves)
+  expect tab.count(css(".suggested")) == 0
+  tab.click("Hint")
+  expect text_of(tab, ".commentary").starts_with(advice)
+  expect tab.count(css(".suggested")) == 1 and tab.count(css("{button}.suggested")) == 1
+}
+
 test "following the hints finishes every room on par" {
   set_time_limit(120s)
   listed = levels.all[each(0..levels.all.size)]

@@ -89,7 +89,7 @@ view Pad() {
       copied = game.routine.position.copied(direction)
       <button
         class="plain way-{direction.name}"
-        class.suggested={game.suggestion == some(Move.tumble(direction))}
+        class.suggested={game.suggestion is some(:tumble(way)) and way == direction}
         aria-label="Nora {direction.name}, Aron {copied.name}"
         on.click={game.make(:tumble(direction))}
       >
