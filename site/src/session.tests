@@ -122,3 +122,221 @@ test "the twins, mirrors and arrows follow any moves in any room" (
     expect_controls(tab, scene)
   }
 }
+
+// The scenes that a routine has been through, starting with the first.
+data Trail { scenes: List<Scene> }
+
+fn Trail.new(floor: Floor) -> Trail { Trail { scenes: [floor.start()] } }
+
+fn Trail.moves(self) -> Int { @scenes.size - 1 }
+
+fn Trail.scene(self) -> Scene { @scenes[@moves()] }
+
+// A stay in one room. Only a listed room has an id.
+data Stay {
+  id: Text?,
+  floor: Floor,
+  par: Int,
+  own: Trail,
+  show: Trail? = none,
+  undoable: List<Trail> = [],
+  redoable: List<Trail> = [],
+  hinted: Text? = none,
+}
+
+fn Stay.new(id: Text?, floor: Floor) -> Stay {
+  par = floor.fewest_moves(floor.start()) else panic("this room has no finish")
+  Stay { id, floor, par, own: Trail(floor) }
+}
+
+fn Stay.is_won(self) -> Bool { @floor.is_won(@own.scene()) }
+
+fn Stay.change_to(edit self, take trail: Trail) {
+  @undoable.push(replace(edit @own, trail))
+  @redoable.clear()
+  @hinted = none
+}
+
+// Each of its methods takes a step on the page, and the same step in the model.
+data Session { tab: BrowserTab, stay: Stay, earlier: List<Stay> = [], best: Map<Text, Int> = Map() }
+
+fn Session.make(edit self, move: Str) {
+  play(@tab, move)
+  edit stay = @stay
+  if stay.is_won() { return }
+  stay.hinted = none
+  next = stay.floor.after(stay.own.scene(), move)
+  if next != stay.own.scene() { stay.change_to(Trail { scenes: stay.own.scenes + [next] }) }
+  if stay.is_won() and stay.id is some(id) {
+    @best[id] = min(stay.own.moves(), @best.get(id) else stay.own.moves())
+  }
+}
+
+fn Session.undo(edit self) {
+  @tab.press("z")
+  if @stay.show is none and @stay.undoable.pop() is some(trail) {
+    @stay.redoable.push(replace(edit @stay.own, trail))
+    @stay.hinted = none
+  }
+}
+
+fn Session.redo(edit self) {
+  @tab.press("y")
+  if @stay.show is none and @stay.redoable.pop() is some(trail) {
+    @stay.undoable.push(replace(edit @stay.own, trail))
+    @stay.hinted = none
+  }
+}
+
+fn Session.start_over(edit self) {
+  @tab.press("r")
+  if @stay.show is none and @stay.own.moves() > 0 { @stay.change_to(Trail(@stay.floor)) }
+}
+
+// Where several moves are equally good, the page may choose any of them.
+fn Session.hint(edit self) {
+  @tab.press("h")
+  if @stay.is_won() { return }
+  (floor, scene) = (@stay.floor, @stay.own.scene())
+  left = floor.fewest_moves(scene) else {
+    expect text_of(@tab, ".commentary").starts_with("There's no way to finish")
+    return
+  }
+
+  expect text_of(@tab, ".commentary").contains("you can finish in {left} move")
+  [move] = marked_moves(@tab) else panic("a hint has to mark just one button")
+  expect floor.fewest_moves(floor.after(scene, move)) == left - 1
+  @stay.hinted = move
+}
+
+fn marked_moves(tab: BrowserTab) -> List<Text> {
+  model.moves.filter(move => {
+    button = if move == "M" { ".declare" } else { ".way-{way_name(model.arrow(move))}" }
+    tab.count(css("{button}.suggested")) > 0
+  })
+}
+
+fn Session.follow_hints(edit self) {
+  loop {
+    @hint()
+    move = copy @stay.hinted else return
+    @make(move)
+    @expect_page()
+  }
+}
+
+fn Session.start_or_stop_show(edit self) {
+  if @stay.show is not none {
+    @tab.click("Stop watching")
+    @stay.show = none
+  } else if @stay.is_won() {
+    @tab.click("Watch par")
+    @stay.show = Trail(@stay.floor)
+  }
+}
+
+// Only the show moves on by itself. It has to keep to the rules, and finish on par.
+fn Session.pause(edit self) {
+  floor = @stay.floor
+  shown = @stay.show.take() else return wait(3s)
+  if floor.is_won(shown.scene()) { return wait(2s) }
+
+  wait(900ms)
+  drawn = (drawn_twins(@tab), drawn_line(@tab, ".glass"))
+  allowed = model.moves.map(move => floor.after(shown.scene(), move))
+  next = allowed.first_where(scene => (twins_in(scene), some(scene.mirror)) == drawn)
+    else panic("the show made a move that the rules don't allow")
+  expect floor.is_won(next) == (shown.moves() + 1 == @stay.par)
+  @stay.show = Trail { scenes: shown.scenes + [next] }
+}
+
+fn Session.choose_room(edit self, level: levels.Level) {
+  @tab.click("Rooms")
+  @tab.click(css("#door-{level.id}"))
+  if @stay.id == level.id { return }
+  @earlier.push(replace(edit @stay, Stay(level.id, Floor(level.room.plan.code()))))
+}
+
+fn Session.go_back(edit self) {
+  left = @earlier.pop() else return
+  @tab.back()
+  @stay = Stay(left.id, left.floor)
+}
+
+fn Session.look_in_at_workshop(edit self) {
+  @tab.click("Build a room")
+  @tab.back()
+  @stay.show = none
+  @stay.hinted = none
+}
+
+fn Session.reload(edit self) {
+  @tab.reload()
+  @stay = Stay(@stay.id, @stay.floor)
+}
+
+fn Session.expect_page(self) {
+  (tab, stay) = (@tab, @stay)
+  drawn = stay.show else stay.own
+  expect_playroom(tab, stay.floor, drawn.scene())
+  expect text_of(tab, "#moves, #par") == "{drawn.moves()} | {stay.par}"
+  expect marked_moves(tab).join("") == (stay.hinted else "")
+  expect (saved_scores(tab) else `{"best":{}}`) == `{"best":` + json.encode(@best) + `}`
+  if stay.show is not none {
+    expect tab.is_visible("Stop watching") and tab.count(css(".controls, .tools, .applause")) == 0
+    return
+  }
+
+  expect tab.is_disabled("Undo") == stay.undoable.is_empty()
+  expect tab.is_disabled("Redo") == stay.redoable.is_empty()
+  expect tab.is_disabled("Restart") == (drawn.moves() == 0)
+  if not stay.is_won() { return expect_controls(tab, drawn.scene()) }
+
+  over = drawn.moves() - stay.par
+  stars = if over == 0 { 3 } else if over <= 3 or 2 * over <= stay.par { 2 } else { 1 }
+  expect tab.count(css(".applause .earned")) == stars
+}
+
+// These are weighted so that a session gets to finishes and shows before it leaves their room.
+fn Session.take_any_step(edit self, edit rng: random.Rng) {
+  match rng.below(40) {
+    0..=11 => @make(model.moves[rng.below(model.moves.size)])
+    12..=15 => @undo()
+    16..=19 => @redo()
+    20 => @start_over()
+    21..=23 => @hint()
+    24..=26 => @follow_hints()
+    27..=32 => @start_or_stop_show()
+    33..=35 => for _ in 0..=rng.below(if @stay.show is none { 1 } else { 2 * @stay.par }) {
+      @pause()
+      @expect_page()
+    }
+    36 => @choose_room(levels.all[rng.below(levels.all.size)])
+    37 => @go_back()
+    38 => @look_in_at_workshop()
+    else => @reload()
+  }
+}
+
+fn play_session(address: Str, stay: Stay, seed: u32) {
+  var session = Session { tab: open_quietly(address), stay }, rng = random.new(seed)
+  for _ in 0..80 {
+    session.take_any_step(edit rng)
+    session.expect_page()
+  }
+}
+
+test "the page follows any mix of steps, from each listed room" {
+  set_time_limit(120s)
+  level = levels.all[each(0..levels.all.size)]
+  stay = Stay(level.id, Floor(level.room.plan.code()))
+  play_session("/?room={level.id}", stay, u32(level.number()))
+}
+
+test "the page follows any mix of steps, from a homemade room" {
+  set_time_limit(120s)
+  side = each(3..=7)
+  seed = u32(100 + side)
+  code = playable_code(seed, side, 10 - side)
+  play_session("/?plan={code}&from=home", Stay(none, Floor(code)), seed)
+}
