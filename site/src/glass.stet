@@ -41,13 +41,20 @@ pub view Outline(mirror: Mirror, plan: Plan) {
   <Laid class="outline" mirror={mirror} plan={plan}><path d="M-600 0h1200"/></Laid>
 }
 
-// It's placed by its nearest point to the middle of the room, so that it swings about there.
 view Laid(mirror: Mirror, plan: Plan, children: view(), ...g) {
+  (x, y) = pivot(mirror, plan)
+
+  <g transform="translate({x} {y}) rotate({angle(mirror.slant)})" ...>children()</g>
+}
+
+// A mirror is placed by its nearest point to the middle of the room, so that it swings about there.
+fn pivot(mirror: Mirror, plan: Plan) -> (Int, Int) {
+  // The point is exactly on the mirror, so none of the divisions has rounded it away.
+  claim 2 * mirror.slant.across(result.0, result.1) == mirror.offset * unit
+
   slant = mirror.slant
   (middle_x, middle_y) = ((plan.width - 1) * unit / 2, (plan.height - 1) * unit / 2)
   gap = mirror.offset * unit / 2 - slant.across(middle_x, middle_y)
   steps = gap / slant.across(slant.across_x, slant.across_y)
-  (x, y) = (middle_x + steps * slant.across_x, middle_y + steps * slant.across_y)
-
-  <g transform="translate({x} {y}) rotate({angle(slant)})" ...>children()</g>
+  (middle_x + steps * slant.across_x, middle_y + steps * slant.across_y)
 }
