@@ -27,19 +27,31 @@ Move with the arrow keys, WASD, the buttons, a swipe, or a tap beside either twi
 ## What's proved
 These hold for every room and every move. They're about the rules' code, since no claim covers what a page draws.
 
+**Moves**
 - **Aron's direction is the exact reflection of Nora's** in the current mirror: the part along the glass is kept, and the part through it is reversed. Twins who are each other's reflection stay so if both complete a somersault.
-- **Only a completed somersault changes which way up a twin is,** and every completed one does. It's completed exactly when its square is clear and the other twin isn't in the way.
-- **A new mirror is offered exactly when the twins share a row, column or diagonal** and aren't already facing each other across the current one. It lies halfway between them, at a right angle, and the mirror moves in no other way.
-- The twins never share a square, pass through each other, or stand on a square that isn't clear. Which squares count as clear is only tested.
-- A room is finished exactly when both twins are upright on their own mats, and the moves that are counted are ones that lead from the start to where the twins are.
-- A finish earns three stars exactly when it's within par, and recording a score never worsens a best one.
+- **Only a completed somersault changes which way up a twin is.** It goes exactly one square, the way that was asked or its reflection, and lands the next way up: feet, hands, back, feet. It's completed exactly when its square is clear and the other twin isn't in the way.
+- **A new mirror is offered exactly when the twins share a row, column or diagonal** and aren't already facing each other across the current one. It lies halfway between them, at a right angle. Declaring takes that offer, and the mirror moves in no other way.
+- The walls and all nine kinds of furniture stop a twin. Bare floor, mats and starting squares never do. The twins never share a square, pass through each other, or stand in furniture or beyond a wall.
+- A room has just one starting square and one mat for each twin. Each starts upright on her or his own square, facing the other across the room's first mirror.
+- A room is finished exactly when both twins are upright on their own mats. Until then, a move is counted exactly when it changes something, and the counted moves lead from the start to where the twins are.
 
-Each routine that the search finds, for a hint or a par, is checked on every call by replaying it under those rules.
+**Hints and par**
+- From the start, or from anywhere that the twins can get to, **the search finds a shortest way to finish, and finds none only if there is none.** It always ends, and never panics. Showing its answer is only tested. The listed rooms' pars are written by hand, and a test compares each with the search.
+
+**Stars and scores**
+- A finish earns three stars exactly when it's within par, at least two exactly when it's within half as many moves again or three more, and otherwise one.
+- **A score can be saved only for a routine that finishes that listed room,** and is that routine's count of moves. Recording it keeps the better of the old score and the new, and changes no other room's.
+- Only making a move can save a score, and only the keys, the gestures and the move buttons can make one. The par show does neither. The compiler checks this over the whole page, and that the only other code that saves anything is the workshop's and the sound switch's. That a move hands over the player's own routine, and that every finish does get saved, are only tested.
+
+The proofs stop at the Stet source, and those about saving assume that a page's vars behave as Stet says. They don't cover the JavaScript that's built from it, which has one known fault: an optional move that holds a somersault comes out `== some(Move.declare)`. So the page matches optional moves with `is`.
 
 ## What's only tested
-- That the search finds a *shortest* routine, and finds one whenever there is one. It's compared with a plainer search on small jumbled rooms, and each listed room's par is compared with it.
-- Reading plans and links, the workshop, and making surprise rooms.
-- The page. Tests read back the twins, mirrors, arrows, counts and stars that it draws, and finish every listed room by its hints. They also try interrupted gestures, two tabs at once, damaged links and saves, and phone screens.
+Many of the tests compare the game with model.tests, which has the rules and a search written again, and shares no code with it.
+
+- **What the page draws.** After every step of 23 long sessions, its twins, mirrors, arrows, buttons, counts, stars and saved scores are compared with the model. The sessions mix moves, Undo, Redo, Restart, hints, the par show, changes of room, Back, the workshop and reloads. Moves alone are tried in jumbled rooms too. Of the drawing, all that's proved is that the point which a mirror is drawn through lies on it.
+- That a hint marks its own button and no other, for each of the five moves, and that following the hints finishes every listed room on par. Hints are also compared with the model's, from partway through rooms of every size from 3 by 3 to 7 by 7.
+- Reading plans and links, and that a plan with no flaw is accepted as a room. The workshop, and making surprise rooms.
+- Taps, swipes and interrupted gestures, two tabs at once, damaged links and saves, and phone screens. A saved score that can be read is believed, even if it was written by hand.
 
 No test checks how the animations look or how the sounds sound.
 
@@ -50,6 +62,7 @@ It's in site/src, with the styles in site/styles.
 |-|-|
 | geometry, plan, room, position, routine, scores | The rules and their claims, with no vars or views |
 | solver, levels, surprise, puzzle | The search, and where rooms come from |
+| proofs/solver | Why the search finds a shortest finish |
 | game, draft, progress, address | The page's state |
 | keys, pointing, sounds | Input and sound |
 | scenery, furniture, acrobat, glass, stage, attempt | The SVG playroom, and how a move is acted out |
