@@ -69,6 +69,17 @@ test "a swipe that's drawn back, or a pinch, makes no move" {
   expect text_of(tab, "#moves") == "0"
 }
 
+test "a pinch makes no move, even if one finger slides on after the other has lifted" {
+  tab = open_quietly("/")
+  tab.finger_down(playroom, 100.0, 100.0)
+  tab.finger_down(playroom, 150.0, 100.0, finger: 2)
+  tab.finger_move(playroom, 350.0, 100.0, finger: 2)
+  tab.finger_up(finger: 2)
+  tab.finger_move(playroom, 100.0, 200.0)
+  tab.finger_up()
+  expect text_of(tab, "#moves") == "0"
+}
+
 test "a phone shows the playroom and all of the buttons at once" {
   tab = open_quietly("/?room={each("lets-pretend", "grand-finale")}")
   tab.resize(390, 780)
