@@ -21,6 +21,13 @@ pub data Line { a: Int, b: Int, c: Int }
 
 pub data Scene { nora: Tumbler, aron: Tumbler, mirror: Line }
 
+pub fn pose_name(twin: Tumbler) -> Text { ["feet", "hands", "back"][twin.turns] }
+
+// As `helpers.drawn_twins` reads them from the page.
+pub fn twins_in(scene: Scene) -> Text {
+  [scene.nora, scene.aron].map(twin => "{twin.x},{twin.y} {pose_name(twin)}").join(" / ")
+}
+
 pub data Floor { rows: List<Text> }
 
 pub fn Floor.new(code: Str) -> Floor { Floor { rows: code.split('-').map(row => "{row}") } }

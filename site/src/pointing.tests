@@ -1,5 +1,7 @@
+import random
 import test_tabs { BrowserTab, css }
 import ./helpers { drawn_twins, open_quietly, text_of }
+import ./model { Floor, twins_in }
 
 with test_tabs
 
@@ -78,6 +80,78 @@ test "a pinch makes no move, even if one finger slides on after the other has li
   tab.finger_move(playroom, 100.0, 200.0)
   tab.finger_up()
   expect text_of(tab, "#moves") == "0"
+}
+
+// Both twins can go all four ways from the start, and no square is beside them both.
+const open_floor = "......-.N..A.-......-n....a"
+
+// A finger goes from square to square.
+data Finger { number: Int, from: (Int, Int), at: (Int, Int), has_slid: Bool = false }
+
+// The rows are touched a little above their middles, so that no swipe is exactly diagonal.
+fn point_in(square: (Int, Int)) -> (F64, F64) { (F64(square.0 * 100), F64(square.1 * 90)) }
+
+table tapped_move(square: (Int, Int)) -> Str {
+  (1, 0) or (4, 0) => "U"
+  (2, 1) or (3, 1) => "R"
+  (1, 2) or (4, 2) => "D"
+  (0, 1) or (5, 1) => "L"
+  else             => ""
+}
+
+// What a finger asks for if it's the only one. That's empty if it asks for nothing.
+fn Finger.asked_move(self) -> Text {
+  if not @has_slid { return tapped_move(@at) }
+  (from, to) = (point_in(@from), point_in(@at))
+  (dx, dy) = (to.0 - from.0, to.1 - from.1)
+  if dx > dy.abs() { return "R" }
+  if -dx > dy.abs() { return "L" }
+  if dy > 0.0 { "D" } else if dy < 0.0 { "U" } else { "" }
+}
+
+// Puts down, slides and lifts fingers until none is left, and returns the move that was asked for.
+fn touch_at_random(tab: BrowserTab, edit rng: random.Rng) -> Text {
+  var fingers = List<Finger>(), used = 0
+  loop {
+    square = (rng.below(6), rng.below(4))
+    (x, y) = point_in(square)
+    match if fingers.is_empty() { 0 } else { rng.below(16) } {
+      0..=2 => if used < 3 {
+        used += 1
+        tab.finger_down(playroom, x, y, finger: used)
+        fingers.push(Finger { number: used, from: square, at: square })
+      }
+      3..=9 => {
+        edit finger = fingers[rng.below(fingers.size)]
+        tab.finger_move(playroom, x, y, finger: finger.number)
+        finger = Finger { ..finger, at: square, has_slid: finger.has_slid or square != finger.at }
+      }
+      10..=14 => {
+        finger = fingers.remove(rng.below(fingers.size))
+        tab.finger_up(finger: finger.number)
+        if fingers.is_empty() {
+          return if used == 1 { finger.asked_move() } else { "" }
+        }
+      }
+      else => {
+        tab.cancel_touch()
+        return ""
+      }
+    }
+  }
+}
+
+test "a touch makes a move only if it's one finger's tap or swipe, and then the one asked for" {
+  set_time_limit(120s)
+  floor = Floor(open_floor)
+  tab = open_quietly("/?plan={open_floor}&from=home")
+  var rng = random.new(u32(each(0..6)))
+  for _ in 0..20 {
+    move = touch_at_random(tab, edit rng)
+    expected = if move.is_empty() { floor.start() } else { floor.after(floor.start(), move) }
+    expect drawn_twins(tab) == twins_in(expected)
+    tab.press("r")
+  }
 }
 
 test "a phone shows the playroom and all of the buttons at once" {

@@ -4,7 +4,7 @@ import random
 import test_tabs { BrowserTab, css, wait }
 import ./helpers { drawn_twins, open_quietly, play, saved_scores, text_of }
 import ./levels
-import ./model { Floor, Line, Scene, Tumbler }
+import ./model { Floor, Line, Scene, pose_name, twins_in }
 import ./plan { Side }
 
 with test_tabs
@@ -23,12 +23,6 @@ table degrees(way: Str) -> Int {
   "right" => 90
   "down"  => 180
   else    => 270
-}
-
-fn pose_name(twin: Tumbler) -> Text { ["feet", "hands", "back"][twin.turns] }
-
-fn twins_in(scene: Scene) -> Text {
-  [scene.nora, scene.aron].map(twin => "{twin.x},{twin.y} {pose_name(twin)}").join(" / ")
 }
 
 fn transform(tab: BrowserTab, selector: Str) -> Text {
