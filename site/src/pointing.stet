@@ -9,8 +9,10 @@ import ./scenery
 const shortest_swipe = 24.0
 
 var pointers = gestures.Pointers.new()
-var dragged = (0.0, 0.0)
 var hovered: Square? = none
+
+// How far a swipe has gone. It's none from when a second finger comes down until all have lifted.
+var dragged: (F64, F64)? = none
 
 // The somersault that a click would make.
 pub live aim: Direction? = if @hovered is some(square) {
@@ -44,12 +46,12 @@ fn square_under(event: PointerEvent) -> Square {
 pub fn press(event: PointerEvent) {
   if event.button != 0 { return }
   @pointers.press(event)
-  @dragged = (0.0, 0.0)
+  @dragged = if @pointers.count() == 1 { (0.0, 0.0) } else { none }
 }
 
 pub fn move(event: PointerEvent) {
-  if @pointers.move(event) is some(motion) and motion.pointer_count == 1 {
-    @dragged = (@dragged.0 + motion.dx, @dragged.1 + motion.dy)
+  if @pointers.move(event) is some(motion) and @dragged is some((dx, dy)) {
+    @dragged = (dx + motion.dx, dy + motion.dy)
   }
 
   @hovered = if @pointers.count() == 0 { square_under(event) } else { none }
@@ -58,18 +60,20 @@ pub fn move(event: PointerEvent) {
 pub fn lift(event: PointerEvent) {
   chosen = if @pointers.lift(event) {
     direction_to(game.routine.position, square_under(event))
+  } else if @dragged is some((dx, dy)) {
+    swiped(dx, dy)
   } else {
-    swiped(@dragged.0, @dragged.1)
+    none
   }
 
-  @dragged = (0.0, 0.0)
+  @dragged = none
   leave()
   if chosen is some(direction) { game.make(:tumble(direction)) }
 }
 
 pub fn cancel(event: PointerEvent) {
   @pointers.cancel(event)
-  @dragged = (0.0, 0.0)
+  @dragged = none
 }
 
 pub fn leave() { @hovered = none }
