@@ -82,6 +82,20 @@ test "a pinch makes no move, even if one finger slides on after the other has li
   expect text_of(tab, "#moves") == "0"
 }
 
+test "swipes still work after the playroom has gone from under a finger" {
+  tab = open_quietly("/?build=room")
+  tab.click("Rooms")
+  tab.click(css("#door-first-steps"))
+  tab.finger_down(playroom, 200.0, 200.0)
+  tab.back()
+  tab.finger_up()
+  tab.forward()
+  tab.finger_down(playroom, 100.0, 100.0, finger: 2)
+  tab.finger_move(playroom, 300.0, 100.0, finger: 2)
+  tab.finger_up(finger: 2)
+  expect drawn_twins(tab) == "1,1 hands / 3,1 hands"
+}
+
 // Both twins can go all four ways from the start, and no square is beside them both.
 const open_floor = "......-.N..A.-......-n....a"
 
