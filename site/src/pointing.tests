@@ -129,7 +129,7 @@ fn touch_at_random(tab: BrowserTab, edit rng: random.Rng) -> Text {
   loop {
     square = (rng.below(6), rng.below(4))
     (x, y) = point_in(square)
-    match if fingers.is_empty() { 0 } else { rng.below(16) } {
+    match if fingers.is_empty() { 0 } else { rng.below(18) } {
       0..=2 => if used < 3 {
         used += 1
         tab.finger_down(playroom, x, y, finger: used)
@@ -147,19 +147,41 @@ fn touch_at_random(tab: BrowserTab, edit rng: random.Rng) -> Text {
           return if used == 1 { finger.asked_move() } else { "" }
         }
       }
-      else => {
+      15 => {
         tab.cancel_touch()
+        return ""
+      }
+      else => {
+        leave_and_return(tab, fingers, rng.below(fingers.size + 1))
         return ""
       }
     }
   }
 }
 
+// Goes Forward and then Back, with some of the fingers lifted in between and the rest afterward.
+fn leave_and_return(tab: BrowserTab, fingers: [Finger], lifted_away: Int) {
+  tab.forward()
+  for finger in fingers[..lifted_away] { tab.finger_up(finger: finger.number) }
+  expect tab.count(css(".tumbling, .bumping")) == 0
+  tab.back()
+  for finger in fingers[lifted_away..] { tab.finger_up(finger: finger.number) }
+}
+
 test "a touch makes a move only if it's one finger's tap or swipe, and then the one asked for" {
   set_time_limit(120s)
   floor = Floor(open_floor)
   tab = open_quietly("/?plan={open_floor}&from=home")
-  var rng = random.new(u32(each(0..6)))
+  seed = each(0..8)
+  if seed % 2 == 0 {
+    tab.click("Build a room")
+  } else {
+    tab.click("Rooms")
+    tab.click(css("#door-first-steps"))
+  }
+
+  tab.back()
+  var rng = random.new(u32(seed))
   for _ in 0..20 {
     move = touch_at_random(tab, edit rng)
     expected = if move.is_empty() { floor.start() } else { floor.after(floor.start(), move) }
