@@ -1,4 +1,5 @@
 // Moving the twins by a tap or a swipe on the playroom.
+import router
 import extra/gestures
 import ./game
 import ./geometry { Direction, Square }
@@ -13,6 +14,15 @@ var hovered: Square? = none
 
 // How far a swipe has gone. It's none from when a second finger comes down until all have lifted.
 var dragged: (F64, F64)? = none
+
+// A touch belongs to the room that it began in, and once that has gone, its end may never be heard.
+task forget_pointers {
+  restart on router.url
+
+  @pointers = gestures.Pointers.new()
+  @dragged = none
+  leave()
+}
 
 // The somersault that a click would make.
 pub live aim: Direction? = if @hovered is some(square) {
