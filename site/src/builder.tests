@@ -61,6 +61,16 @@ test "the walls move between 3 and 7 squares apart, and Undo brings back what th
   expect tab.is_visible("Column 5, row 5: Aron's mat") and tab.is_disabled("Undo")
 }
 
+test "one Undo too many loses nothing" {
+  tab = open_quietly("/?build=room")
+  place(tab, "Sofa", 2, 0)
+  tab.click("Jumble")
+  tab.click("Undo")
+  tab.click("Undo")
+  tab.click("Redo")
+  expect tab.is_visible("Column 3, row 1: Sofa")
+}
+
 test "Jumble makes a room that can be played" {
   tab = open_quietly("/?build=room")
   tab.click("Jumble")
