@@ -1,5 +1,7 @@
+import random
 import test_tabs { BrowserTab, css }
 import ./helpers { drawn_twins, open_quietly, play, text_of }
+import ./plan { Tile }
 
 with test_tabs
 
@@ -92,4 +94,95 @@ test "a game waits during a visit to the workshop, where its keys do nothing" {
   play(tab, "DD")
   tab.back()
   expect drawn_twins(tab) == "1,1 hands / 3,1 hands" and text_of(tab, "#moves") == "1"
+}
+
+// A plan as rows of letters, so that what follows shares no code with the workshop.
+data Sketch { rows: List<List<u8>> }
+
+fn Sketch.new(code: Str) -> Sketch { Sketch { rows: code.split('-').map(row => concat([row])) } }
+
+fn saved_sketch(tab: BrowserTab) -> Sketch? {
+  Sketch((try tab.stored(:local, "pretend-mirror-draft")).replace("\"", ""))
+}
+
+fn Sketch.put(edit self, x: Int, y: Int, letter: u8) {
+  is_mark = letter is 'N' | 'A' | 'n' | 'a'
+  if is_mark {
+    @rows = @rows.map(row => row.map(other => if other == letter { '.' } else { other }))
+  }
+
+  @rows[y][x] = if not is_mark and @rows[y][x] == letter { '.' } else { letter }
+}
+
+fn Sketch.resize(edit self, width: Int, height: Int) {
+  @rows = List.filled_by(height, y => List.filled_by(width, x => @rows.get(y)?.get(x) else '.'))
+}
+
+// Makes any change on the page, and returns what should come of it.
+fn change_at_random(tab: BrowserTab, take sketch: Sketch, edit rng: random.Rng) -> Sketch {
+  (width, height) = (sketch.rows[0].size, sketch.rows.size)
+  match rng.below(12) {
+    0 => {
+      tab.click("Jumble")
+      return saved_sketch(tab) else panic("the jumbled room wasn't saved")
+    }
+    1..=3 => {
+      walls = [("Narrower", -1, 0), ("Wider", 1, 0), ("Shallower", 0, -1), ("Deeper", 0, 1)]
+      (label, wider, deeper) = walls[rng.below(walls.size)]
+      if not (3 <= width + wider <= 7 and 3 <= height + deeper <= 7) { return sketch }
+      tab.click(label)
+      sketch.resize(width + wider, height + deeper)
+    }
+    else => {
+      (tile, x, y) = (Tile.all[rng.below(Tile.all.size)], rng.below(width), rng.below(height))
+      place(tab, tile.label, x, y)
+      sketch.put(x, y, tile.letter[0])
+    }
+  }
+
+  sketch
+}
+
+fn expect_sketch(tab: BrowserTab, sketch: Sketch) {
+  expect (saved_sketch(tab) else sketch) == sketch
+  expect tab.count(css(".spot")) == sketch.rows.sum(row => row.size)
+  for y, row in sketch.rows {
+    for x, letter in row {
+      tile = Tile.all.first_where(it => it.letter[0] == letter) else panic("no such tile")
+      expect tab.name_of(css("#spot-{x}-{y}")).ends_with(": {tile.label}")
+    }
+  }
+}
+
+test "each change alters only what it should, and every step in the workshop can be taken back" {
+  set_time_limit(120s)
+  tab = open_quietly("/?build=room")
+  var versions: List<Sketch> = [Sketch("t...p-.N.A.-..d..-.....-n...a")], at = 0
+  var rng = random.new(u32(each(0..4)))
+  for _ in 0..50 {
+    (can_undo, can_redo) = (at > 0, at < versions.size - 1)
+    expect tab.is_enabled("Undo") == can_undo and tab.is_enabled("Redo") == can_redo
+    match rng.below(4) {
+      0 if can_undo => {
+        tab.click("Undo")
+        at -= 1
+      }
+      1 | 2 if can_redo => {
+        tab.click("Redo")
+        at += 1
+      }
+      else => {
+        changed = change_at_random(tab, versions[at], edit rng)
+        if changed != versions[at] {
+          at += 1
+          versions = versions[..at] + [changed]
+        }
+      }
+    }
+
+    expect_sketch(tab, versions[at])
+  }
+
+  tab.reload()
+  expect_sketch(tab, versions[at])
 }
