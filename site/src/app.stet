@@ -20,12 +20,7 @@ claim never uses progress.record except [game.make]
 claim never uses game.make except [keys.press, pointing.lift, panel.Pad, panel.DeclareButton]
 
 // All else that's saved is the workshop's room, and whether the sound is on.
-claim never uses Storage.set except [
-  progress.record,
-  draft.change_to,
-  draft.take_back,
-  sounds.toggle,
-]
+claim never uses Storage.set except [progress.record, draft.save, sounds.toggle]
 
 view Page() {
   <div class="page" on.keydown={if not address.is_building { keys.press(event) }}>

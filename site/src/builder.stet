@@ -141,6 +141,9 @@ view Actions() {
     <button disabled={not draft.history.can_undo()} on.click={draft.take_back()}>
       <Icon name={icons.undo_2}/>"Undo"
     </button>
+    <button disabled={not draft.history.can_redo()} on.click={draft.redo()}>
+      <Icon name={icons.redo_2}/>"Redo"
+    </button>
     <button on.click={draft.change_to(surprise.any_room().plan)}>
       <Icon name={icons.dices}/>"Jumble"
     </button>

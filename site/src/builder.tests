@@ -87,6 +87,14 @@ test "Undo can't erase what another tab has built" {
   expect first.is_disabled("Undo")
 }
 
+test "Redo can't erase what another tab has built" {
+  (first, second) = (open_quietly("/?build=room"), open_quietly("/?build=room"))
+  place(first, "Sofa", 2, 0)
+  first.click("Undo")
+  place(second, "Blocks", 2, 4)
+  expect first.is_visible("Column 3, row 5: Blocks") and first.is_disabled("Redo")
+}
+
 test "a game waits during a visit to the workshop, where its keys do nothing" {
   tab = open_quietly("/")
   play(tab, "R")

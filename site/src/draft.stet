@@ -39,10 +39,17 @@ pub fn resize(width: Side, height: Side) { change_to(@current.resized(width, hei
 pub fn change_to(changed: Plan) {
   if changed == @current { return }
   @history.record(@current)
-  @saved.set(changed.code())
+  save(changed)
 }
 
 pub fn take_back() {
   var earlier = copy @current
-  if @history.undo(edit earlier) { @saved.set(earlier.code()) }
+  if @history.undo(edit earlier) { save(earlier) }
 }
+
+pub fn redo() {
+  var later = copy @current
+  if @history.redo(edit later) { save(later) }
+}
+
+fn save(version: Plan) { @saved.set(version.code()) }
