@@ -53,6 +53,15 @@ test "the same furniture put down twice is taken away, by the keyboard too" {
   expect tab.is_visible("Column 3, row 3: Drum")
 }
 
+test "Enter that's held a little too long leaves the furniture where it was put" {
+  tab = open_quietly("/?build=room")
+  tab.focus(css("#spot-2-0"))
+  tab.key_down("enter")
+  tab.key_repeat("enter")
+  tab.key_up("enter")
+  expect tab.name_of(css("#spot-2-0")) == "Column 3, row 1: Sofa"
+}
+
 test "the walls move between 3 and 7 squares apart, and Undo brings back what they cut off" {
   tab = open_quietly("/?build=room")
   for label in ["Narrower", "Narrower", "Deeper", "Deeper"] { tab.click(label) }
