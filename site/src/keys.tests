@@ -1,0 +1,37 @@
+import test_tabs { BrowserTab, css }
+import ./helpers { drawn_twins, open_quietly, text_of }
+import ./model { Floor, twins_in }
+
+with test_tabs
+
+fn hold(tab: BrowserTab, key: Str, repeats: Int) {
+  tab.key_down(key)
+  for _ in 0..repeats { tab.key_repeat(key) }
+  tab.key_up(key)
+}
+
+// From the start, a second somersault in any direction would move the twins again.
+const open_floor = ".......-n......-..N....-.......-....A..-.......-.....a."
+
+test "each key makes its own somersault, and just one however long it's held" {
+  (move, arrow, letter) =
+    each(("U", "up", "w"), ("R", "right", "d"), ("D", "down", "s"), ("L", "left", "a"))
+  floor = Floor(open_floor)
+  tab = open_quietly("/?plan={open_floor}&from=home")
+  tab.focus(css(".pad .way-{arrow}"))
+  hold(tab, each(arrow, letter, "enter", "space"), each(0, 1))
+  expect drawn_twins(tab) == twins_in(floor.after(floor.start(), move))
+  expect text_of(tab, "#moves") == "1"
+}
+
+test "a key on a square of the workshop makes one change, however long it's held" {
+  (spot, expected) =
+    each(("#spot-2-0", "Column 3, row 1: Drum"), ("#spot-2-2", "Column 3, row 3: Bare floor"))
+  tab = open_quietly("/?build=room")
+  tab.click("Drum")
+  tab.focus(css(spot))
+  hold(tab, each("enter", "space"), each(0..3))
+  expect tab.name_of(css(spot)) == expected
+  tab.click("Undo")
+  expect tab.is_disabled("Undo")
+}
