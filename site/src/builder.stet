@@ -52,6 +52,11 @@ view Floor() {
 }
 
 view Spot(square: Square) {
+  // A second press takes furniture away, so a held key's repeats don't count.
+  fn put_by_key(event: KeyEvent) {
+    if not event.repeat { draft.put(square, @brush) }
+  }
+
   tile = draft.current.tile(square) else return
 
   <rect
@@ -67,8 +72,8 @@ view Spot(square: Square) {
     height="96"
     rx="10"
     on.click={draft.put(square, @brush)}
-    on.keydown.enter={draft.put(square, @brush)}
-    on.keydown.space.prevent={draft.put(square, @brush)}
+    on.keydown.enter={put_by_key(event)}
+    on.keydown.space.prevent={put_by_key(event)}
   />
 }
 
