@@ -49,6 +49,26 @@ test "Undo doesn't reach back into the room before" {
   expect drawn_twins(tab) == "1,1 feet / 3,1 feet" and tab.is_disabled("Undo")
 }
 
+test "a half-played room outlasts a reload, and its moves can still be undone" {
+  tab = open_quietly("/?room=lets-pretend")
+  play(tab, "LULM")
+  tab.reload()
+  expect drawn_twins(tab) == "2,0 feet / 2,1 back" and text_of(tab, "#moves") == "4"
+  expect tab.is_visible("Nora up, Aron down")
+  tab.click("Undo")
+  expect tab.is_visible("Nora up, Aron up") and text_of(tab, "#moves") == "3"
+}
+
+test "a slip of Back loses no moves" {
+  tab = open_quietly("/")
+  play(tab, "RDD")
+  tab.click("Next room")
+  play(tab, "DD")
+  tab.back()
+  tab.forward()
+  expect drawn_twins(tab) == "1,3 back / 3,3 back" and text_of(tab, "#moves") == "2"
+}
+
 test "a hint names the next move of a shortest finish, and goes once a move is made" {
   tab = open_quietly("/?room=lets-pretend")
   tab.click("Hint")
