@@ -143,6 +143,14 @@ fn Stay.new(id: Text?, floor: Floor) -> Stay {
   Stay { id, floor, par, own: Trail(floor) }
 }
 
+// A later stay in the same room. It goes on from an unfinished routine, whose moves can be undone.
+fn Stay.resumed(self) -> Stay {
+  var stay = Stay { id: @id, floor: @floor, par: @par, own: Trail(@floor) }
+  if @is_won() { return stay }
+  for count in 2..=@own.scenes.size { stay.change_to(Trail { scenes: @own.scenes[..count] }) }
+  stay
+}
+
 fn Stay.is_won(self) -> Bool { @floor.is_won(@own.scene()) }
 
 fn Stay.change_to(edit self, take trail: Trail) {
@@ -152,7 +160,18 @@ fn Stay.change_to(edit self, take trail: Trail) {
 }
 
 // Each of its methods takes a step on the page, and the same step in the model.
-data Session { tab: BrowserTab, stay: Stay, earlier: List<Stay> = [], best: Map<Text, Int> = Map() }
+data Session {
+  tab: BrowserTab,
+  stay: Stay,
+  earlier: List<Stay> = [],
+  latest_stays: Map<Floor, Stay> = Map(),
+  best: Map<Text, Int> = Map(),
+}
+
+fn Session.enter(edit self, room: Stay) {
+  @latest_stays[@stay.floor] = @stay
+  @stay = (@latest_stays.get(room.floor) else room).resumed()
+}
 
 fn Session.make(edit self, move: Str) {
   play(@tab, move)
@@ -248,13 +267,14 @@ fn Session.choose_room(edit self, level: levels.Level) {
   @tab.click("Rooms")
   @tab.click(css("#door-{level.id}"))
   if @stay.id == level.id { return }
-  @earlier.push(replace(edit @stay, Stay(level.id, Floor(level.room.plan.code()))))
+  @earlier.push(@stay)
+  @enter(Stay(level.id, Floor(level.room.plan.code())))
 }
 
 fn Session.go_back(edit self) {
   left = @earlier.pop() else return
   @tab.back()
-  @stay = Stay(left.id, left.floor)
+  @enter(left)
 }
 
 fn Session.look_in_at_workshop(edit self) {
@@ -266,7 +286,7 @@ fn Session.look_in_at_workshop(edit self) {
 
 fn Session.reload(edit self) {
   @tab.reload()
-  @stay = Stay(@stay.id, @stay.floor)
+  @stay = @stay.resumed()
 }
 
 fn Session.expect_page(self) {
