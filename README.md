@@ -12,7 +12,7 @@ There are eighteen rooms, any number of surprise rooms, and a workshop that work
 It's written in Stet, whose pages are experimental. It has been tried only in Chromium.
 
 ## How to play
-Move with the arrow keys, WASD, the buttons, a swipe, or a tap beside either twin. M declares a mirror, Z undoes, Y redoes, R restarts and H gives a hint. After a finish, the twins can show you the par routine. Best scores and the workshop's room are kept in the browser, but a half-played room doesn't outlast a reload.
+Move with the arrow keys, WASD, the buttons, a swipe, or a tap beside either twin. M declares a mirror, Z undoes, Y redoes, R restarts and H gives a hint. After a finish, the twins can show you the par routine. Best scores and the workshop's room are kept in the browser. A half-played room waits where it was left, through a reload or a visit to another room, until the tab is closed.
 
 ## The rules
 [SPEC.md](SPEC.md) is the brief. Where it's silent, these were chosen.
@@ -41,7 +41,7 @@ These hold for every room and every move. They're about the rules' code, since n
 **Stars and scores**
 - A finish earns three stars exactly when it's within par, at least two exactly when it's within half as many moves again or three more, and otherwise one.
 - **A score can be saved only for a routine that finishes that listed room,** and is that routine's count of moves. Recording it keeps the better of the old score and the new, and changes no other room's.
-- Only making a move can save a score, and only the keys, the gestures and the move buttons can make one. The par show does neither. The compiler checks this over the whole page, and that the only other code that saves anything is the workshop's and the sound switch's. That a move hands over the player's own routine, and that every finish does get saved, are only tested.
+- Only making a move can save a score, and only the keys, the gestures and the move buttons can make one. The par show does neither. The compiler checks this over the whole page, and that the only other code that saves anything is what keeps half-played rooms, the workshop's room and the sound switch. That a move hands over the player's own routine, and that every finish does get saved, are only tested.
 
 The proofs stop at the Stet source, and those about saving assume that a page's vars behave as Stet says. They don't cover the JavaScript that's built from it, which has one known fault: an optional move that holds a somersault comes out `== some(Move.declare)`. So the page matches optional moves with `is`.
 
@@ -63,7 +63,7 @@ It's in site/src, with the styles in site/styles.
 | geometry, plan, room, position, routine, scores | The rules and their claims, with no vars or views |
 | solver, levels, surprise, puzzle | The search, and where rooms come from |
 | proofs/solver | Why the search finds a shortest finish |
-| game, draft, progress, address | The page's state |
+| game, unfinished, draft, progress, address | The page's state |
 | keys, pointing, sounds | Input and sound |
 | scenery, furniture, acrobat, glass, stage, attempt | The SVG playroom, and how a move is acted out |
 | app, masthead, panel, commentary, finish, rooms_menu, help, builder | The rest of the page |

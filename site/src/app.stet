@@ -12,6 +12,7 @@ import ./progress
 import ./pointing
 import ./draft
 import ./sounds
+import ./unfinished
 
 const config = site.Config { base: "./" }
 
@@ -19,8 +20,8 @@ const config = site.Config { base: "./" }
 claim never uses progress.record except [game.make]
 claim never uses game.make except [keys.press, pointing.lift, panel.Pad, panel.DeclareButton]
 
-// All else that's saved is the workshop's room, and whether the sound is on.
-claim never uses Storage.set except [progress.record, draft.save, sounds.toggle]
+// All else that's saved is half-played rooms, the workshop's room, and whether the sound is on.
+claim never uses Storage.set except [progress.record, unfinished.keep, draft.save, sounds.toggle]
 
 view Page() {
   <div class="page" on.keydown={if not address.is_building { keys.press(event) }}>

@@ -6,12 +6,15 @@ import ./attempt { Attempt }
 import ./levels
 import ./position { Move }
 import ./progress
-import ./puzzle
+import ./puzzle { Puzzle }
 import ./routine { Routine }
 import ./solver
 import ./sounds
+import ./unfinished
 
-pub var current = puzzle.of_level(levels.all[0])
+// This is none until the address has named a puzzle.
+var opened: Puzzle? = none
+pub live current = @opened else puzzle.of_level(levels.all[0])
 var own = Routine(levels.all[0].room)
 
 // While the twins show off the par routine, it's drawn in place of the player's own.
@@ -65,18 +68,37 @@ task follow_address {
   named = address.named_puzzle() else return address.fall_back()
 
   // Someone who only looked in at the workshop finds the twins where they were.
-  if named == @current { return }
+  if @opened is not none and named == @current { return }
+  open(named)
+}
+
+// Moves that were kept are made again, so they have to keep to the rules, and can be undone.
+fn open(named: Puzzle) {
+  @opened = named
   @own = Routine(named.room)
-  @current = named
   @history.clear()
+  for move in unfinished.moves_in(named.room) { _ = perform(move) }
+}
+
+// Returns false if the move doesn't count.
+fn perform(move: Move) -> Bool {
+  before = copy @own
+  is_made = @own.perform(move)
+  if is_made { @history.record(before) }
+  is_made
+}
+
+// Every change that the player makes to the routine ends here.
+fn keep_and_report(take event: Event) {
+  unfinished.keep(@own)
+  report(event)
 }
 
 pub fn make(move: Move) {
   if not @takes_moves { return }
   before = copy @own
-  is_made = @own.perform(move)
-  if is_made { @history.record(before) }
-  report(event_for(before, move, is_made))
+  is_made = perform(move)
+  keep_and_report(event_for(before, move, is_made))
   if is_made and @current.level_won_by(@own) is some(level) { progress.record(level, @own) }
 }
 
@@ -88,11 +110,11 @@ fn event_for(before: Routine, move: Move, is_made: Bool) -> Event {
 }
 
 pub fn take_back() {
-  if not @is_showing and @history.undo(edit @own) { report(:undone) }
+  if not @is_showing and @history.undo(edit @own) { keep_and_report(:undone) }
 }
 
 pub fn redo() {
-  if not @is_showing and @history.redo(edit @own) { report(:redone) }
+  if not @is_showing and @history.redo(edit @own) { keep_and_report(:redone) }
 }
 
 // This can be undone too, so a slip of the finger loses nothing.
@@ -100,7 +122,7 @@ pub fn start_over() {
   if @own.moves.is_empty() or @is_showing { return }
   @history.record(@own)
   @own = Routine(@own.room)
-  report(:restarted)
+  keep_and_report(:restarted)
 }
 
 pub fn ask_for_hint() {

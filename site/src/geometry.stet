@@ -1,4 +1,5 @@
 // Squares, directions and mirrors. The floor is seen from above, with x to the right and y down.
+import json { Json }
 
 pub data Square { x: Int, y: Int }
 
@@ -8,6 +9,8 @@ pub table Direction | dx: Int | dy: Int {
   down              | 0       | 1
   left              | -1      | 0
 }
+
+Direction is Json
 
 pub fn Square.step(self, direction: Direction) -> Square {
   claim match direction {

@@ -1,4 +1,5 @@
 // Where the twins and their mirror are, and what one move does to them.
+import json { Json }
 import ./geometry {
   Direction, Mirror, Square, are_lined_up, are_reflections, mirror_between, reflect,
 }
@@ -36,6 +37,7 @@ pub type Position { pub readonly nora: Twin, pub readonly aron: Twin, pub readon
   claim @nora.square != @aron.square
 
 pub type Move = tumble(Direction) | declare
+Move is Json
 
 pub const all_moves: List<Move> = Direction.all.map(way => Move.tumble(way)) + [Move.declare]
 

@@ -1,0 +1,54 @@
+import test_tabs { css }
+import ./helpers { drawn_twins, open_quietly, play, saved_scores, text_of }
+
+with test_tabs
+
+test "the room that the page opens on is taken up again too, and scored for all of its moves" {
+  tab = open_quietly("/")
+  play(tab, "RLRLRLRD")
+  tab.visit("/")
+  play(tab, "D")
+  expect saved_scores(tab) == `{"best":{"first-steps":9}}`
+}
+
+test "a room that was restarted stays so" {
+  tab = open_quietly("/")
+  play(tab, "RD")
+  tab.click("Restart")
+  tab.reload()
+  expect text_of(tab, "#moves") == "0"
+}
+
+test "two tabs in one room each keep their own moves" {
+  (first, second) = (open_quietly("/"), open_quietly("/"))
+  play(first, "R")
+  play(second, "D")
+  first.reload()
+  second.reload()
+  expect drawn_twins(first) == "1,1 hands / 3,1 hands"
+  expect drawn_twins(second) == "0,2 hands / 4,2 hands"
+}
+
+test "kept moves that the rules refuse, or that can't be read, are left out" {
+  (moves, twins, count) = each(
+    (`["declare",{"tumble":"up"},{"tumble":"right"}]`, "1,1 hands / 3,1 hands", "1"),
+    (`["leap"]`, "0,1 feet / 4,1 feet", "0"),
+  )
+  tab = open_quietly("/")
+  tab.store(
+    :session,
+    "pretend-mirror-unfinished",
+    `{"moves":{"t...p-N...A-.....-dn.ak":` + moves + `}}`,
+  )
+  tab.reload()
+  expect drawn_twins(tab) == twins and text_of(tab, "#moves") == count
+}
+
+test "a browser that can't save says so when a score is at stake, and not at every move" {
+  tab = open_quietly("/")
+  tab.set_storage_full(true)
+  play(tab, "RD")
+  expect text_of(tab, "#moves") == "2" and not tab.screen().contains("couldn't be saved")
+  play(tab, "D")
+  expect tab.screen().contains("couldn't be saved")
+}
