@@ -29,6 +29,11 @@ test "a surprise room's link opens the same room for a friend" {
   expect text_of(friend, "#par") == text_of(tab, "#par")
 }
 
+test "a link can't make the page promise a mirror that its par routine doesn't declare" {
+  tab = open_quietly("/?plan=N.A-...-...-n.a&from=surprise")
+  expect text_of(tab, "#par") == "3" and not text_of(tab, ".tip").contains("mirror")
+}
+
 test "a finished surprise leads to another" {
   tab = open_quietly("/?plan=N.A-...-...-n.a&from=surprise")
   play(tab, "DDD")
