@@ -35,8 +35,8 @@ test "a link can't make the page promise a mirror that its par routine doesn't d
 }
 
 test "a finished surprise leads to another" {
-  tab = open_quietly("/?plan=N.A-...-...-n.a&from=surprise")
-  play(tab, "DDD")
+  tab = open_quietly("/?plan=ssn.p-A...N-..a..-.....&from=surprise")
+  play(tab, "LULMU")
   tab.click("Another surprise")
   expect tab.count(css(".floor")) == 30 and text_of(tab, "#moves") == "0"
 }

@@ -18,11 +18,13 @@ pub fn of_level(level: Level) -> Puzzle {
   Puzzle { origin: :listed(level), room: level.room, par: level.par }
 }
 
-// Reads the plan in a link. Its par is worked out afresh, since anyone can write a link.
+// Reads the plan in a link. Its par and its kind are checked afresh, since anyone can write a link.
 pub fn of_code(code: Str, is_surprise: Bool) -> Puzzle? {
   found = try room.from_code(code)
   moves = try solver.par_routine(found)
-  Puzzle { origin: if is_surprise { :surprise } else { :homemade }, room: found, par: moves.size }
+  has_mirror = moves.any(move => move is :declare)
+  origin: Origin = if is_surprise and has_mirror { :surprise } else { :homemade }
+  Puzzle { origin, room: found, par: moves.size }
 }
 
 pub fn Puzzle.level(self) -> Level? {
