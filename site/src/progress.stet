@@ -4,7 +4,7 @@ import ./levels { Level }
 import ./routine { Routine }
 import ./scores { Scores }
 
-live saved = storage.slot("pretend-mirror-scores", Scores {})
+live saved = storage.slot("pretend-mirror-scores", Scores())
 
 pub fn best(level: Level) -> Int? { @saved.value.best.get(level.id) }
 
@@ -14,6 +14,7 @@ pub fn stars(level: Level) -> Int {
 
 pub fn record(level: Level, routine: Routine) {
   proved require levels.is_finished_by(level, routine)
+  claim Scores.record called
 
   @saved.change(it => it.record(level, routine))
 }

@@ -23,9 +23,15 @@ pub proof fn fewer_moves_never_lose_a_star(fewer: Int, more: Int, par: Size) {
   claim stars(fewer, par) >= stars(more, par)
 }
 
-// The keys are levels' ids.
-pub data Scores { best: Map<Text, Int> = Map() }
-Scores is Json
+// The keys are levels' ids. Other files can't write `best`, so a score gets there only by `record`.
+pub type Scores { pub readonly best: Map<Text, Int> = Map() }
+pub Scores is Json
+
+pub fn Scores.new() -> Scores {
+  claim result.best.is_empty()
+
+  Scores {}
+}
 
 pub fn Scores.record(edit self, level: Level, routine: Routine) {
   proved require levels.is_finished_by(level, routine)
