@@ -74,6 +74,11 @@ pub fn Plan.squares(self) -> List<Square> {
 pub fn Plan.put(edit self, square: Square, tile: Tile) {
   require @tile(square) is not none
   claim @tile(square) == some(tile)
+  claim every other: Square {
+    was = (old self).tile(other)
+    is_taken_away = tile.role == :mark and was == some(tile)
+    other == square or @tile(other) == if is_taken_away { some(Tile.floor) } else { was }
+  }
 
   if tile.role == :mark {
     @tiles = @tiles.map(other => if other == tile { Tile.floor } else { other })
@@ -84,6 +89,11 @@ pub fn Plan.put(edit self, square: Square, tile: Tile) {
 
 // The right and bottom walls move, and whatever ends up beyond them is lost.
 pub fn Plan.resized(self, width: Side, height: Side) -> Plan {
+  claim result.width == width and result.height == height
+  claim every square: Square {
+    if result.tile(square) is some(tile) { tile == (@tile(square) else Tile.floor) }
+  }
+
   tiles = List.filled_by(width * height, i => {
     @tile(Square { x: i % width, y: i / width }) else Tile.floor
   })
