@@ -61,6 +61,9 @@ pub fn Plan.is_clear(self, square: Square) -> Bool {
 
 pub fn Plan.squares(self) -> List<Square> {
   claim every square: Square { result.has(square) == (@tile(square) is not none) }
+  claim every j in 0..result.size {
+    every i in 0..j { result[i] != result[j] }
+  }
 
   squares = List.filled_by(@tiles.size, i => Square { x: i % @width, y: i / @width })
   prove every square: Square {

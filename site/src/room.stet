@@ -1,5 +1,5 @@
 // A room is a finished floor plan, with one start and one mat for each twin.
-import ./geometry { Mirror, Square, are_reflections, mirror_between }
+import ./geometry { Mirror, Square, are_lined_up, are_reflections, mirror_between }
 import ./plan { Plan, Tile }
 
 // Why a plan can't be played.
@@ -23,7 +23,19 @@ spec fn is_only_at(plan: Plan, mark: Tile, square: Square) -> Bool {
     and every other: Square { other == square or plan.tile(other) != some(mark) }
 }
 
+// A plan can be played if it has each mark just once, and the twins start lined up.
+spec fn is_flawless(plan: Plan) -> Bool {
+  (any square: Square { is_only_at(plan, :nora_mat, square) })
+    and (any square: Square { is_only_at(plan, :aron_mat, square) })
+    and any nora: Square {
+      any aron: Square {
+        is_only_at(plan, :nora, nora) and is_only_at(plan, :aron, aron) and are_lined_up(nora, aron)
+      }
+    }
+}
+
 pub fn Room.new(take plan: Plan) -> Room {
+  claim succeeds == is_flawless(plan)
   claim if succeeds { result.plan == plan }
 
   nora_start = find_mark(plan, :nora)
@@ -41,6 +53,9 @@ pub fn from_code(text: Str) -> Room? {
 
 fn find_mark(plan: Plan, mark: Tile) -> Square {
   claim if succeeds { is_only_at(plan, mark, result) }
+  claim if fails {
+    every square: Square { not is_only_at(plan, mark, square) }
+  }
 
   found = plan.squares().filter(square => plan.tile(square) == some(mark))
   if found.size > 1 { fail Flaw.repeated(mark) }
