@@ -11,6 +11,14 @@ There are eighteen rooms, any number of surprise rooms, and a workshop that work
 
 It's written in Stet, whose pages are experimental. It has been tried only in Chromium.
 
+## Open questions
+The spec is silent on each of these. They're for the owner to decide.
+
+- **Should a half-played room outlast its tab?** Today it goes when the tab is closed, so that two tabs can't overwrite each other's moves. It could be kept as scores are.
+- **Should the workshop ask before Jumble replaces a room?** It keeps one room, and its Undo is forgotten at a reload or another tab's change. After that, what Jumble or a moved wall took away is gone. It could ask first, or save its Undo.
+- **Should an impossible saved score be ignored?** One that's written by hand is believed, so a best of -4 earns three stars and can never be replaced. So would an old score for a room that's been redrawn under the same id. Scores below par could be dropped.
+- **Should the buttons pause at a finish?** Watch par, Next room and Undo appear where the move buttons were, so one press too many can land on them, even before they've faded in. The score is saved by then. They could ignore presses for half a second.
+
 ## How to play
 Move with the arrow keys, WASD, the buttons, a swipe, or a tap beside either twin. M declares a mirror, Z undoes, Y redoes, R restarts and H gives a hint. After a finish, the twins can show you the par routine. Best scores and the workshop's room are kept in the browser. A half-played room waits where it was left, through a reload or a visit to another room, until the tab is closed.
 
@@ -32,16 +40,20 @@ These hold for every room and every move. They're about the rules' code, since n
 - **Only a completed somersault changes which way up a twin is.** It goes exactly one square, the way that was asked or its reflection, and lands the next way up: feet, hands, back, feet. It's completed exactly when its square is clear and the other twin isn't in the way.
 - **A new mirror is offered exactly when the twins share a row, column or diagonal** and aren't already facing each other across the current one. It lies halfway between them, at a right angle. Declaring takes that offer, and the mirror moves in no other way.
 - The walls and all nine kinds of furniture stop a twin. Bare floor, mats and starting squares never do. The twins never share a square, pass through each other, or stand in furniture or beyond a wall.
-- A room has just one starting square and one mat for each twin. Each starts upright on her or his own square, facing the other across the room's first mirror.
+- A plan is accepted as a room exactly when it has just one starting square and one mat for each twin, and the twins line up. Each starts upright on her or his own square, facing the other across the room's first mirror.
 - A room is finished exactly when both twins are upright on their own mats. Until then, a move is counted exactly when it changes something, and the counted moves lead from the start to where the twins are.
 
 **Hints and par**
-- From the start, or from anywhere that the twins can get to, **the search finds a shortest way to finish, and finds none only if there is none.** It always ends, and never panics. Showing its answer is only tested. The listed rooms' pars are written by hand, and a test compares each with the search.
+- From the start, or from anywhere that the twins can get to, **the search finds a shortest way to finish, and finds none only if there is none.** It always ends, and never panics. Showing its answer is only tested.
+- A room in a link gets its par from that search, and is called a surprise only if its par routine declares a mirror. The listed rooms' pars are written by hand, and a test compares each with the search.
 
 **Stars and scores**
 - A finish earns three stars exactly when it's within par, at least two exactly when it's within half as many moves again or three more, and otherwise one.
-- **A score can be saved only for a routine that finishes that listed room,** and is that routine's count of moves. Recording it keeps the better of the old score and the new, and changes no other room's.
+- **A score can be saved only for a routine that finishes that listed room,** and is that routine's count of moves. The rule that records it keeps the better of the old score and the new, and changes no other room's. Saving a score always goes through that rule, and no other code can alter an entry. That the rule is handed the saved scores, and not fresh ones, is only tested.
 - Only making a move can save a score, and only the keys, the gestures and the move buttons can make one. The par show does neither. The compiler checks this over the whole page, and that the only other code that saves anything is what keeps half-played rooms, the workshop's room and the sound switch. That a move hands over the player's own routine, and that every finish does get saved, are only tested.
+
+**The workshop**
+- Putting something on a plan changes that square and no other, except that a twin or a mat leaves the square where it was. Moving a wall keeps all that's still inside. That the buttons ask for the right change is only tested.
 
 The proofs stop at the Stet source, and those about saving assume that a page's vars behave as Stet says. They don't cover the JavaScript that's built from it, which has one known fault: an optional move that holds a somersault comes out `== some(Move.declare)`. So the page matches optional moves with `is`.
 
@@ -50,8 +62,10 @@ Many of the tests compare the game with model.tests, which has the rules and a s
 
 - **What the page draws.** After every step of 23 long sessions, its twins, mirrors, arrows, buttons, counts, stars and saved scores are compared with the model. The sessions mix moves, Undo, Redo, Restart, hints, the par show, changes of room, Back, the workshop and reloads. Moves alone are tried in jumbled rooms too. Of the drawing, all that's proved is that the point which a mirror is drawn through lies on it.
 - That a hint marks its own button and no other, for each of the five moves, and that following the hints finishes every listed room on par. Hints are also compared with the model's, from partway through rooms of every size from 3 by 3 to 7 by 7.
-- Reading plans and links, and that a plan with no flaw is accepted as a room. The workshop, and making surprise rooms.
-- Taps, swipes and interrupted gestures, two tabs at once, damaged links and saves, and phone screens. A saved score that can be read is believed, even if it was written by hand.
+- That a half-played room is taken up where it was left. The sessions check this too.
+- Reading plans and links, and making surprise rooms. The workshop is compared with a model of its own, after any mix of changes, Undo and Redo.
+- Each key's direction, and that a held key makes one move. Taps, swipes, pinches and interrupted touches, in random mixes of up to three fingers.
+- Two tabs at once, damaged links and saves, and phone screens.
 
 No test checks how the animations look or how the sounds sound.
 
