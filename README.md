@@ -49,7 +49,7 @@ These hold for every room and every move. They're about the rules' code, since n
 
 **Stars and scores**
 - A finish earns three stars exactly when it's within par, at least two exactly when it's within half as many moves again or three more, and otherwise one.
-- **A score can be saved only for a routine that finishes that listed room,** and is that routine's count of moves. The rule that records it keeps the better of the old score and the new, and changes no other room's. Saving a score always goes through that rule, and no other code can alter an entry. That the rule is handed the saved scores, and not fresh ones, is only tested.
+- **A score can be saved only for a routine that finishes that listed room,** and is that routine's count of moves. The rule that records it keeps the better of the old score and the new, and changes no other room's. Saving a score always calls that rule, and no other code can alter an entry. That it's the saved scores which go through the rule, and that nothing replaces them whole, are only tested.
 - Only making a move can save a score, and only the keys, the gestures and the move buttons can make one. The par show does neither. The compiler checks this over the whole page, and that the only other code that saves anything is what keeps half-played rooms, the workshop's room and the sound switch. That a move hands over the player's own routine, and that every finish does get saved, are only tested.
 
 **The workshop**

@@ -8,7 +8,7 @@ pub type Origin = listed(Level) | surprise | homemade
 
 pub type Puzzle { pub readonly origin: Origin, pub readonly room: Room, pub readonly par: Size }
   claim if @origin is :listed(level) { @room == level.room and @par == level.par }
-  // All that the page says of a link's room is true of that room, whoever wrote the link.
+  // Whoever wrote a link, its par and its tip's promise of a mirror are true of its room.
   claim if @origin is not :listed(_) { solver.par_routine(@room)?.size == @par }
   claim if @origin is :surprise {
     solver.par_routine(@room) is some(moves) and moves.has(:declare)
