@@ -88,12 +88,79 @@ test "Jumble makes a room that can be played" {
   expect tab.count(css(".floor")) == 30 and not tab.is_disabled("Play this room")
 }
 
-test "Undo can't erase what another tab has built" {
+// What's on each square, and the par or why there's none.
+fn drawn_room(tab: BrowserTab) -> Text {
+  squares = List.filled_by(49, i => css("#spot-{i % 7}-{i / 7}")).filter(it => tab.count(it) > 0)
+  squares.map(square => tab.name_of(square)).join("; ") + ". " + text_of(tab, ".commentary")
+}
+
+test "Undo and Redo reach across Jumble and a reload" {
+  tab = open_quietly("/?build=room")
+  first = drawn_room(tab)
+  expect text_of(tab, ".commentary") == "Par is 6, with no new mirror."
+  place(tab, "Nora's mat", 1, 4)
+  place(tab, "Aron's mat", 3, 4)
+  built = drawn_room(tab)
+  tab.click("Jumble")
+  jumbled = drawn_room(tab)
+  tab.reload()
+  expect tab.is_enabled("Undo")
+  tab.click("Undo")
+  expect drawn_room(tab) == built and text_of(tab, ".commentary") == "Par is 3, with no new mirror."
+  for _ in 0..2 { tab.click("Undo") }
+  expect drawn_room(tab) == first and tab.is_disabled("Undo")
+  tab.reload()
+  for _ in 0..3 { tab.click("Redo") }
+  expect drawn_room(tab) == jumbled and tab.is_disabled("Redo")
+}
+
+test "what a wall cut off comes back after the tab has been closed" {
+  closed = open_quietly("/?build=room")
+  closed.click("Narrower")
+  expect text_of(closed, ".commentary") == "Aron's mat needs a square."
+  closed.close()
+  tab = open_quietly("/?build=room")
+  expect tab.is_enabled("Undo")
+  tab.click("Undo")
+  expect text_of(tab, ".sizes span") == "5 wide | 5 deep"
+  expect tab.is_visible("Column 5, row 1: Potted plant")
+  expect tab.is_visible("Column 5, row 5: Aron's mat")
+  expect text_of(tab, ".commentary") == "Par is 6, with no new mirror."
+}
+
+test "two tabs share one Undo and one Redo" {
   (first, second) = (open_quietly("/?build=room"), open_quietly("/?build=room"))
   place(first, "Sofa", 2, 0)
   place(second, "Blocks", 2, 4)
   expect first.is_visible("Column 3, row 5: Blocks") and second.is_visible("Column 3, row 1: Sofa")
-  expect first.is_disabled("Undo")
+  expect first.is_enabled("Undo")
+  first.click("Undo")
+  for tab in [first, second] {
+    expect tab.is_visible("Column 3, row 1: Sofa") and tab.is_visible("Column 3, row 5: Bare floor")
+  }
+
+  second.click("Redo")
+  for tab in [first, second] {
+    expect tab.is_visible("Column 3, row 1: Sofa") and tab.is_visible("Column 3, row 5: Blocks")
+  }
+
+  second.click("Undo")
+  place(first, "Drum", 0, 2)
+  expect first.is_disabled("Redo") and second.is_disabled("Redo")
+}
+
+test "a room that was saved without its changes opens with nothing to undo" {
+  tab = open_quietly("/?build=room")
+  tab.store(:local, "pretend-mirror-draft", `"....p-.hN.A-.ss.a-....n-kd..."`)
+  tab.reload()
+  saved = drawn_room(tab)
+  expect text_of(tab, ".commentary") == "Par is 9, with 2 new mirrors."
+  expect tab.is_disabled("Undo") and tab.is_disabled("Redo")
+  tab.click("Jumble")
+  tab.reload()
+  expect tab.is_enabled("Undo")
+  tab.click("Undo")
+  expect drawn_room(tab) == saved and tab.is_disabled("Undo")
 }
 
 test "Redo can't erase what another tab has built" {
