@@ -238,20 +238,35 @@ fn expect_sketch(tab: BrowserTab, sketch: Sketch) {
   }
 }
 
-test "each change alters only what it should, and every step in the workshop can be taken back" {
+// Returns the tab that takes this one's place. That's usually itself, left as it was.
+fn interrupt_at_random(tab: BrowserTab, edit rng: random.Rng) -> BrowserTab {
+  match rng.below(8) {
+    0 => tab.reload()
+    1 => {
+      tab.close()
+      return open_quietly("/?build=room")
+    }
+    else => {}
+  }
+
+  tab
+}
+
+const first_sketch = Sketch("t...p-.N.A.-..d..-.....-n...a")
+
+test "each change alters only what it should, and any tab can take it back, whatever came between" {
   set_time_limit(120s)
-  tab = open_quietly("/?build=room")
-  var versions: List<Sketch> = [Sketch("t...p-.N.A.-..d..-.....-n...a")], at = 0
+  var tabs = [open_quietly("/?build=room"), open_quietly("/?build=room")]
+  var versions: List<Sketch> = [first_sketch], at = 0
   var rng = random.new(u32(each(0..4)))
   for _ in 0..50 {
-    (can_undo, can_redo) = (at > 0, at < versions.size - 1)
-    expect tab.is_enabled("Undo") == can_undo and tab.is_enabled("Redo") == can_redo
+    tab = tabs[rng.below(tabs.size)]
     match rng.below(4) {
-      0 if can_undo => {
+      0 if at > 0 => {
         tab.click("Undo")
         at -= 1
       }
-      1 | 2 if can_redo => {
+      1 | 2 if at < versions.size - 1 => {
         tab.click("Redo")
         at += 1
       }
@@ -264,9 +279,34 @@ test "each change alters only what it should, and every step in the workshop can
       }
     }
 
-    expect_sketch(tab, versions[at])
+    for edit shown in tabs {
+      shown = interrupt_at_random(shown, edit rng)
+      expect_sketch(shown, versions[at])
+      expect shown.is_enabled("Undo") == (at > 0)
+      expect shown.is_enabled("Redo") == (at < versions.size - 1)
+    }
+  }
+}
+
+test "a hundred changes can all be undone, and then redone, whatever came between" {
+  set_time_limit(120s)
+  var tab = open_quietly("/?build=room"), rng = random.new(100)
+  var versions: List<Sketch> = [first_sketch]
+  while versions.size <= 100 {
+    latest = copy versions[versions.size - 1]
+    changed = change_at_random(tab, latest, edit rng)
+    if changed != latest { versions.push(changed) }
+    tab = interrupt_at_random(tab, edit rng)
   }
 
-  tab.reload()
-  expect_sketch(tab, versions[at])
+  for (button, expected) in [("Undo", versions.reversed()), ("Redo", versions)] {
+    for version in expected[1..] {
+      expect tab.is_enabled(button)
+      tab.click(button)
+      tab = interrupt_at_random(tab, edit rng)
+      expect_sketch(tab, version)
+    }
+
+    expect tab.is_disabled(button)
+  }
 }
