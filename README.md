@@ -14,8 +14,6 @@ It's written in Stet, whose pages are experimental. It has been tried only in Ch
 ## Open questions
 The spec is silent on each of these. They're for the owner to decide.
 
-- **Should a half-played room outlast its tab?** Today it goes when the tab is closed, so that two tabs can't overwrite each other's moves. It could be kept as scores are.
-- **Should the workshop ask before Jumble replaces a room?** It keeps one room, and its Undo is forgotten at a reload or another tab's change. After that, what Jumble or a moved wall took away is gone. It could ask first, or save its Undo.
 - **Should an impossible saved score be ignored?** One that's written by hand is believed, so a best of -4 earns three stars and can never be replaced. So would an old score for a room that's been redrawn under the same id. Scores below par could be dropped.
 - **Should the buttons pause at a finish?** Watch par, Next room and Undo appear where the move buttons were, so one press too many can land on them, even before they've faded in. The score is saved by then. They could ignore presses for half a second.
 
@@ -31,6 +29,10 @@ Move with the arrow keys, WASD, the buttons, a swipe, or a tap beside either twi
 - Declaring a mirror counts as a move. A move in which both twins are stopped doesn't. Hints and Undo are free.
 - A mirror with the same slant in a new place may be declared too. The button says that it copies the same way.
 - Par earns three stars. Up to half as many moves again, or three more if that's greater, earns two. Any other finish earns one.
+- A half-played room goes when its tab is closed, so two tabs can't overwrite each other's moves.
+- **The workshop's Undo and Redo last as long as its room does,** through a reload and after the tab is closed, so Jumble doesn't ask first. They reach back 1,000 changes, and a new change ends what could be redone.
+- Tabs share the workshop's room, and its Undo and Redo. Undo takes back the latest change, whichever tab made it. If two tabs make a change within a few milliseconds, one may be lost, since a browser has no lock on its storage.
+- If the workshop's saved changes are missing, can't be read or lead to some other room, the room still opens, with nothing to undo or redo. If they can't be saved, the page says so, and they last only until a reload.
 
 ## What's proved
 These hold for every room and every move. They're about the rules' code, since no claim covers what a page draws.
@@ -50,10 +52,11 @@ These hold for every room and every move. They're about the rules' code, since n
 **Stars and scores**
 - A finish earns three stars exactly when it's within par, at least two exactly when it's within half as many moves again or three more, and otherwise one.
 - **A score can be saved only for a routine that finishes that listed room,** and is that routine's count of moves. The rule that records it keeps the better of the old score and the new, and changes no other room's. Saving a score always calls that rule, and no other code can alter an entry. That it's the saved scores which go through the rule, and that nothing replaces them whole, are only tested.
-- Only making a move can save a score, and only the keys, the gestures and the move buttons can make one. The par show does neither. The compiler checks this over the whole page, and that the only other code that saves anything is what keeps half-played rooms, the workshop's room and the sound switch. That a move hands over the player's own routine, and that every finish does get saved, are only tested.
+- Only making a move can save a score, and only the keys, the gestures and the move buttons can make one. The par show does neither. The compiler checks this over the whole page, and that the only other code that saves anything is what keeps half-played rooms, the workshop's room and its changes, and the sound switch. That a move hands over the player's own routine, and that every finish does get saved, are only tested.
 
 **The workshop**
 - Putting something on a plan changes that square and no other, except that a twin or a mat leaves the square where it was. Moving a wall keeps all that's still inside. That the buttons ask for the right change is only tested.
+- **Each of the latest 100 changes can be undone, and then redone, to exactly the plan that it was.** Undo and Redo each take one step, and neither loses or alters a plan. A new change ends what could be redone. That all this outlasts reloads and is shared by tabs, and that the limit is 1,000, are only tested.
 
 The proofs stop at the Stet source, and those about saving assume that a page's vars behave as Stet says. They don't cover the JavaScript that's built from it, which has one known fault: an optional move that holds a somersault comes out `== some(Move.declare)`. So the page matches optional moves with `is`.
 
@@ -63,7 +66,7 @@ Many of the tests compare the game with model.tests, which has the rules and a s
 - **What the page draws.** After every step of 23 long sessions, its twins, mirrors, arrows, buttons, counts, stars and saved scores are compared with the model. The sessions mix moves, Undo, Redo, Restart, hints, the par show, changes of room, Back, the workshop and reloads. Moves alone are tried in jumbled rooms too. Of the drawing, all that's proved is that the point which a mirror is drawn through lies on it.
 - That a hint marks its own button and no other, for each of the five moves, and that following the hints finishes every listed room on par. Hints are also compared with the model's, from partway through rooms of every size from 3 by 3 to 7 by 7.
 - That a half-played room is taken up where it was left. The sessions check this too.
-- Reading plans and links, and making surprise rooms. The workshop is compared with a model of its own, after any mix of changes, Undo and Redo.
+- Reading plans and links, and making surprise rooms. The workshop is compared with a model of its own, after any mix of changes, Undo, Redo, reloads and closed tabs, in two tabs at once.
 - Each key's direction, and that a held key makes one move. Taps, swipes, pinches and interrupted touches, in random mixes of up to three fingers.
 - Two tabs at once, damaged links and saves, and phone screens.
 
@@ -74,7 +77,7 @@ It's in site/src, with the styles in site/styles.
 
 | Files | What they have |
 |-|-|
-| geometry, plan, room, position, routine, scores | The rules and their claims, with no vars or views |
+| geometry, plan, room, position, routine, scores, history | The rules and their claims, with no vars or views |
 | solver, levels, surprise, puzzle | The search, and where rooms come from |
 | proofs/solver | Why the search finds a shortest finish |
 | game, unfinished, draft, progress, address | The page's state |
@@ -82,4 +85,4 @@ It's in site/src, with the styles in site/styles.
 | scenery, furniture, acrobat, glass, stage, attempt | The SVG playroom, and how a move is acted out |
 | app, masthead, panel, commentary, finish, rooms_menu, help, builder | The rest of the page |
 
-From Stet's parts it uses the look, icons, dialog, toasts, shortcuts, extra/undo and extra/gestures. It leaves out tooltips, since the game is meant for fingers too, so what needs explaining is said on the page.
+From Stet's parts it uses the look, icons, dialog, toasts, shortcuts, extra/undo and extra/gestures. The workshop doesn't use extra/undo, whose history can't be saved. The page leaves out tooltips, since the game is meant for fingers too, so what needs explaining is said on the page.

@@ -143,10 +143,10 @@ view Stepper(side: Side, label: Str, less: Str, more: Str, on.resize: Side) {
 
 view Actions() {
   <div class="tools">
-    <button disabled={not draft.history.can_undo()} on.click={draft.take_back()}>
+    <button disabled={not draft.changes.can_undo()} on.click={draft.take_back()}>
       <Icon name={icons.undo_2}/>"Undo"
     </button>
-    <button disabled={not draft.history.can_redo()} on.click={draft.redo()}>
+    <button disabled={not draft.changes.can_redo()} on.click={draft.redo()}>
       <Icon name={icons.redo_2}/>"Redo"
     </button>
     <button on.click={draft.change_to(surprise.any_room().plan)}>

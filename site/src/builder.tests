@@ -163,6 +163,55 @@ test "a room that was saved without its changes opens with nothing to undo" {
   expect drawn_room(tab) == saved and tab.is_disabled("Undo")
 }
 
+test "a room whose saved changes can't be read, or are another room's, opens without them" {
+  tab = open_quietly("/?build=room")
+  place(tab, "Sofa", 2, 0)
+  built = drawn_room(tab)
+  changes = each(
+    "[oops",
+    `{"earlier":["t...p"],"current":"t.s.p-.N.A.-..d..-.....-n...a","later":[]}`,
+    `{"earlier":[],"current":"t.s.p-.N.A.-..d..-.....-n...a","later":["N.A-?..-n.a"]}`,
+    `{"earlier":["N.A-...-n.a"],"current":"N.A-.d.-n.a","later":["N.A-.s.-n.a"]}`,
+  )
+  tab.store(:local, "pretend-mirror-draft-history", changes)
+  tab.reload()
+  expect drawn_room(tab) == built and tab.is_disabled("Undo") and tab.is_disabled("Redo")
+  tab.click("Jumble")
+  tab.reload()
+  tab.click("Undo")
+  expect drawn_room(tab) == built and tab.is_disabled("Undo")
+}
+
+test "a tab that hasn't yet heard of another's change doesn't erase it" {
+  tab = open_quietly("/?build=room")
+  narrowed = `"t...-.N.A-..d.-....-n..."`
+  changes = `{"earlier":["t...p-.N.A.-..d..-.....-n...a"],"current":` + narrowed + `,"later":[]}`
+  tab.store(:local, "pretend-mirror-draft-history", changes, is_heard: false)
+  tab.store(:local, "pretend-mirror-draft", narrowed, is_heard: false)
+
+  // The second of these squares is now beyond the wall.
+  (x, sofas) = each((2, 1), (4, 0))
+  place(tab, "Sofa", x, 0)
+  expect tab.count(css(".playroom .piece-sofa")) == sofas
+  for _ in 0..sofas { tab.click("Undo") }
+  expect text_of(tab, ".sizes span") == "4 wide | 5 deep"
+  tab.click("Undo")
+  expect text_of(tab, ".sizes span") == "5 wide | 5 deep" and tab.is_disabled("Undo")
+}
+
+test "a browser that can't save says so, and its Undo and Redo still work" {
+  tab = open_quietly("/?build=room")
+  tab.set_storage_full(true)
+  for label in ["Narrower", "Narrower", "Undo", "Undo", "Redo"] { tab.click(label) }
+  expect text_of(tab, ".sizes span") == "4 wide | 5 deep"
+  expect tab.screen().contains("couldn't be saved")
+  tab.set_storage_full(false)
+  tab.click("Redo")
+  tab.reload()
+  for _ in 0..2 { tab.click("Undo") }
+  expect text_of(tab, ".sizes span") == "5 wide | 5 deep"
+}
+
 test "Redo can't erase what another tab has built" {
   (first, second) = (open_quietly("/?build=room"), open_quietly("/?build=room"))
   place(first, "Sofa", 2, 0)

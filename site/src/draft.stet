@@ -1,19 +1,26 @@
-// The room that's being built, which this browser keeps from one visit to the next.
+// The room that's being built, which this browser keeps from one visit to the next, with its Undo
+// and Redo. Every tab shares them.
 import storage
-import extra/undo
 import ./geometry { Square }
+import ./history { History }
 import ./plan { Plan, Side, Tile }
 import ./room { Flaw, Room }
 import ./solver
 
 const first_plan = plan.parse("t...p-.N.A.-..d..-.....-n...a") else panic("this isn't a plan")
 
-pub var history = undo.History<Plan>.new()
+// The room is saved by itself too, so that it opens even if its history can't be read.
+live saved_room = storage.slot("pretend-mirror-draft", "")
+live saved_history = storage.slot("pretend-mirror-draft-history", History(first_plan))
 
-// Undo mustn't erase what another tab has built.
-live saved = storage.slot("pretend-mirror-draft", "", on.outside_change: @history.clear())
+pub live current = plan.parse(@saved_room.value) else first_plan
 
-pub live current = plan.parse(@saved.value) else first_plan
+// A history that leads to some other room, as after a save by an older page, isn't this one's.
+pub live changes = if @saved_history.value.current == @current {
+  @saved_history.value
+} else {
+  History(@current)
+}
 
 pub type Verdict = flawed(Flaw) | impossible | playable(par: Int, mirrors: Int)
 
@@ -28,28 +35,33 @@ fn judge(candidate: Plan) -> Verdict {
 
 // Putting furniture where the same kind already stands takes it away.
 pub fn put(square: Square, tile: Tile) {
-  is_taken_away = tile.role == :furniture and @current.tile(square) == some(tile)
-  var changed = copy @current
-  changed.put(square, if is_taken_away { :floor } else { tile })
-  change_to(changed)
+  save(it => {
+    // Another tab may just have moved a wall past this square.
+    there = it.current.tile(square) else return
+    var changed = copy it.current
+    changed.put(square, if tile.role == :furniture and there == tile { :floor } else { tile })
+    it.change_to(changed)
+  })
 }
 
-pub fn resize(width: Side, height: Side) { change_to(@current.resized(width, height)) }
-
-pub fn change_to(changed: Plan) {
-  if changed == @current { return }
-  @history.record(@current)
-  save(changed)
+pub fn resize(width: Side, height: Side) {
+  save(it => it.change_to(it.current.resized(width, height)))
 }
 
-pub fn take_back() {
-  var earlier = copy @current
-  if @history.undo(edit earlier) { save(earlier) }
-}
+pub fn change_to(changed: Plan) { save(it => it.change_to(changed)) }
 
-pub fn redo() {
-  var later = copy @current
-  if @history.redo(edit later) { save(later) }
-}
+pub fn take_back() { save(it => it.undo()) }
 
-fn save(version: Plan) { @saved.set(version.code()) }
+pub fn redo() { save(it => it.redo()) }
+
+fn save(take_step: fn(edit History)) {
+  // A tab that hadn't yet heard of another's changes would erase them.
+  @saved_room.read_again()
+  @saved_history.read_again()
+
+  var stepped = copy @changes
+  take_step(edit stepped)
+  if stepped == @changes { return }
+  @saved_history.set(stepped)
+  @saved_room.set(stepped.current.code())
+}

@@ -124,3 +124,12 @@ pub fn parse(text: Str) -> Plan? {
 pub fn Plan.code(self) -> Text {
   @tiles.chunks(@width).map(row => row.map(tile => tile.letter).join("")).join("-")
 }
+
+// A plan is saved as its code.
+pub Plan is Shown {
+  fn text(self) -> Text { @code() }
+}
+
+pub Plan is FromText {
+  fn read(text: Str) -> Plan? { parse(text) }
+}

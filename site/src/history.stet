@@ -1,0 +1,57 @@
+// The workshop's plan, with the plans that Undo and Redo lead to. Unlike extra/undo's History, it
+// can be saved.
+import json { Json }
+import ./plan { Plan }
+
+// Undo reaches back this many changes.
+pub const most_changes = 1000
+
+// Both lists go from the oldest plan to the newest.
+pub type History { earlier: List<Plan>, pub readonly current: Plan, later: List<Plan> }
+pub History is Json
+
+pub fn History.new(take current: Plan) -> History {
+  claim result.current == current and not result.can_undo() and not result.can_redo()
+
+  History { earlier: [], current, later: [] }
+}
+
+pub fn History.can_undo(self) -> Bool { not @earlier.is_empty() }
+
+pub fn History.can_redo(self) -> Bool { not @later.is_empty() }
+
+spec fn History.plans(self) -> [Plan] { @earlier + [@current] + @later }
+
+pub fn History.change_to(edit self, take changed: Plan) {
+  claim @current == changed
+  claim if changed == old @current { identical(self, old self) } else { not @can_redo() }
+
+  // Undo now leads back through the same plans as before, for at least a hundred changes.
+  spec past = old @earlier + [old @current]
+  claim if changed != old @current {
+    min(past.size, 100) <= @earlier.size <= past.size
+      and @earlier == past[past.size - @earlier.size..]
+  }
+
+  if changed == @current { return }
+  @earlier.push(replace(edit @current, changed))
+  if @earlier.size > most_changes { @earlier.remove(0) }
+  @later.clear()
+}
+
+// Undo and Redo take one step along the plans, and neither loses or alters any of them.
+pub fn History.undo(edit self) {
+  claim @plans() == old @plans()
+  claim @earlier.size == max(old @earlier.size - 1, 0)
+
+  previous = @earlier.pop() else return
+  @later.insert(0, replace(edit @current, previous))
+}
+
+pub fn History.redo(edit self) {
+  claim @plans() == old @plans()
+  claim @later.size == max(old @later.size - 1, 0)
+
+  if @later.is_empty() { return }
+  @earlier.push(replace(edit @current, @later.remove(0)))
+}
