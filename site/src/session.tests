@@ -136,6 +136,8 @@ data Stay {
   undoable: List<Trail> = [],
   redoable: List<Trail> = [],
   hinted: Text? = none,
+  // The own routine has changed, and no time has passed since. A finish then ignores its buttons.
+  is_fresh: Bool = false,
 }
 
 fn Stay.new(id: Text?, floor: Floor) -> Stay {
@@ -157,6 +159,7 @@ fn Stay.change_to(edit self, take trail: Trail) {
   @undoable.push(replace(edit @own, trail))
   @redoable.clear()
   @hinted = none
+  @is_fresh = true
 }
 
 // Each of its methods takes a step on the page, and the same step in the model.
@@ -190,6 +193,7 @@ fn Session.undo(edit self) {
   if @stay.show is none and @stay.undoable.pop() is some(trail) {
     @stay.redoable.push(replace(edit @stay.own, trail))
     @stay.hinted = none
+    @stay.is_fresh = true
   }
 }
 
@@ -198,6 +202,7 @@ fn Session.redo(edit self) {
   if @stay.show is none and @stay.redoable.pop() is some(trail) {
     @stay.undoable.push(replace(edit @stay.own, trail))
     @stay.hinted = none
+    @stay.is_fresh = true
   }
 }
 
@@ -243,6 +248,13 @@ fn Session.start_or_stop_show(edit self) {
     @tab.click("Stop watching")
     @stay.show = none
   } else if @stay.is_won() {
+    if @stay.is_fresh {
+      @tab.click("Watch par")
+      wait(500ms)
+      @stay.is_fresh = false
+      @expect_page()
+    }
+
     @tab.click("Watch par")
     @stay.show = Trail(@stay.floor)
   }
@@ -251,6 +263,7 @@ fn Session.start_or_stop_show(edit self) {
 // Only the show moves on by itself. It has to keep to the rules, and finish on par.
 fn Session.pause(edit self) {
   floor = @stay.floor
+  @stay.is_fresh = false
   shown = @stay.show.take() else return wait(3s)
   if floor.is_won(shown.scene()) { return wait(2s) }
 
@@ -282,6 +295,7 @@ fn Session.look_in_at_workshop(edit self) {
   @tab.back()
   @stay.show = none
   @stay.hinted = none
+  @stay.is_fresh = false
 }
 
 fn Session.reload(edit self) {
