@@ -15,7 +15,6 @@ It's written in Stet, whose pages are experimental. It has been tried only in Ch
 The spec is silent on each of these. They're for the owner to decide.
 
 - **Should an impossible saved score be ignored?** One that's written by hand is believed, so a best of -4 earns three stars and can never be replaced. So would an old score for a room that's been redrawn under the same id. Scores below par could be dropped.
-- **Should the buttons pause at a finish?** Watch par, Next room and Undo appear where the move buttons were, so one press too many can land on them, even before they've faded in. The score is saved by then. They could ignore presses for half a second.
 
 ## How to play
 Move with the arrow keys, WASD, the buttons, a swipe, or a tap beside either twin. M declares a mirror, Z undoes, Y redoes, R restarts and H gives a hint. After a finish, the twins can show you the par routine. Best scores and the workshop's room are kept in the browser. A half-played room waits where it was left, through a reload or a visit to another room, until the tab is closed.
@@ -29,6 +28,8 @@ Move with the arrow keys, WASD, the buttons, a swipe, or a tap beside either twi
 - Declaring a mirror counts as a move. A move in which both twins are stopped doesn't. Hints and Undo are free.
 - A mirror with the same slant in a new place may be declared too. The button says that it copies the same way.
 - Par earns three stars. Up to half as many moves again, or three more if that's greater, earns two. Any other finish earns one.
+- **For half a second after the twins finish, the finish's buttons and the tools do nothing,** whether a move, Redo or the Undo of a restart brought the finish. A click, a tap, Enter or Space that begins in that time is dropped, even if it's let go later. Then the onward button has the focus. The score is saved by the finishing move itself.
+- The keys Z, Y and R, the buttons at the top of the page and Back never pause, and leaving the finish ends the pause. The end of the par show starts none.
 - A half-played room goes when its tab is closed, so two tabs can't overwrite each other's moves.
 - **The workshop's Undo and Redo last as long as its room does,** through a reload and after the tab is closed, so Jumble doesn't ask first. They reach back 1,000 changes, and a new change ends what could be redone.
 - Tabs share the workshop's room, and its Undo and Redo. Undo takes back the latest change, whichever tab made it. If two tabs make a change within a few milliseconds, one may be lost, since a browser has no lock on its storage.
@@ -65,6 +66,7 @@ Many of the tests compare the game with model.tests, which has the rules and a s
 
 - **What the page draws.** After every step of 23 long sessions, its twins, mirrors, arrows, buttons, counts, stars and saved scores are compared with the model. The sessions mix moves, Undo, Redo, Restart, hints, the par show, changes of room, Back, the workshop and reloads. Moves alone are tried in jumbled rooms too. Of the drawing, all that's proved is that the point which a mirror is drawn through lies on it.
 - That a hint marks its own button and no other, for each of the five moves, and that following the hints finishes every listed room on par. Hints are also compared with the model's, from partway through rooms of every size from 3 by 3 to 7 by 7.
+- The pause at a finish. Every button is pressed by a click, Enter and Space, after each way of finishing, and by a tap after a move. The sessions check it too.
 - That a half-played room is taken up where it was left. The sessions check this too.
 - Reading plans and links, and making surprise rooms. The workshop is compared with a model of its own, after any mix of changes, Undo, Redo, reloads and closed tabs, in two tabs at once.
 - Each key's direction, and that a held key makes one move. Taps, swipes, pinches and interrupted touches, in random mixes of up to three fingers.
@@ -81,7 +83,7 @@ It's in site/src, with the styles in site/styles.
 | solver, levels, surprise, puzzle | The search, and where rooms come from |
 | proofs/solver | Why the search finds a shortest finish |
 | game, unfinished, draft, progress, address | The page's state |
-| keys, pointing, sounds | Input and sound |
+| keys, pointing, pause, sounds | Input and sound |
 | scenery, furniture, acrobat, glass, stage, attempt | The SVG playroom, and how a move is acted out |
 | app, masthead, panel, commentary, finish, rooms_menu, help, builder | The rest of the page |
 

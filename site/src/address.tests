@@ -1,12 +1,12 @@
 import test_tabs { css }
-import ./helpers { drawn_twins, open_quietly, play, text_of }
+import ./helpers { drawn_twins, open_quietly, play_to_finish, text_of }
 
 with test_tabs
 
 test "a room in a link is played with its own par, and earns no listed room's stars" {
   tab = open_quietly("/?plan=N.A-...-n.a&from=home")
   expect text_of(tab, "h2") == "Homemade" and text_of(tab, "#par") == "6"
-  play(tab, "DDUDUD")
+  play_to_finish(tab, "DDUDUD")
   expect text_of(tab, ".applause p") == "6 moves, right on par."
   tab.click("Choose a room")
   expect text_of(tab, "#star-total") == "0 of 54 stars"
@@ -36,7 +36,7 @@ test "a link can't make the page promise a mirror that its par routine doesn't d
 
 test "a finished surprise leads to another" {
   tab = open_quietly("/?plan=ssn.p-A...N-..a..-.....&from=surprise")
-  play(tab, "LULMU")
+  play_to_finish(tab, "LULMU")
   tab.click("Another surprise")
   expect tab.count(css(".floor")) == 30 and text_of(tab, "#moves") == "0"
 }

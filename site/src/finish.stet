@@ -4,6 +4,7 @@ import ./address
 import ./furniture { Star }
 import ./game
 import ./masthead
+import ./pause { PausingButton }
 import ./progress
 import ./scenery { onto }
 import ./scores
@@ -30,7 +31,7 @@ pub view Applause() {
       }
     </p>
     <div class="row">
-      <button on.click={game.show_par()}><Icon name={icons.play}/>"Watch par"</button>
+      <PausingButton on.press={game.show_par()}><Icon name={icons.play}/>"Watch par"</PausingButton>
       <Onward/>
     </div>
   </section>
@@ -39,18 +40,25 @@ pub view Applause() {
 view Onward() {
   match game.current.origin {
     :listed(level) if level.next() is some(next) => {
-      <button class="primary" autofocus on.click={address.go_to_level(next)}>
+      <OnwardButton on.press={address.go_to_level(next)}>
         "Next room"
         <Icon name={icons.arrow_right}/>
-      </button>
+      </OnwardButton>
     }
-    :surprise => <button class="primary" autofocus on.click={address.go_to_surprise()}>
-      "Another surprise"
-    </button>
-    else => <button class="primary" autofocus on.click={masthead.show_rooms()}>
-      "Choose a room"
-    </button>
+    :surprise => <OnwardButton on.press={address.go_to_surprise()}>"Another surprise"</OnwardButton>
+    else => <OnwardButton on.press={masthead.show_rooms()}>"Choose a room"</OnwardButton>
   }
+}
+
+view OnwardButton(on.press, children: view()) {
+  // A click that's dropped still moves the focus, so it's taken again when the pause ends.
+  task take_focus {
+    restart on pause.is_on
+
+    Window.focus("onward")
+  }
+
+  <PausingButton class="primary" id="onward" on.press={on.press()}>children()</PausingButton>
 }
 
 table cheer(stars: Int) -> Str {

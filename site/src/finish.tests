@@ -1,11 +1,11 @@
 import test_tabs { BrowserTab, css, wait }
-import ./helpers { drawn_twins, open_quietly, play, saved_scores, text_of }
+import ./helpers { drawn_twins, open_quietly, play, play_to_finish, saved_scores, text_of }
 
 with test_tabs
 
 test "finishing on par earns three stars, and leads to the next room" {
   tab = open_quietly("/")
-  play(tab, "RDD")
+  play_to_finish(tab, "RDD")
   expect text_of(tab, ".applause p") == "3 moves, right on par."
   expect tab.count(css(".applause .earned")) == 3 and tab.is_focused("Next room")
   tab.press("enter")

@@ -4,6 +4,7 @@ import extra/undo
 import ./address
 import ./attempt { Attempt }
 import ./levels
+import ./pause
 import ./position { Move }
 import ./progress
 import ./puzzle { Puzzle }
@@ -64,6 +65,7 @@ task follow_address {
   restart on router.url
 
   end_show()
+  pause.end()
   if address.is_building { return }
   named = address.named_puzzle() else return address.fall_back()
 
@@ -91,6 +93,7 @@ fn perform(move: Move) -> Bool {
 // Every change that the player makes to the routine ends here.
 fn keep_and_report(take event: Event) {
   unfinished.keep(@own)
+  if @own.is_finished() { pause.start() } else { pause.end() }
   report(event)
 }
 

@@ -1,5 +1,5 @@
 import test_tabs { css, wait }
-import ./helpers { drawn_twins, open_quietly, play, text_of }
+import ./helpers { drawn_twins, open_quietly, play, play_to_finish, text_of }
 
 with test_tabs
 
@@ -43,7 +43,7 @@ test "the keys go on working after the finish is undone" {
 
 test "Undo doesn't reach back into the room before" {
   tab = open_quietly("/")
-  play(tab, "RDD")
+  play_to_finish(tab, "RDD")
   tab.click("Next room")
   tab.press("z")
   expect drawn_twins(tab) == "1,1 feet / 3,1 feet" and tab.is_disabled("Undo")
@@ -61,7 +61,7 @@ test "a half-played room outlasts a reload, and its moves can still be undone" {
 
 test "a slip of Back loses no moves" {
   tab = open_quietly("/")
-  play(tab, "RDD")
+  play_to_finish(tab, "RDD")
   tab.click("Next room")
   play(tab, "DD")
   tab.back()
@@ -113,7 +113,7 @@ test "following the hints finishes every room on par" {
 
 test "the par routine is shown without touching the player's own routine or score" {
   tab = open_quietly("/")
-  play(tab, "RLRLRLRDD")
+  play_to_finish(tab, "RLRLRLRDD")
   tab.click("Watch par")
   expect drawn_twins(tab) == "0,1 feet / 4,1 feet"
   wait(1s)
@@ -127,9 +127,9 @@ test "the par routine is shown without touching the player's own routine or scor
 
 test "the show stops when it's told to, or when the room changes" {
   tab = open_quietly("/")
-  play(tab, "RDD")
+  play_to_finish(tab, "RDD")
   tab.click("Next room")
-  play(tab, "DDUDUD")
+  play_to_finish(tab, "DDUDUD")
   tab.click("Watch par")
   tab.click("Stop watching")
   wait(1s)

@@ -1,4 +1,4 @@
-import test_tabs { BrowserTab, css, open_blank_tab }
+import test_tabs { BrowserTab, css, open_blank_tab, wait }
 import ./position { Move }
 import ./room { Room }
 
@@ -28,6 +28,12 @@ pub fn play(tab: BrowserTab, letters: Str) {
       :declare => tab.press("m")
     }
   }
+}
+
+// Plays moves that finish the room, and waits until the finish's buttons take presses.
+pub fn play_to_finish(tab: BrowserTab, letters: Str) {
+  play(tab, letters)
+  wait(500ms)
 }
 
 // Where the twins are drawn, and which way up, as in "1,0 hands / 3,0 hands".

@@ -1,11 +1,11 @@
 import test_tabs { css }
-import ./helpers { open_quietly, play, text_of }
+import ./helpers { open_quietly, play, play_to_finish, text_of }
 
 with test_tabs
 
 test "the list of rooms shows each par, best and star" {
   tab = open_quietly("/")
-  play(tab, "RLRLRLRDD")
+  play_to_finish(tab, "RLRLRLRDD")
   tab.click("Next room")
   play(tab, "DDUDUD")
   tab.click("Rooms")
@@ -49,7 +49,7 @@ test "the help shows what each mirror does" {
 
 test "the last room ends by offering the list" {
   tab = open_quietly("/?room=grand-finale")
-  play(tab, "DDLLMDLDDLMLDLMULUUMRU")
+  play_to_finish(tab, "DDLLMDLDDLMLDLMULUUMRU")
   tab.click("Choose a room")
   expect text_of(tab, "#door-grand-finale small") == "Par 22 · best 22"
 }

@@ -7,6 +7,7 @@ import ./finish { Applause }
 import ./game
 import ./geometry { Direction }
 import ./glass
+import ./pause { PausingButton }
 import ./position { Move, Pose }
 
 pub view Heading() {
@@ -42,20 +43,20 @@ pub view Panel() {
 
 view Tools() {
   <div class="tools">
-    <button disabled={not game.history.can_undo()} on.click={game.take_back()}>
+    <PausingButton disabled={not game.history.can_undo()} on.press={game.take_back()}>
       <Icon name={icons.undo_2}/>"Undo"
-    </button>
-    <button disabled={not game.history.can_redo()} on.click={game.redo()}>
+    </PausingButton>
+    <PausingButton disabled={not game.history.can_redo()} on.press={game.redo()}>
       <Icon name={icons.redo_2}/>"Redo"
-    </button>
-    <button disabled={game.routine.moves.is_empty()} on.click={game.start_over()}>
+    </PausingButton>
+    <PausingButton disabled={game.routine.moves.is_empty()} on.press={game.start_over()}>
       <Icon name={icons.rotate_ccw}/>"Restart"
-    </button>
-    <button disabled={game.routine.is_finished()} on.click={game.ask_for_hint()}>
+    </PausingButton>
+    <PausingButton disabled={game.routine.is_finished()} on.press={game.ask_for_hint()}>
       <Icon name={icons.lightbulb}/>"Hint"
-    </button>
+    </PausingButton>
     if game.current.level() is none {
-      <button on.click={address.copy_link()}><Icon name={icons.link}/>"Share"</button>
+      <PausingButton on.press={address.copy_link()}><Icon name={icons.link}/>"Share"</PausingButton>
     }
   </div>
 }

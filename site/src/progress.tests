@@ -1,5 +1,5 @@
 import test_tabs { wait }
-import ./helpers { open_quietly, play, saved_scores, text_of }
+import ./helpers { open_quietly, play, play_to_finish, saved_scores, text_of }
 
 with test_tabs
 
@@ -13,7 +13,7 @@ test "a score is saved by the last move, and by no earlier one" {
 
 test "the par show saves nothing, whatever is pressed while its twins stand on their mats" {
   tab = open_quietly("/")
-  play(tab, "RLRLRLRDD")
+  play_to_finish(tab, "RLRLRLRDD")
   tab.click("Watch par")
   wait(3s)
   expect tab.is_visible("Both twins are upright on their own mats!")
