@@ -1,4 +1,4 @@
-import test_tabs { wait }
+import test_tabs { css, wait }
 import ./helpers { open_quietly, play, play_to_finish, saved_scores, text_of }
 
 with test_tabs
@@ -27,4 +27,24 @@ test "a homemade copy of a listed room earns no score" {
   tab = open_quietly("/?plan={levels.all[0].room.plan.code()}&from=home")
   play(tab, "RDD")
   expect tab.is_visible("3 moves, right on par.") and saved_scores(tab) is none
+}
+
+test "a saved score below par counts as none, and the next finish replaces it" {
+  tab = open_quietly("/")
+  stored = `{"best":{"first-steps":-4,"long-way-round":5,"bump":4,"wallflower":9}}`
+  tab.store(:local, "pretend-mirror-scores", stored)
+  tab.visit("/")
+  expect text_of(tab, "h2") == "First Steps"
+  tab.click("Rooms")
+  expect text_of(tab, "#star-total") == "5 of 54 stars"
+  expect tab.texts(css(".door small"))[..4]
+    == ["Par 3", "Par 6", "Par 4 · best 4", "Par 6 · best 9"]
+  tab.click("Close")
+  play(tab, "RLRLRLRDD")
+  expect text_of(tab, ".applause p") == "9 moves, 6 over par."
+  tab.reload()
+  tab.click("Rooms")
+  expect text_of(tab, "#star-total") == "6 of 54 stars"
+  expect tab.texts(css(".door small"))[..4]
+    == ["Par 3 · best 9", "Par 6", "Par 4 · best 4", "Par 6 · best 9"]
 }
