@@ -6,7 +6,7 @@ import ./scores { Scores }
 
 live saved = storage.slot("pretend-mirror-scores", Scores())
 
-pub fn best(level: Level) -> Int? { @saved.value.best.get(level.id) }
+pub fn best(level: Level) -> Int? { @saved.value.best_in(level) }
 
 pub fn stars(level: Level) -> Int {
   best(level).map(moves => scores.stars(moves, level.par)) else 0

@@ -1,3 +1,5 @@
+import json
+import random
 import test_tabs { css, wait }
 import ./helpers { open_quietly, play, play_to_finish, saved_scores, text_of }
 
@@ -47,4 +49,36 @@ test "a saved score below par counts as none, and the next finish replaces it" {
   expect text_of(tab, "#star-total") == "6 of 54 stars"
   expect tab.texts(css(".door small"))[..4]
     == ["Par 3 · best 9", "Par 6", "Par 4 · best 4", "Par 6 · best 9"]
+}
+
+test "whatever is saved, a room shows its score just if that's at or above par" (seed: u32) {
+  set_time_limit(120s)
+  var rng = random.new(seed), stored = Map<Text, Int>(), real = Map<Text, Int>()
+  for level in levels.all {
+    over = [-1000, -level.par, -1, 0, 0, 1, 4, 20].get(rng.below(9)) else continue
+    stored[level.id] = level.par + over
+    if over >= 0 { real[level.id] = level.par + over }
+  }
+
+  tab = open_quietly("/")
+  tab.store(:local, "pretend-mirror-scores", `{"best":` + json.encode(stored) + `}`)
+  tab.visit("/")
+  unfinished = levels.all.first_where(level => not real.has(level.id)) else levels.all[0]
+  expect text_of(tab, "h2") == unfinished.title
+
+  tab.visit("/?room=first-steps")
+  play(tab, "RLRLRLRDD")
+  best = min(real.get("first-steps") else 9, 9)
+  expect text_of(tab, ".applause p")
+    == "9 moves, 6 over par." + if best < 9 { " Your best is {best}." } else { "" }
+  stored["first-steps"] = best
+  real["first-steps"] = best
+  expect saved_scores(tab) == `{"best":` + json.encode(stored) + `}`
+
+  tab.click("Rooms")
+  for level in levels.all {
+    expect text_of(tab, "#door-{level.id} small")
+      == "Par {level.par}" + (real.get(level.id).map(moves => " · best {moves}") else "")
+    expect (tab.count(css("#door-{level.id} .earned")) > 0) == real.has(level.id)
+  }
 }

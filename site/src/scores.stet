@@ -23,8 +23,9 @@ pub proof fn fewer_moves_never_lose_a_star(fewer: Int, more: Int, par: Size) {
   claim stars(fewer, par) >= stars(more, par)
 }
 
-// The keys are levels' ids. Other files can't write `best`, so a score gets there only by `record`.
-pub type Scores { pub readonly best: Map<Text, Int> = Map() }
+// The keys are levels' ids. Other files can't reach `best`, so a score gets there only by `record`,
+// and is read only by `best_in`.
+pub type Scores { best: Map<Text, Int> = Map() }
 pub Scores is Json
 
 pub fn Scores.new() -> Scores {
@@ -33,11 +34,22 @@ pub fn Scores.new() -> Scores {
   Scores {}
 }
 
+pub fn Scores.best_in(self, level: Level) -> Int? {
+  claim if result is some(moves) { moves >= level.par and @best.get(level.id) == some(moves) }
+  claim if @best.get(level.id) is some(saved) and saved >= level.par { result == some(saved) }
+
+  @best.get(level.id)
+}
+
 pub fn Scores.record(edit self, level: Level, routine: Routine) {
   proved require levels.is_finished_by(level, routine)
 
   spec score = routine.moves.size
-  claim @best.get(level.id) == some(min(score, (old @best).get(level.id) else score))
+  claim if (old @best).get(level.id) is some(saved) and saved >= level.par {
+    @best.get(level.id) == some(min(score, saved))
+  } else {
+    @best.get(level.id) == some(score)
+  }
   claim every id, best in old @best { id == level.id or @best.get(id) == some(best) }
 
   // No other level gains a score.
