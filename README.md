@@ -11,11 +11,6 @@ There are eighteen rooms, any number of surprise rooms, and a workshop that work
 
 It's written in Stet, whose pages are experimental. It has been tried only in Chromium.
 
-## Open questions
-The spec is silent on each of these. They're for the owner to decide.
-
-- **Should an impossible saved score be ignored?** One that's written by hand is believed, so a best of -4 earns three stars and can never be replaced. So would an old score for a room that's been redrawn under the same id. Scores below par could be dropped.
-
 ## How to play
 Move with the arrow keys, WASD, the buttons, a swipe, or a tap beside either twin. M declares a mirror, Z undoes, Y redoes, R restarts and H gives a hint. After a finish, the twins can show you the par routine. Best scores and the workshop's room are kept in the browser. A half-played room waits where it was left, through a reload or a visit to another room, until the tab is closed.
 
@@ -28,6 +23,7 @@ Move with the arrow keys, WASD, the buttons, a swipe, or a tap beside either twi
 - Declaring a mirror counts as a move. A move in which both twins are stopped doesn't. Hints and Undo are free.
 - A mirror with the same slant in a new place may be declared too. The button says that it copies the same way.
 - Par earns three stars. Up to half as many moves again, or three more if that's greater, earns two. Any other finish earns one.
+- **A saved score below its room's par counts as no score,** since par is the fewest moves possible. It shows no best and earns no stars, the room counts as unfinished, and its next finish replaces it. Every other room's score stands.
 - **For half a second after the twins finish, the finish's buttons and the tools do nothing,** whether a move, Redo or the Undo of a restart brought the finish. A click, a tap, Enter or Space that begins in that time is dropped, even if it's let go later. Then the onward button has the focus. The score is saved by the finishing move itself.
 - The keys Z, Y and R, the buttons at the top of the page and Back never pause, and leaving the finish ends the pause. The end of the par show starts none.
 - A half-played room goes when its tab is closed, so two tabs can't overwrite each other's moves.
@@ -52,7 +48,8 @@ These hold for every room and every move. They're about the rules' code, since n
 
 **Stars and scores**
 - A finish earns three stars exactly when it's within par, at least two exactly when it's within half as many moves again or three more, and otherwise one.
-- **A score can be saved only for a routine that finishes that listed room,** and is that routine's count of moves. The rule that records it keeps the better of the old score and the new, and changes no other room's. Saving a score always calls that rule, and no other code can alter an entry. That it's the saved scores which go through the rule, and that nothing replaces them whole, are only tested.
+- **A score can be saved only for a routine that finishes that listed room,** and is that routine's count of moves. The rule that records it keeps the better of the old score and the new, unless the old one is below par, when it keeps the new. It changes no other room's. Saving a score always calls that rule, and no other code can alter an entry. That it's the saved scores which go through the rule, and that nothing replaces them whole, are only tested.
+- **A room's best is its saved score if that's at or above par, and otherwise it has none.** No other code can look inside the saved scores. That the page shows this best, and gives stars and picks the first room by it, is only tested.
 - Only making a move can save a score, and only the keys, the gestures and the move buttons can make one. The par show does neither. The compiler checks this over the whole page, and that the only other code that saves anything is what keeps half-played rooms, the workshop's room and its changes, and the sound switch. That a move hands over the player's own routine, and that every finish does get saved, are only tested.
 
 **The workshop**

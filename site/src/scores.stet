@@ -34,11 +34,13 @@ pub fn Scores.new() -> Scores {
   Scores {}
 }
 
+// Par is the fewest moves possible, so a saved score below it counts as no score.
 pub fn Scores.best_in(self, level: Level) -> Int? {
   claim if result is some(moves) { moves >= level.par and @best.get(level.id) == some(moves) }
   claim if @best.get(level.id) is some(saved) and saved >= level.par { result == some(saved) }
 
-  @best.get(level.id)
+  moves = try @best.get(level.id)
+  if moves >= level.par { moves } else { none }
 }
 
 pub fn Scores.record(edit self, level: Level, routine: Routine) {
@@ -56,5 +58,5 @@ pub fn Scores.record(edit self, level: Level, routine: Routine) {
   claim every id, _ in @best { id == level.id or (old @best).has(id) }
 
   moves = routine.moves.size
-  @best[level.id] = min(moves, @best.get(level.id) else moves)
+  @best[level.id] = min(moves, @best_in(level) else moves)
 }
