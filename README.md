@@ -28,8 +28,8 @@ Move with the arrow keys, WASD, the buttons, a swipe, or a tap beside either twi
 - The keys Z, Y and R, the buttons at the top of the page and Back never pause, and leaving the finish ends the pause. The end of the par show starts none.
 - A half-played room goes when its tab is closed, so two tabs can't overwrite each other's moves.
 - **The workshop's Undo and Redo last as long as its room does,** through a reload and after the tab is closed, so Jumble doesn't ask first. They reach back 1,000 changes, and a new change ends what could be redone.
-- Tabs share the workshop's room, and its Undo and Redo. Undo takes back the latest change, whichever tab made it. If two tabs make a change within a few milliseconds, one may be lost, since a browser has no lock on its storage.
-- If the workshop's saved changes are missing, can't be read or lead to some other room, the room still opens, with nothing to undo or redo. If they can't be saved, the page says so, and they last only until a reload.
+- Tabs share the workshop's room, and its Undo and Redo. Undo takes back the latest change, whichever tab made it. If two tabs make a change within a few milliseconds, one change or the steps back may be lost, since a browser has no lock on its storage.
+- If the workshop's saved changes are missing, can't be read or lead to some other room, the room still opens, with nothing to undo or redo. If they can't be saved, the page says so, and a reload may lose them.
 
 ## What's proved
 These hold for every room and every move. They're about the rules' code, since no claim covers what a page draws.
@@ -49,12 +49,12 @@ These hold for every room and every move. They're about the rules' code, since n
 **Stars and scores**
 - A finish earns three stars exactly when it's within par, at least two exactly when it's within half as many moves again or three more, and otherwise one.
 - **A score can be saved only for a routine that finishes that listed room,** and is that routine's count of moves. The rule that records it keeps the better of the old score and the new, unless the old one is below par, when it keeps the new. It changes no other room's. Saving a score always calls that rule, and no other code can alter an entry. That it's the saved scores which go through the rule, and that nothing replaces them whole, are only tested.
-- **A room's best is its saved score if that's at or above par, and otherwise it has none.** No other code can look inside the saved scores. That the page shows this best, and gives stars and picks the first room by it, is only tested.
+- **A room's best is its saved score if that's at or above par, and otherwise it has none.** Other files can read a score only by that rule. That the page shows this best, and gives stars and picks the first room by it, is only tested.
 - Only making a move can save a score, and only the keys, the gestures and the move buttons can make one. The par show does neither. The compiler checks this over the whole page, and that the only other code that saves anything is what keeps half-played rooms, the workshop's room and its changes, and the sound switch. That a move hands over the player's own routine, and that every finish does get saved, are only tested.
 
 **The workshop**
 - Putting something on a plan changes that square and no other, except that a twin or a mat leaves the square where it was. Moving a wall keeps all that's still inside. That the buttons ask for the right change is only tested.
-- **Each of the latest 100 changes can be undone, and then redone, to exactly the plan that it was.** Undo and Redo each take one step, and neither loses or alters a plan. A new change ends what could be redone. That all this outlasts reloads and is shared by tabs, and that the limit is 1,000, are only tested.
+- **Each of the latest 100 changes can be undone, and then redone, to exactly the plan that it was.** Undo and Redo each take one step, and neither loses or alters a plan. A new change ends what could be redone. That the buttons offer those steps, that they outlast reloads and are shared by tabs, and that the limit is 1,000, are only tested.
 
 The proofs stop at the Stet source, and those about saving assume that a page's vars behave as Stet says. They don't cover the JavaScript that's built from it, which has one known fault: an optional move that holds a somersault comes out `== some(Move.declare)`. So the page matches optional moves with `is`.
 

@@ -4,14 +4,14 @@ import json { Json }
 import ./plan { Plan }
 
 // Undo reaches back this many changes.
-pub const most_changes = 1000
+const most_changes = 1000
 
 // Both lists go from the oldest plan to the newest.
 pub type History { earlier: List<Plan>, pub readonly current: Plan, later: List<Plan> }
 pub History is Json
 
 pub fn History.new(take current: Plan) -> History {
-  claim result.current == current and not result.can_undo() and not result.can_redo()
+  claim result.current == current and result.plans() == [current]
 
   History { earlier: [], current, later: [] }
 }
@@ -24,7 +24,7 @@ spec fn History.plans(self) -> [Plan] { @earlier + [@current] + @later }
 
 pub fn History.change_to(edit self, take changed: Plan) {
   claim @current == changed
-  claim if changed == old @current { identical(self, old self) } else { not @can_redo() }
+  claim if changed == old @current { identical(self, old self) } else { @later.is_empty() }
 
   // Undo now leads back through the same plans as before, for at least a hundred changes.
   spec past = old @earlier + [old @current]

@@ -161,6 +161,7 @@ test "the end of the par show starts no pause" {
   wait(500ms)
   tab.click("Watch par")
   if each(true, false) { tab.click("Stop watching") } else { wait(4700ms) }
+  expect tab.is_focused("Next room")
   tab.click("Next room")
   expect text_of(tab, "h2") == "The Long Way Round"
 }

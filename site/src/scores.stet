@@ -52,6 +52,7 @@ pub fn Scores.record(edit self, level: Level, routine: Routine) {
   } else {
     @best.get(level.id) == some(score)
   }
+
   claim every id, best in old @best { id == level.id or @best.get(id) == some(best) }
 
   // No other level gains a score.
