@@ -22,6 +22,11 @@ Move with the arrow keys, WASD, the buttons, a swipe, or a tap beside either twi
 - The twins start lined up across the first mirror.
 - Declaring a mirror counts as a move. A move in which both twins are stopped doesn't. Hints and Undo are free.
 - A mirror with the same slant in a new place may be declared too. The button says that it copies the same way.
+- **Each jack-in-the-box, or jack, casts a pretend jack** on the square that's its exact reflection in the current mirror, from either side and from the start. It casts none if that square is beyond a wall or has furniture, so none if it stands on the glass. A room may have any number, written `j` in links.
+- **A pretend jack stops either twin as furniture does,** even on a mat or a starting square, and casts nothing itself. Declaring any mirror, a slide included, moves them all at once. No twin is ever on a square with one.
+- While a mirror is offered, an outline marks each square that would have a pretend jack, even one that has one now. The workshop draws pretend jacks whenever it draws the first mirror. The small pictures in the list of rooms have neither.
+- Par, hints and the workshop's verdict are exact with jacks too, and come in about a second at most.
+- Surprise rooms and Jumble have no jack until Seeing Double has a best. From then on, about half have one or two among their eight pieces of furniture.
 - Par earns three stars. Up to half as many moves again, or three more if that's greater, earns two. Any other finish earns one.
 - **A saved score below its room's par counts as no score,** since par is the fewest moves possible. It shows no best and earns no stars, the room counts as unfinished, and its next finish replaces it. Every other room's score stands.
 - **For half a second after the twins finish, the finish's buttons and the tools do nothing,** whether a move, Redo or the Undo of a restart brought the finish. A click, a tap, Enter or Space that begins in that time is dropped, even if it's let go later. Then the onward button has the focus. The score is saved by the finishing move itself.
