@@ -82,6 +82,24 @@ test "one Undo too many loses nothing" {
   expect tab.is_visible("Column 3, row 1: Sofa")
 }
 
+test "a jack is put down and taken away like other furniture" {
+  tab = open_quietly("/?build=room")
+  place(tab, "Jack-in-the-box", 2, 0)
+  tab.reload()
+  expect tab.name_of(css("#spot-2-0")) == "Column 3, row 1: Jack-in-the-box"
+  expect tab.count(css(".playroom .piece-jack")) == 1
+  place(tab, "Jack-in-the-box", 2, 0)
+  expect tab.count(css(".playroom .piece-jack")) == 0
+}
+
+test "the toybox has three full rows, on a phone too" {
+  tab = open_quietly("/?build=room")
+  tab.resize(each(320, 390, 1280), 800)
+  tops = Tile.all.map(tile => tab.bounding_box(tile.label).y)
+  expect Set.of(tops.map(top => top.to_fixed(0))).size == 3
+  expect tops.all(top => tops.count(other => other == top) == 5)
+}
+
 test "Jumble makes a room that can be played" {
   tab = open_quietly("/?build=room")
   tab.click("Jumble")
@@ -161,6 +179,20 @@ test "a room that was saved without its changes opens with nothing to undo" {
   expect tab.is_enabled("Undo")
   tab.click("Undo")
   expect drawn_room(tab) == saved and tab.is_disabled("Undo")
+}
+
+test "a room and its changes that were saved before there were jacks still open" {
+  tab = open_quietly("/?build=room")
+  saved = `"sbctd-.N.A.-khup.-.....-n...a"`
+  changes = `{"earlier":["N.A-...-n.a"],"current":` + saved + `,"later":["N.A-...-...-n.a"]}`
+  tab.store(:local, "pretend-mirror-draft-history", changes)
+  tab.store(:local, "pretend-mirror-draft", saved)
+  tab.reload()
+  expect tab.is_visible("Column 4, row 3: Potted plant")
+  tab.click("Undo")
+  expect text_of(tab, ".commentary") == "Par is 6, with no new mirror."
+  for _ in 0..2 { tab.click("Redo") }
+  expect text_of(tab, ".commentary") == "Par is 3, with no new mirror."
 }
 
 test "a room whose saved changes can't be read, or are another room's, opens without them" {

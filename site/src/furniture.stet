@@ -18,6 +18,7 @@ pub view Piece(tile: Tile, joins_left: Bool = false, joins_right: Bool = false) 
       :horse => <Horse/>
       :house => <House/>
       :plant => <Plant/>
+      :jack => <Jack/>
       :nora_mat => <g class="nora"><Mat><Star/></Mat></g>
       :aron_mat => <g class="aron"><Mat><Moon/></Mat></g>
       :floor | :nora | :aron => {}
@@ -148,4 +149,26 @@ view Plant() {
   <path d="M0 10q-17 -28 0 -56q17 28 0 56" fill="#5fa877"/>
   <path d="M-20 14l5 25h30l5 -25Z" fill="#d9825b"/>
   <rect x="-24" y="6" width="48" height="11" rx="3" fill="#e8a07c"/>
+}
+
+// It leans one way and has its crank on the other side, so that its reflection looks like one.
+view Jack() {
+  <path d="M23 26h12v-14h7" fill="none" stroke-width="4"/>
+  <circle cx="42" cy="12" r="4.5" fill="#f7cd5c" stroke-width="2"/>
+  <rect x="-27" y="-19" width="9" height="32" rx="3" fill="#f7cd5c" transform="rotate(-32 -23 10)"/>
+  <path d="M0 12l-9 -5l19 -4l-16 -6l19 -3l-8 -5" fill="none"/>
+  <rect x="-26" y="10" width="50" height="30" rx="4" fill="#f08a24"/>
+  <path d="M-1 15l11 10l-11 10l-11 -10Z" fill="#fff6e3" stroke-width="2"/>
+  <g transform="translate(7 -21) rotate(14)">
+    <circle r="14" fill="#fff6e3"/>
+    <path
+      d="M-14 -5q-2 -11 -11 -9q10 -16 25 -1q15 -15 25 1q-9 -2 -11 9q-14 -6 -28 0Z"
+      fill="#1f9e8f"
+    />
+    <circle cx="-25" cy="-12" r="4" fill="#f7cd5c" stroke-width="2"/>
+    <circle cx="25" cy="-12" r="4" fill="#f7cd5c" stroke-width="2"/>
+    <path d="M-6 -1v0.5M6 -1v0.5" stroke-width="3.5"/>
+    <path d="M-6 6q6 6 12 0" fill="none" stroke-width="2"/>
+    <circle cy="3" r="3" fill="#e9795d" stroke="none"/>
+  </g>
 }

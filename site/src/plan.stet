@@ -10,21 +10,22 @@ pub type Side = Int where shortest_side <= it <= longest_side
 // A mark is where a twin starts or finishes. Unlike furniture, it's never in anyone's way.
 pub type Role = empty | mark | furniture
 
-pub table Tile | letter: Str | label: Str      | role: Role {
-  floor        | "."         | "Bare floor"    | :empty
-  nora         | "N"         | "Nora"          | :mark
-  aron         | "A"         | "Aron"          | :mark
-  nora_mat     | "n"         | "Nora's mat"    | :mark
-  aron_mat     | "a"         | "Aron's mat"    | :mark
-  sofa         | "s"         | "Sofa"          | :furniture
-  shelf        | "b"         | "Bookshelf"     | :furniture
-  chest        | "c"         | "Toy chest"     | :furniture
-  teddy        | "t"         | "Teddy bear"    | :furniture
-  drum         | "d"         | "Drum"          | :furniture
-  blocks       | "k"         | "Blocks"        | :furniture
-  horse        | "h"         | "Rocking horse" | :furniture
-  house        | "u"         | "Dollhouse"     | :furniture
-  plant        | "p"         | "Potted plant"  | :furniture
+pub table Tile | letter: Str | label: Str        | role: Role {
+  floor        | "."         | "Bare floor"      | :empty
+  nora         | "N"         | "Nora"            | :mark
+  aron         | "A"         | "Aron"            | :mark
+  nora_mat     | "n"         | "Nora's mat"      | :mark
+  aron_mat     | "a"         | "Aron's mat"      | :mark
+  sofa         | "s"         | "Sofa"            | :furniture
+  shelf        | "b"         | "Bookshelf"       | :furniture
+  chest        | "c"         | "Toy chest"       | :furniture
+  teddy        | "t"         | "Teddy bear"      | :furniture
+  drum         | "d"         | "Drum"            | :furniture
+  blocks       | "k"         | "Blocks"          | :furniture
+  horse        | "h"         | "Rocking horse"   | :furniture
+  house        | "u"         | "Dollhouse"       | :furniture
+  plant        | "p"         | "Potted plant"    | :furniture
+  jack         | "j"         | "Jack-in-the-box" | :furniture
 }
 
 // The tiles go row by row, from the top left.
@@ -51,7 +52,7 @@ pub fn Plan.is_clear(self, square: Square) -> Bool {
   // This names every tile, so that a wrong role in the table is caught, even a new tile's.
   claim match @tile(square) {
     some(:floor | :nora | :aron | :nora_mat | :aron_mat) => result
-    some(:sofa | :shelf | :chest | :teddy | :drum | :blocks | :horse | :house | :plant) =>
+    some(:sofa | :shelf | :chest | :teddy | :drum | :blocks | :horse | :house | :plant | :jack) =>
       not result
     none => not result
   }

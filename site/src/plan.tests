@@ -15,9 +15,9 @@ test "furniture and walls are in the way, but mats and starting squares aren't" 
 }
 
 test "each kind of furniture is read from its own letter, and is in the way" {
-  plan = parse("sbc-tdk-hup") else panic("no plan")
+  plan = parse("sbct-dkhu-pjjj") else panic("no plan")
   expect plan.squares().filter_map(square => plan.tile(square))
-    == [:sofa, :shelf, :chest, :teddy, :drum, :blocks, :horse, :house, :plant]
+    == [:sofa, :shelf, :chest, :teddy, :drum, :blocks, :horse, :house, :plant, :jack, :jack, :jack]
   expect not plan.squares().any(square => plan.is_clear(square))
 }
 

@@ -12,7 +12,7 @@ pub fn any_room() -> Room { room_from(u32(Random.below(1_000_000_000))) }
 
 fn room_from(seed: u32) -> Room {
   var rng = random.new(seed)
-  kinds = Tile.all.filter(tile => tile.role == :furniture)
+  kinds = Tile.all.filter(tile => tile.role == :furniture and tile != :jack)
   loop {
     var tiles = Tile.all.filter(tile => tile.role == :mark)
     for _ in 0..furniture_count { tiles.push(kinds[rng.below(kinds.size)]) }

@@ -22,5 +22,7 @@
 .panel > button { min-height: 2.8rem }
 
 @media (max-width: 50rem) {
-  .toybox { grid-template-columns: repeat(7, 1fr); gap: 0.2rem }
+  .toybox { gap: 0.2rem }
+  .toybox button { padding: 0 }
+  .toybox svg { height: 2.4rem }
 }
