@@ -77,6 +77,19 @@ pub spec fn are_reflections(mirror: Mirror, a: Square, b: Square) -> Bool {
     and slant.across_x * (a.x + b.x) + slant.across_y * (a.y + b.y) == mirror.offset
 }
 
+// The square that faces this one across the mirror. A square on the glass has none.
+pub fn Mirror.image(self, square: Square) -> Square? {
+  claim every other: Square {
+    (result == some(other)) == are_reflections(self, square, other)
+  }
+
+  gap = @offset - 2 * @slant.across(square.x, square.y)
+  stride = @slant.across(@slant.across_x, @slant.across_y)
+  if gap == 0 or gap % stride != 0 { return none }
+  steps = gap / stride
+  Square { x: square.x + steps * @slant.across_x, y: square.y + steps * @slant.across_y }
+}
+
 pub spec fn are_lined_up(a: Square, b: Square) -> Bool {
   a != b and (a.x == b.x or a.y == b.y or a.x - b.x == a.y - b.y or a.x - b.x == b.y - a.y)
 }

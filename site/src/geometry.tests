@@ -18,3 +18,11 @@ test "there's no mirror across a knight's move, or between a square and itself" 
   expect mirror_between(at(0, 0), at(1, 2)) is none
   expect mirror_between(at(2, 2), at(2, 2)) is none
 }
+
+test "a square's image is straight across the glass, and as far from it" {
+  expect Mirror { slant: :vertical, offset: 5 }.image(at(1, 2)) == at(4, 2)
+  expect Mirror { slant: :horizontal, offset: 2 }.image(at(3, 4)) == at(3, -2)
+  expect Mirror { slant: :rising, offset: 6 }.image(at(0, 1)) == at(2, 3)
+  expect Mirror { slant: :falling, offset: -4 }.image(at(1, 2)) == at(0, 3)
+  expect Mirror { slant: :rising, offset: 6 }.image(at(1, 2)) is none
+}

@@ -40,9 +40,28 @@ fn Floor.upright_on(self, letter: u8) -> Tumbler {
   panic("there's no {Char(letter)}")
 }
 
-fn Floor.has_room_for(self, twin: Tumbler) -> Bool {
-  row = @rows.get(twin.y) else return false
-  row.bytes.get(twin.x) is some('.' | 'N' | 'A' | 'n' | 'a')
+fn Floor.letter_at(self, x: Int, y: Int) -> u8? { (try @rows.get(y)).bytes.get(x) }
+
+fn Floor.is_bare(self, x: Int, y: Int) -> Bool {
+  @letter_at(x, y) is some('.' | 'N' | 'A' | 'n' | 'a')
+}
+
+fn Floor.has_room_for(self, twin: Tumbler, mirror: Line) -> Bool {
+  (x, y) = mirror.opposite(twin.x, twin.y)
+  @is_bare(twin.x, twin.y) and @letter_at(x, y) is not some('j')
+}
+
+// Their columns and rows, counted from 1, in reading order.
+pub fn Floor.pretend_jacks(self, mirror: Line) -> List<(Int, Int)> {
+  var cast = List<(Int, Int)>()
+  for jack_y, row in @rows {
+    for jack_x, letter in row.bytes {
+      (x, y) = mirror.opposite(jack_x, jack_y)
+      if letter == 'j' and @is_bare(x, y) { cast.push((x + 1, y + 1)) }
+    }
+  }
+
+  cast.sorted_by(square => (square.1, square.0))
 }
 
 pub fn Floor.start(self) -> Scene {
@@ -62,8 +81,8 @@ pub fn Floor.after(self, scene: Scene, move: Str) -> Scene {
 
   var nora = scene.nora.sent(arrow(move)), aron = scene.aron.sent(scene.mirror.image(arrow(move)))
   if nora.meets(scene.aron) and aron.meets(scene.nora) { return scene }
-  if not @has_room_for(nora) { nora = scene.nora }
-  if not @has_room_for(aron) { aron = scene.aron }
+  if not @has_room_for(nora, scene.mirror) { nora = scene.nora }
+  if not @has_room_for(aron, scene.mirror) { aron = scene.aron }
   if nora.meets(aron) { scene } else { Scene { ..scene, nora, aron } }
 }
 
@@ -76,6 +95,15 @@ fn Tumbler.meets(self, other: Tumbler) -> Bool { @x == other.x and @y == other.y
 pub fn Line.image(self, way: (Int, Int)) -> (Int, Int) {
   bounce = 2 * (@a * way.0 + @b * way.1) / (@a * @a + @b * @b)
   (way.0 - bounce * @a, way.1 - bounce * @b)
+}
+
+fn Line.opposite(self, x: Int, y: Int) -> (Int, Int) {
+  match (@a, @b) {
+    (1, 0) => (@c - x, y)
+    (0, 1) => (x, @c - y)
+    (1, 1) => (@c / 2 - y, @c / 2 - x)
+    else => (y - @c / 2, x + @c / 2)
+  }
 }
 
 pub fn Scene.offer(self) -> Line? {
@@ -112,10 +140,15 @@ pub fn Floor.fewest_moves(self, from: Scene) -> Int? {
   none
 }
 
-// The code of a room in which the twins line up. Up to half of it is furniture, of any kind.
-pub fn jumbled_code(seed: u32, width: Int, height: Int) -> Text {
+// As many as fit in the smallest room, beside its other furniture.
+pub type JackCount = Int where 0 <= it <= 2
+
+// The code of a room in which the twins line up. Up to half of it is furniture, of any kind, and it
+// has these jacks too.
+pub fn jumbled_code(seed: u32, width: Int, height: Int, jacks: Int = 0) -> Text {
   var rng = random.new(seed), letters = concat(["NAna"])
   for _ in 0..rng.below(width * height / 2) { letters.push("sbctdkhup"[rng.below(9)]) }
+  letters.grow_by(jacks, 'j')
   letters.grow_by(width * height - letters.size, '.')
   loop {
     rng.shuffle(edit letters)

@@ -47,7 +47,7 @@ pub fn Plan.tile(self, square: Square) -> Tile? {
   @tiles[square.y * @width + square.x]
 }
 
-// Whether a twin could stand here, if the other weren't in the way.
+// Whether this square is inside the walls, and has no furniture.
 pub fn Plan.is_clear(self, square: Square) -> Bool {
   // This names every tile, so that a wrong role in the table is caught, even a new tile's.
   claim match @tile(square) {
@@ -58,6 +58,14 @@ pub fn Plan.is_clear(self, square: Square) -> Bool {
   }
 
   @tile(square) is some(tile) and tile.role != :furniture
+}
+
+pub fn Plan.has_jacks(self) -> Bool {
+  claim if not result {
+    every square: Square { @tile(square) != some(Tile.jack) }
+  }
+
+  @tiles.any(tile => tile is :jack)
 }
 
 pub fn Plan.squares(self) -> List<Square> {

@@ -3,6 +3,7 @@ import json { Json }
 import ./geometry {
   Direction, Mirror, Square, are_lined_up, are_reflections, mirror_between, reflect,
 }
+import ./jacks { has_pretend_jack, is_free }
 import ./plan { Plan, Tile }
 import ./room { Room }
 
@@ -76,9 +77,19 @@ pub fn Position.tumbled(self, plan: Plan, direction: Direction) -> Position {
   spec nora_landing = @nora.rolled(direction)
   spec aron_landing = @aron.rolled(reflect(@mirror.slant, direction))
   claim result.nora
-    == if completes(plan, @nora, nora_landing, @aron, aron_landing) { nora_landing } else { @nora }
+    == if completes(plan, @mirror, @nora, nora_landing, @aron, aron_landing) {
+      nora_landing
+    } else {
+      @nora
+    }
+
   claim result.aron
-    == if completes(plan, @aron, aron_landing, @nora, nora_landing) { aron_landing } else { @aron }
+    == if completes(plan, @mirror, @aron, aron_landing, @nora, nora_landing) {
+      aron_landing
+    } else {
+      @aron
+    }
+
   claim result.mirror == @mirror
 
   nora = @nora.rolled(direction)
@@ -86,8 +97,8 @@ pub fn Position.tumbled(self, plan: Plan, direction: Direction) -> Position {
   if nora.square == aron.square { return self }
   if nora.square == @aron.square and aron.square == @nora.square { return self }
 
-  nora_has_room = plan.is_clear(nora.square)
-  aron_has_room = plan.is_clear(aron.square)
+  nora_has_room = is_free(plan, @mirror, nora.square)
+  aron_has_room = is_free(plan, @mirror, aron.square)
   nora_goes = nora_has_room and (aron_has_room or nora.square != @aron.square)
   aron_goes = aron_has_room and (nora_has_room or aron.square != @nora.square)
   Position {
@@ -97,11 +108,19 @@ pub fn Position.tumbled(self, plan: Plan, direction: Direction) -> Position {
   }
 }
 
-// A somersault needs a clear square that the other twin isn't heading for. If the other twin is on
+// A somersault needs a free square that the other twin isn't heading for. If the other twin is on
 // it, that twin has to be leaving, and not head on.
-spec fn completes(plan: Plan, twin: Twin, landing: Twin, other: Twin, other_landing: Twin) -> Bool {
-  is_other_leaving = plan.is_clear(other_landing.square) and other_landing.square != twin.square
-  plan.is_clear(landing.square)
+spec fn completes(
+  plan: Plan,
+  mirror: Mirror,
+  twin: Twin,
+  landing: Twin,
+  other: Twin,
+  other_landing: Twin,
+) -> Bool {
+  is_other_leaving =
+    is_free(plan, mirror, other_landing.square) and other_landing.square != twin.square
+  is_free(plan, mirror, landing.square)
     and landing.square != other_landing.square
     and (landing.square != other.square or is_other_leaving)
 }
@@ -137,6 +156,13 @@ pub fn Position.after(self, plan: Plan, move: Move) -> Position? {
   if next == self { none } else { next }
 }
 
+// Neither twin is beyond a wall, in furniture or on a square with a pretend jack.
+pub spec fn is_standing_free(plan: Plan, position: Position) -> Bool {
+  every square in [position.nora.square, position.aron.square] {
+    plan.is_clear(square) and not has_pretend_jack(plan, position.mirror, square)
+  }
+}
+
 // What must never happen, said without regard to how a move is worked out.
 pub proof fn no_move_cheats(plan: Plan, before: Position, move: Move, after: Position) {
   require before.after(plan, move) == some(after)
@@ -152,6 +178,9 @@ pub proof fn no_move_cheats(plan: Plan, before: Position, move: Move, after: Pos
   claim nora == was_nora or plan.is_clear(nora.square)
   claim aron == was_aron or plan.is_clear(aron.square)
   claim nora.square != was_aron.square or aron.square != was_nora.square
+
+  // Nobody lands on a pretend jack, and no new mirror puts one where a twin is.
+  claim if is_standing_free(plan, before) { is_standing_free(plan, after) }
 
   // The mirror moves only when it's declared, and then to where the twins face each other across
   // it.

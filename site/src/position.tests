@@ -25,6 +25,11 @@ test "furniture stops either twin alone, who stays the same way up" {
   expect twins_after("N...A-....t-n...a", "D") == "0,1 hands / 4,0 feet"
 }
 
+test "a pretend jack stops either twin alone, even on a mat" {
+  expect twins_after("N..tA-.....-.n.j.-a....", "RDD") == "1,1 back / 4,2 back"
+  expect twins_after("Nt..A-.....-.j.a.-n....", "RDD") == "0,2 back / 3,1 back"
+}
+
 test "a move that neither twin can make is refused" {
   expect twins_after("N.A-...-n.a", "U") == "refused"
   expect twins_after("N.A-...-n.a", "R") == "refused"

@@ -1,6 +1,6 @@
 // A routine is one try at a room: the moves so far, and where they've left the twins.
 import ./plan { Plan }
-import ./position { Move, Position }
+import ./position { Move, Position, is_standing_free }
 import ./room { Room }
 
 pub type Routine {
@@ -11,7 +11,7 @@ pub type Routine {
   // The twins get where they are by the rules alone, and every move that took them there is
   // counted.
   claim replayed(@room.plan, position.start(@room), @moves) == some(@position)
-  claim @room.plan.is_clear(@position.nora.square) and @room.plan.is_clear(@position.aron.square)
+  claim is_standing_free(@room.plan, @position)
 
 // Where some moves lead, or none if the rules refuse one of them.
 pub spec fn replayed(plan: Plan, from: Position, moves: [Move]) -> Position? {

@@ -50,8 +50,9 @@ fn shortest_finish(room: Room, from: Position) -> List<Move>? {
   claim terminates
 
   plan = room.plan
-  var is_seen = List.filled(twin_count(plan) * twin_count(plan) * slant_count, false)
-  is_seen[number(plan, from)] = true
+  places = if plan.has_jacks() { offset_count } else { 1 }
+  var is_seen = List.filled(twin_count(plan) * twin_count(plan) * slant_count * places, false)
+  is_seen[number(plan, places, from)] = true
 
   var visits: List<Visit> = [Visit { position: from, distance: 0, came_by: none }]
   var at = 0
@@ -73,7 +74,7 @@ fn shortest_finish(room: Room, from: Position) -> List<Move>? {
 
       next = position.after(plan, move) else continue
       proof moves_stay_inside(plan, position, move, next)
-      if replace(edit is_seen[number(plan, next)], true) { continue }
+      if replace(edit is_seen[number(plan, places, next)], true) { continue }
 
       visit = Visit { position: next, distance: visits[at].distance + 1, came_by: (at, move) }
       proof a_new_visit_is_sound(room, from, visits, at, move, visit)
@@ -105,17 +106,20 @@ fn moves_to(visits: [Visit], end: Int) -> List<Move> {
 
 const pose_count = 3
 const slant_count = 4
+const least_offset = -12
+const offset_count = 37
 
 fn twin_count(plan: Plan) -> Int { plan.width * plan.height * pose_count }
 
-// Positions share a number if they differ only in where a mirror of the same slant stands, since
-// that makes no difference to how a move is copied.
-fn number(plan: Plan, position: Position) -> Int {
+// With no jacks, positions share a number if they differ only in where a mirror of the same slant
+// stands, since that makes no difference to any move.
+fn number(plan: Plan, places: Int, position: Position) -> Int {
   proved require is_inside(plan, position)
   claim result == exact_number(plan, position) and 0 <= result < number_count(plan)
 
   twins = twin_number(plan, position.nora) * twin_count(plan) + twin_number(plan, position.aron)
-  twins * slant_count + Int(position.mirror.slant)
+  place = (position.mirror.offset - least_offset) % places
+  (twins * slant_count + Int(position.mirror.slant)) * places + place
 }
 
 fn twin_number(plan: Plan, twin: Twin) -> Int {

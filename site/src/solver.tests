@@ -1,6 +1,6 @@
 import random
 import ./helpers { letter_of, moves_of, room_of }
-import ./model { Floor }
+import ./model { Floor, JackCount }
 import ./plan { Side }
 
 test "a straight run is found" {
@@ -18,6 +18,15 @@ test "a room with no finish has no par" {
 
 test "the largest room can be searched to its end" {
   expect par_routine(room_of("N......-.A.....-.......-..t....-.......-......s-.n...sa")) is none
+}
+
+test "the largest room with a jack can be searched to its end" {
+  set_time_limit(120s)
+  expect par_routine(room_of("ns.....-s......-.......-..N.A..-.......-...j...-......a")) is none
+}
+
+test "a shortest finish may slide the mirror, to move a pretend jack" {
+  expect par_routine(room_of(".....-a.kj.-A..Nn-.b.d.")) == moves_of("DLUMURR")
 }
 
 // Spreads out from the start a move at a time, and takes none of the search's short cuts.
@@ -50,8 +59,8 @@ test "the search agrees with a plain one on jumbled rooms" (seed: u32, is_wide: 
 }
 
 // Wanders through a jumbled room, and checks the hint from wherever that ends.
-fn expect_models_hint(seed: u32, width: Side, height: Side) {
-  code = model.jumbled_code(seed, width, height)
+fn expect_models_hint(seed: u32, width: Side, height: Side, jacks: Int = 0) {
+  code = model.jumbled_code(seed, width, height, jacks)
   floor = Floor(code)
   var routine = Routine(room_of(code)), scene = floor.start(), rng = random.new(seed)
   for _ in 0..rng.below(40) {
@@ -74,11 +83,19 @@ test "a hint from anywhere is as short as the model's, in a room of each size" {
   expect_models_hint(u32(each(0..8) * 100 + width * 10 + height), width, height)
 }
 
+test "a hint from anywhere is as short as the model's, in a room of each size with jacks" {
+  set_time_limit(120s)
+  (width, height, round) = (each(3..=7), each(3..=7), each(1..=4))
+  jacks = min(round, width + height - 4)
+  expect_models_hint(u32(round * 100 + width * 10 + height), width, height, jacks)
+}
+
 test "a hint from anywhere is as short as the model's, in any room" (
   seed: u32,
   width: Side,
   height: Side,
+  jacks: JackCount,
 ) {
   set_time_limit(120s)
-  expect_models_hint(seed, width, height)
+  expect_models_hint(seed, width, height, jacks)
 }
