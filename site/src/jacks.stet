@@ -13,8 +13,6 @@ pub fn has_pretend_jack(plan: Plan, mirror: Mirror, square: Square) -> Bool {
 
 // Whether a twin could land here while this mirror stands, if the other weren't in the way.
 pub fn is_free(plan: Plan, mirror: Mirror, square: Square) -> Bool {
-  claim result == (plan.is_clear(square) and not has_pretend_jack(plan, mirror, square))
-
   plan.is_clear(square) and not has_pretend_jack(plan, mirror, square)
 }
 

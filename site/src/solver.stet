@@ -1,6 +1,6 @@
 // Finds the shortest way to finish a room, which gives its par and its hints.
-import ./plan { Plan }
-import ./position { Move, Position, Twin, all_moves }
+import ./course { Course, Number, is_inside, leads_to, moves_stay_inside, numbers_follow_the_rules }
+import ./position { Move, Position, all_moves }
 import ./room { Room }
 import ./routine { Routine, replayed }
 
@@ -18,14 +18,6 @@ spec fn is_shortest(room: Room, from: Position, found: List<Move>?) -> Bool {
   }
 }
 
-spec fn is_inside(plan: Plan, position: Position) -> Bool {
-  (nora, aron) = (position.nora.square, position.aron.square)
-  0 <= nora.x < plan.width
-    and 0 <= nora.y < plan.height
-    and 0 <= aron.x < plan.width
-    and 0 <= aron.y < plan.height
-}
-
 pub fn par_routine(room: Room) -> List<Move>? {
   claim is_shortest(room, position.start(room), result)
 
@@ -35,12 +27,18 @@ pub fn par_routine(room: Room) -> List<Move>? {
 pub fn hint(routine: Routine) -> List<Move>? {
   claim is_shortest(routine.room, routine.position, result)
 
+  proof routines_stay_inside(
+    routine.room,
+    position.start(routine.room),
+    routine.moves,
+    routine.position,
+  )
   shortest_finish(routine.room, routine.position)
 }
 
 // `distance` counts the moves that led here. `came_by` has the index of the visit before this one,
 // and the move from there.
-type Visit { position: Position, distance: Size, came_by: (Int, Move)? }
+type Visit { number: Number, distance: Size, came_by: (Int, Move)? }
 
 // A breadth-first search, so the first finish that it meets is a nearest one.
 fn shortest_finish(room: Room, from: Position) -> List<Move>? {
@@ -49,43 +47,43 @@ fn shortest_finish(room: Room, from: Position) -> List<Move>? {
   claim never panics
   claim terminates
 
-  plan = room.plan
-  places = if plan.has_jacks() { offset_count } else { 1 }
-  var is_seen = List.filled(twin_count(plan) * twin_count(plan) * slant_count * places, false)
-  is_seen[number(plan, places, from)] = true
+  course = Course(room)
 
-  var visits: List<Visit> = [Visit { position: from, distance: 0, came_by: none }]
+  // A browser keeps bytes far more cheaply than Bools.
+  var seen = List.filled(course.size(), u8(0))
+  seen[course.number(from)] = 1
+
+  var visits: List<Visit> = [Visit { number: course.number(from), distance: 0, came_by: none }]
   var at = 0
   while at < visits.size {
-    invariant is_sound(room, from, visits, at) and marks_only(plan, is_seen, visits)
-    decreases is_seen.size - at
+    invariant is_sound(course, from, visits, at) and marks_only(course, seen, visits)
+    decreases seen.size - at
 
-    position = copy visits[at].position
-    if position.is_finish(room) {
-      proof the_way_leads_there(plan, from, visits, at)
-      proof no_finish_is_nearer(room, from, visits, at)
+    number = copy visits[at].number
+    if course.is_finish(number) {
+      proof the_way_leads_there(course, from, visits, at)
+      proof no_finish_is_nearer(course, from, visits, at)
       return moves_to(visits, at)
     }
 
     for tried, move in all_moves {
-      invariant at < visits.size and visits[at].position == position
-      invariant is_sound(room, from, visits, at) and marks_only(plan, is_seen, visits)
-      invariant every i in 0..tried { is_followed(plan, visits, visits[at], all_moves[i]) }
+      invariant at < visits.size and visits[at].number == number
+      invariant is_sound(course, from, visits, at) and marks_only(course, seen, visits)
+      invariant every i in 0..tried { is_followed(course, visits, visits[at], all_moves[i]) }
 
-      next = position.after(plan, move) else continue
-      proof moves_stay_inside(plan, position, move, next)
-      if replace(edit is_seen[number(plan, places, next)], true) { continue }
+      next = course.after(number, move)
+      if next == number or replace(edit seen[next], 1) == 1 { continue }
 
-      visit = Visit { position: next, distance: visits[at].distance + 1, came_by: (at, move) }
-      proof a_new_visit_is_sound(room, from, visits, at, move, visit)
+      visit = Visit { number: next, distance: visits[at].distance + 1, came_by: (at, move) }
+      proof a_new_visit_is_sound(course, from, visits, at, move, visit)
       visits.push(visit)
     }
 
-    proof one_more_is_explored(room, from, visits, at)
+    proof one_more_is_explored(course, from, visits, at)
     at += 1
   }
 
-  proof no_finish_is_nearer(room, from, visits, at)
+  proof no_finish_is_nearer(course, from, visits, at)
   none
 }
 
@@ -102,26 +100,4 @@ fn moves_to(visits: [Visit], end: Int) -> List<Move> {
   }
 
   moves
-}
-
-const pose_count = 3
-const slant_count = 4
-const least_offset = -12
-const offset_count = 37
-
-fn twin_count(plan: Plan) -> Int { plan.width * plan.height * pose_count }
-
-// With no jacks, positions share a number if they differ only in where a mirror of the same slant
-// stands, since that makes no difference to any move.
-fn number(plan: Plan, places: Int, position: Position) -> Int {
-  proved require is_inside(plan, position)
-  claim result == exact_number(plan, position) and 0 <= result < number_count(plan)
-
-  twins = twin_number(plan, position.nora) * twin_count(plan) + twin_number(plan, position.aron)
-  place = (position.mirror.offset - least_offset) % places
-  (twins * slant_count + Int(position.mirror.slant)) * places + place
-}
-
-fn twin_number(plan: Plan, twin: Twin) -> Int {
-  (twin.square.y * plan.width + twin.square.x) * pose_count + Int(twin.pose)
 }

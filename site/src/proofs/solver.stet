@@ -3,38 +3,16 @@
 // a finish, so a routine that finishes has to get as far as the first unexplored one.
 part of solver
 
-// Alike positions differ at most in where a mirror of the same slant stands.
-spec fn are_alike(a: Position, b: Position) -> Bool {
-  a.nora == b.nora and a.aron == b.aron and a.mirror.slant == b.mirror.slant
-}
+proof fn routines_stay_inside(room: Room, from: Position, moves: [Move], end: Position) {
+  require is_inside(room.plan, from) and replayed(room.plan, from, moves) == some(end)
+  claim is_inside(room.plan, end)
+  decreases moves.size
 
-spec fn number_count(plan: Plan) -> Int { twin_count(plan) * twin_count(plan) * slant_count }
-
-spec fn exact_number(plan: Plan, position: Position) -> Int {
-  opaque
-  (nora, aron) = (exact_twin_number(plan, position.nora), exact_twin_number(plan, position.aron))
-  (nora * twin_count(plan) + aron) * slant_count + Int(position.mirror.slant)
-}
-
-spec fn exact_twin_number(plan: Plan, twin: Twin) -> Int {
-  (twin.square.y * plan.width + twin.square.x) * pose_count + Int(twin.pose)
-}
-
-proof fn only_alike_share_a_number(plan: Plan, a: Position, b: Position) {
-  require is_inside(plan, a) and is_inside(plan, b)
-  require exact_number(plan, a) == exact_number(plan, b)
-  claim are_alike(a, b)
-}
-
-proof fn moves_stay_inside(plan: Plan, position: Position, move: Move, next: Position) {
-  require is_inside(plan, position) and position.after(plan, move) == some(next)
-  claim is_inside(plan, next)
-}
-
-// A move either just slides the mirror, or can be made from an alike position too.
-proof fn alike_move_alike(plan: Plan, a: Position, b: Position, move: Move, next: Position) {
-  require is_inside(plan, a) and are_alike(a, b) and a.after(plan, move) == some(next)
-  claim are_alike(next, b) or (b.after(plan, move) is some(other) and are_alike(next, other))
+  if moves.last() is some(move)
+      and replayed(room.plan, from, moves[..moves.size - 1]) is some(before) {
+    routines_stay_inside(room, from, moves[..moves.size - 1], before)
+    moves_stay_inside(room.plan, before, move, end)
+  }
 }
 
 spec fn points_back(visits: [Visit]) -> Bool {
@@ -53,24 +31,39 @@ spec fn way_to(visits: [Visit], end: Int) -> [Move] {
 }
 
 // The first visit is to `from`, and each other is one move on from an earlier one.
-spec fn is_tree(plan: Plan, from: Position, visits: [Visit]) -> Bool {
-  visits.size > 0 and points_back(visits) and every i in 0..visits.size {
-    visit = visits[i]
-    is_inside(plan, visit.position) and visit.distance <= i and match visit.came_by {
-      none => visit.position == from and visit.distance == 0
-      some((earlier, move)) => visits[earlier].position.after(plan, move) == some(visit.position)
-        and visit.distance == visits[earlier].distance + 1
+spec fn is_tree(course: Course, from: Position, visits: [Visit]) -> Bool {
+  is_inside(course.room.plan, from)
+    and visits.size > 0
+    and points_back(visits)
+    and every i in 0..visits.size {
+      visit = visits[i]
+      visit.number < course.size() and visit.distance <= i and match visit.came_by {
+        none => visit.number == course.number(from) and visit.distance == 0
+        some((earlier, move)) => visit.number == leads_to(course, visits[earlier].number, move)
+          and visit.number != visits[earlier].number
+          and visit.distance == visits[earlier].distance + 1
+      }
     }
-  }
 }
 
-proof fn the_way_leads_there(plan: Plan, from: Position, visits: [Visit], end: Int) {
-  require is_tree(plan, from, visits) and 0 <= end < visits.size
-  claim replayed(plan, from, way_to(visits, end)) == some(visits[end].position)
+proof fn the_way_leads_there(course: Course, from: Position, visits: [Visit], end: Int) {
+  require is_tree(course, from, visits) and 0 <= end < visits.size
+  claim replayed(course.room.plan, from, way_to(visits, end)) is some(position)
+    and is_inside(course.room.plan, position)
+    and course.number(position) == visits[end].number
+    and position.is_finish(course.room) == course.is_finish(visits[end].number)
   claim way_to(visits, end).size == visits[end].distance
   decreases end
 
-  if visits[end].came_by is some((earlier, _)) { the_way_leads_there(plan, from, visits, earlier) }
+  if visits[end].came_by is some((earlier, move)) {
+    the_way_leads_there(course, from, visits, earlier)
+    if replayed(course.room.plan, from, way_to(visits, earlier)) is some(before) {
+      numbers_follow_the_rules(course, before, move)
+      if before.after(course.room.plan, move) is some(next) {
+        moves_stay_inside(course.room.plan, before, move, next)
+      }
+    }
+  }
 }
 
 // Nearer visits come first, and none is more than a move farther than the one being explored.
@@ -83,133 +76,96 @@ spec fn is_in_order(visits: [Visit], at: Int) -> Bool {
   }
 }
 
-// Only a visited position's number is marked. Each visit has its own mark, so the search ends.
-spec fn marks_only(plan: Plan, is_seen: [Bool], visits: [Visit]) -> Bool {
-  is_seen.size == number_count(plan)
-    and visits.size == is_seen.count(it => it)
-    and every n in 0..is_seen.size {
-      if is_seen[n] {
-        any i in 0..visits.size { exact_number(plan, visits[i].position) == n }
+// Only a visited number is marked. Each visit has its own mark, so the search ends.
+spec fn marks_only(course: Course, seen: [u8], visits: [Visit]) -> Bool {
+  seen.size == course.size()
+    and visits.size == seen.count(mark => mark == 1)
+    and every n in 0..seen.size {
+      if seen[n] == 1 {
+        any i in 0..visits.size { visits[i].number == n }
       }
     }
 }
 
 // Where this move leads has been visited, at most one move farther out.
-spec fn is_followed(plan: Plan, visits: [Visit], visit: Visit, move: Move) -> Bool {
-  if visit.position.after(plan, move) is some(next) {
-    any i in 0..visits.size {
-      exact_number(plan, visits[i].position) == exact_number(plan, next)
-        and visits[i].distance <= visit.distance + 1
-    }
+spec fn is_followed(course: Course, visits: [Visit], visit: Visit, move: Move) -> Bool {
+  any i in 0..visits.size {
+    visits[i].number == leads_to(course, visit.number, move)
+      and visits[i].distance <= visit.distance + 1
   }
 }
 
 // None of the visits before `at` is a finish, and every move from them has been followed.
-spec fn is_explored(room: Room, visits: [Visit], at: Int) -> Bool {
+spec fn is_explored(course: Course, visits: [Visit], at: Int) -> Bool {
   0 <= at <= visits.size and every i in 0..at {
-    not visits[i].position.is_finish(room)
-      and every move: Move { is_followed(room.plan, visits, visits[i], move) }
+    not course.is_finish(visits[i].number)
+      and every move: Move { is_followed(course, visits, visits[i], move) }
   }
 }
 
-spec fn is_sound(room: Room, from: Position, visits: [Visit], at: Int) -> Bool {
-  is_tree(room.plan, from, visits) and is_in_order(visits, at) and is_explored(room, visits, at)
+spec fn is_sound(course: Course, from: Position, visits: [Visit], at: Int) -> Bool {
+  is_tree(course, from, visits) and is_in_order(visits, at) and is_explored(course, visits, at)
 }
 
 proof fn a_new_visit_is_sound(
-  room: Room,
+  course: Course,
   from: Position,
   visits: [Visit],
   at: Int,
   move: Move,
   visit: Visit,
 ) {
-  require is_sound(room, from, visits, at) and at < visits.size
-  require visits[at].position.after(room.plan, move) == some(visit.position)
+  require is_sound(course, from, visits, at) and at < visits.size
+  require visit.number == leads_to(course, visits[at].number, move)
+  require visit.number != visits[at].number and visit.number < course.size()
   require visit.came_by == some((at, move)) and visit.distance == visits[at].distance + 1
-  claim is_sound(room, from, visits + [visit], at)
-
-  moves_stay_inside(room.plan, visits[at].position, move, visit.position)
+  claim is_sound(course, from, visits + [visit], at)
 }
 
-proof fn one_more_is_explored(room: Room, from: Position, visits: [Visit], at: Int) {
-  require is_sound(room, from, visits, at) and at < visits.size
-  require not visits[at].position.is_finish(room)
-  require every i in 0..all_moves.size { is_followed(room.plan, visits, visits[at], all_moves[i]) }
-  claim is_sound(room, from, visits, at + 1)
+proof fn one_more_is_explored(course: Course, from: Position, visits: [Visit], at: Int) {
+  require is_sound(course, from, visits, at) and at < visits.size
+  require not course.is_finish(visits[at].number)
+  require every i in 0..all_moves.size { is_followed(course, visits, visits[at], all_moves[i]) }
+  claim is_sound(course, from, visits, at + 1)
 
   prove every move: Move { all_moves.has(move) }
 }
 
-// A routine ends at the like of a visit, unless it's long enough to reach an unexplored one.
+// A routine ends at a visit, unless it's long enough to reach an unexplored one.
 proof fn no_routine_escapes(
-  room: Room,
+  course: Course,
   from: Position,
   visits: [Visit],
   at: Int,
   moves: [Move],
   end: Position,
 ) {
-  require is_sound(room, from, visits, at)
-  require replayed(room.plan, from, moves) == some(end)
+  require is_sound(course, from, visits, at)
+  require replayed(course.room.plan, from, moves) == some(end) and is_inside(course.room.plan, end)
   claim any i in 0..visits.size {
-    visits[i].distance <= moves.size and (i >= at or are_alike(end, visits[i].position))
+    visits[i].distance <= moves.size and (i >= at or visits[i].number == course.number(end))
   }
 
   decreases moves.size
 
   if moves.last() is some(move)
-      and replayed(room.plan, from, moves[..moves.size - 1]) is some(before) {
-    no_routine_escapes(room, from, visits, at, moves[..moves.size - 1], before)
-    prove every i in 0..at {
-      if visits[i].distance < moves.size and are_alike(before, visits[i].position) {
-        any j in 0..visits.size {
-          visits[j].distance <= moves.size and are_alike(end, visits[j].position)
-        }
-      }
-    } by {
-      a_move_is_matched(room.plan, from, visits, i, before, move, end)
-    }
+      and replayed(course.room.plan, from, moves[..moves.size - 1]) is some(before) {
+    routines_stay_inside(course.room, from, moves[..moves.size - 1], before)
+    no_routine_escapes(course, from, visits, at, moves[..moves.size - 1], before)
+    numbers_follow_the_rules(course, before, move)
   } else {
-    prove visits[0].distance == 0 and visits[0].position == end
+    prove visits[0].distance == 0 and visits[0].number == course.number(end)
   }
 }
 
-proof fn a_move_is_matched(
-  plan: Plan,
-  from: Position,
-  visits: [Visit],
-  i: Int,
-  before: Position,
-  move: Move,
-  end: Position,
-) {
-  require is_tree(plan, from, visits)
-    and 0 <= i < visits.size
-    and is_followed(plan, visits, visits[i], move)
-  require are_alike(before, visits[i].position) and before.after(plan, move) == some(end)
-  claim any j in 0..visits.size {
-    visits[j].distance <= visits[i].distance + 1 and are_alike(end, visits[j].position)
-  }
-
-  moves_stay_inside(plan, before, move, end)
-  alike_move_alike(plan, before, visits[i].position, move, end)
-  prove every j in 0..visits.size {
-    if exact_number(plan, visits[j].position) == exact_number(plan, end) {
-      are_alike(end, visits[j].position)
-    }
-  } by {
-    only_alike_share_a_number(plan, end, visits[j].position)
-  }
-}
-
-proof fn no_finish_is_nearer(room: Room, from: Position, visits: [Visit], at: Int) {
-  require is_sound(room, from, visits, at)
+proof fn no_finish_is_nearer(course: Course, from: Position, visits: [Visit], at: Int) {
+  require is_sound(course, from, visits, at)
   claim every rival: List<Move> {
-    if finishes(room, from, rival) { at < visits.size and visits[at].distance <= rival.size }
+    if finishes(course.room, from, rival) { at < visits.size and visits[at].distance <= rival.size }
   } by {
-    if replayed(room.plan, from, rival) is some(end) {
-      no_routine_escapes(room, from, visits, at, rival, end)
+    if replayed(course.room.plan, from, rival) is some(end) {
+      routines_stay_inside(course.room, from, rival, end)
+      no_routine_escapes(course, from, visits, at, rival, end)
     }
   }
 }

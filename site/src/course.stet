@@ -1,0 +1,144 @@
+// A room as the search sees it. With jacks it may visit nearly a million positions, so each is just
+// a number, and where a somersault lands is looked up.
+import ./geometry { Direction, Mirror, Slant, Square, mirror_between, reflect }
+import ./jacks { is_free }
+import ./plan { Plan, longest_side }
+import ./position { Move, Position, Twin }
+import ./room { Room }
+
+part proofs/course
+
+const direction_count = 4
+const pose_count = 3
+const slant_count = 4
+
+// How many places a mirror of one slant can stand in.
+const place_count = 2 * longest_side - 1
+const cell_count = longest_side * longest_side
+const twin_count = cell_count * pose_count
+const pair_count = twin_count * twin_count
+
+// These number the squares, a twin's square and pose, the mirrors, and whole positions.
+type Cell = Int where 0 <= it < cell_count
+type TwinNumber = Int where 0 <= it < twin_count
+type MirrorNumber = Int where 0 <= it < slant_count * place_count
+pub type Number = u32 where it < slant_count * place_count * pair_count
+
+pub type Course { pub readonly room: Room, has_jacks: Bool, goal: Number, landings: List<u8> }
+  claim @has_jacks == @room.plan.has_jacks()
+  claim @goal == joined(0, mat_number(@room.nora_mat), mat_number(@room.aron_mat))
+  claim @landings.size == mirror_count(@has_jacks) * cell_count * direction_count
+  claim every i in 0..@landings.size { @landings[i] == landing(@room, i) }
+
+pub fn Course.new(take room: Room) -> Course {
+  claim result.room == room
+
+  has_jacks = room.plan.has_jacks()
+  size = mirror_count(has_jacks) * cell_count * direction_count
+  landings = List.filled_by(size, i => u8(landing(room, i)))
+  goal = joined(0, mat_number(room.nora_mat), mat_number(room.aron_mat))
+  Course { room, has_jacks, goal, landings }
+}
+
+// The cell that a somersault ends on, but for the other twin. `entry` numbers the mirror, the cell
+// that it starts from and its direction.
+fn landing(room: Room, entry: Int) -> Cell {
+  cell = entry / direction_count % cell_count
+  mirror = mirror_at(entry / direction_count / cell_count)
+  square = square_at(cell).step(Direction.all[entry % direction_count])
+  if is_free(room.plan, mirror, square) { cell_of(square) } else { cell }
+}
+
+// Every position's number is below this.
+pub fn Course.size(self) -> Int { mirror_count(@has_jacks) * pair_count }
+
+pub fn Course.number(self, position: Position) -> Number {
+  proved require is_inside(@room.plan, position)
+  claim result < @size() and @is_finish(result) == position.is_finish(@room)
+
+  joined(@mirror_number(position.mirror), twin_number(position.nora), twin_number(position.aron))
+}
+
+pub fn Course.is_finish(self, number: Number) -> Bool { number % pair_count == @goal }
+
+// A move that changes nothing leads to the same number.
+pub fn Course.after(self, number: Number, move: Move) -> Number {
+  proved require number < @size()
+  claim result < @size()
+
+  mirror: MirrorNumber = number / pair_count
+  nora: TwinNumber = number / twin_count % twin_count
+  aron: TwinNumber = number % twin_count
+  (nora_cell, aron_cell) = (nora / pose_count, aron / pose_count)
+  :tumble(direction) = move else {
+    declared = mirror_between(square_at(nora_cell), square_at(aron_cell)) else return number
+    return joined(@mirror_number(declared), nora, aron)
+  }
+
+  nora_lands = @lands_on(mirror, nora_cell, direction)
+  aron_lands = @lands_on(mirror, aron_cell, reflect(Slant.all[mirror % slant_count], direction))
+  if nora_lands == aron_lands { return number }
+  if nora_lands == aron_cell and aron_lands == nora_cell { return number }
+  joined(mirror, rolled_onto(nora, nora_lands), rolled_onto(aron, aron_lands))
+}
+
+fn Course.lands_on(self, mirror: MirrorNumber, cell: Cell, direction: Direction) -> Cell {
+  @landings[(mirror * cell_count + cell) * direction_count + Int(direction)]
+}
+
+fn rolled_onto(twin: TwinNumber, cell: Cell) -> TwinNumber {
+  if cell == twin / pose_count { twin } else { cell * pose_count + (twin + 1) % pose_count }
+}
+
+fn joined(mirror: MirrorNumber, nora: TwinNumber, aron: TwinNumber) -> Number {
+  u32(mirror * pair_count + nora * twin_count + aron)
+}
+
+fn cell_of(square: Square) -> Cell { square.y * longest_side + square.x }
+
+fn square_at(cell: Cell) -> Square { Square { x: cell % longest_side, y: cell / longest_side } }
+
+fn twin_number(twin: Twin) -> TwinNumber { cell_of(twin.square) * pose_count + Int(twin.pose) }
+
+fn mat_number(mat: Square) -> TwinNumber { twin_number(Twin { square: mat }) }
+
+// With no jacks, mirrors of one slant share a number, since where they stand changes no move.
+fn mirror_count(has_jacks: Bool) -> Int {
+  if has_jacks { slant_count * place_count } else { slant_count }
+}
+
+fn Course.mirror_number(self, mirror: Mirror) -> MirrorNumber {
+  if not @has_jacks { return Int(mirror.slant) }
+  place = match mirror.slant {
+    :vertical | :horizontal => mirror.offset
+    :rising => mirror.offset / 2
+    :falling => mirror.offset / 2 + longest_side - 1
+  }
+
+  place * slant_count + Int(mirror.slant)
+}
+
+fn mirror_at(number: MirrorNumber) -> Mirror {
+  (slant, place) = (Slant.all[number % slant_count], number / slant_count)
+  offset = match slant {
+    :vertical | :horizontal => place
+    :rising => 2 * place
+    :falling => 2 * (place - longest_side + 1)
+  }
+
+  Mirror { slant, offset }
+}
+
+// The twins are within the walls, and the mirror is one that the largest room could have.
+pub spec fn is_inside(plan: Plan, position: Position) -> Bool {
+  (nora, aron, offset) = (position.nora.square, position.aron.square, position.mirror.offset)
+  0 <= nora.x < plan.width
+    and 0 <= nora.y < plan.height
+    and 0 <= aron.x < plan.width
+    and 0 <= aron.y < plan.height
+    and match position.mirror.slant {
+      :vertical | :horizontal => 0 <= offset < place_count
+      :rising => offset % 2 == 0 and 0 <= offset < 2 * place_count
+      :falling => offset % 2 == 0 and -place_count < offset < place_count
+    }
+}
