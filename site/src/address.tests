@@ -9,13 +9,19 @@ test "a room in a link is played with its own par, and earns no listed room's st
   play_to_finish(tab, "DDUDUD")
   expect text_of(tab, ".applause p") == "6 moves, right on par."
   tab.click("Choose a room")
-  expect text_of(tab, "#star-total") == "0 of 54 stars"
+  expect text_of(tab, "#star-total") == "0 of 72 stars"
 }
 
 test "a link that's damaged, or whose room has no finish, says so and opens a listed room" {
   tab = open_quietly("/?plan={each("", "N.A-..", "N.A-sss-n.a", "N..-..A-n.a", "NNA-...-n.a")}")
   expect tab.is_visible("That link doesn't hold a room that can be finished.")
   expect text_of(tab, "h2") == "First Steps"
+}
+
+test "a link to the largest room with a jack and no finish says so too" {
+  set_time_limit(120s)
+  tab = open_quietly("/?plan=ns.....-s......-.......-..N.A..-.......-...j...-......a&from=home")
+  expect tab.is_visible("That link doesn't hold a room that can be finished.")
 }
 
 test "a surprise room's link opens the same room for a friend" {

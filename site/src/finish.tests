@@ -1,5 +1,8 @@
 import test_tabs { BrowserTab, css, wait }
-import ./helpers { drawn_twins, open_quietly, play, play_to_finish, saved_scores, text_of }
+import ./helpers {
+  come_back_after_grand_finale, drawn_twins, open_quietly, play, play_to_finish, saved_scores,
+  text_of,
+}
 
 with test_tabs
 
@@ -49,6 +52,37 @@ test "someone who comes back starts at the first room that they haven't finished
   play(open_quietly("/"), "RDD")
   expect text_of(open_quietly("/"), "h2") == "The Long Way Round"
   expect text_of(open_quietly("/?room=attic"), "h2") == "The Long Way Round"
+}
+
+test "the encore follows Grand Finale" {
+  tab = open_quietly("/")
+  come_back_after_grand_finale(tab)
+  expect text_of(tab, ".heading hgroup > *") == "Encore · Room 19 | Seeing Double"
+  tab.click("Rooms")
+  expect text_of(tab, "#star-total") == "54 of 72 stars"
+  expect text_of(tab, "dialog h3") == "Warm-up | New mirrors | Showtime | Encore"
+  tab.click(css("#door-grand-finale"))
+  play_to_finish(tab, "DDLLMDLDDLMLDLMULUUMRU")
+  tab.click("Next room")
+  expect text_of(tab, "h2") == "Seeing Double"
+  play(tab, "RDDDL")
+  tab.click("Rooms")
+  expect text_of(tab, "#star-total") == "57 of 72 stars"
+}
+
+test "each room of the encore can be finished on par" {
+  (id, heading, moves) = each(
+    ("seeing-double", "Room 19 | Seeing Double", "RDDDL"),
+    ("off-my-mat", "Room 20 | Off My Mat!", "DRMDLLU"),
+    ("scoot-over", "Room 21 | Scoot Over", "DLUMURR"),
+    ("doorstop", "Room 22 | Doorstop", "DDLUMRRUL"),
+    ("pair-of-jacks", "Room 23 | A Pair of Jacks", "LUUMLDRRULMD"),
+    ("curtain-call", "Room 24 | Curtain Call", "LMULLMDRUUMUURDDRD"),
+  )
+  tab = open_quietly("/?room={id}")
+  expect text_of(tab, ".heading hgroup > *") == "Encore · {heading}"
+  play(tab, moves)
+  expect text_of(tab, ".applause p") == "{moves.size} moves, right on par."
 }
 
 test "two tabs that are played at once keep each other's scores" {

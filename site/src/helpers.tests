@@ -1,4 +1,6 @@
+import json
 import test_tabs { BrowserTab, css, open_blank_tab, wait }
+import ./levels
 import ./position { Move }
 import ./room { Room }
 
@@ -52,6 +54,13 @@ fn drawn_twin(tab: BrowserTab, id: Str) -> Text {
 pub fn text_of(tab: BrowserTab, selector: Str) -> Text { tab.texts(css(selector)).join(" | ") }
 
 pub fn saved_scores(tab: BrowserTab) -> Text? { tab.stored(:local, "pretend-mirror-scores") }
+
+// Saves a best of par for each room up to Grand Finale, and opens the page again.
+pub fn come_back_after_grand_finale(tab: BrowserTab) {
+  best = Map.of(levels.all[..18], level => (level.id, level.par))
+  tab.store(:local, "pretend-mirror-scores", `{"best":` + json.encode(best) + `}`)
+  tab.visit("/")
+}
 
 // Opens the page with its sound off, since a test that plays any has to move to Chromium, which is
 // slow.

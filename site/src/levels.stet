@@ -6,6 +6,7 @@ pub table Act | title: Str {
   warm_up     | "Warm-up"
   new_mirrors | "New mirrors"
   showtime    | "Showtime"
+  encore      | "Encore"
 }
 
 // The id names a level in links and in saved scores, so it mustn't change.
@@ -280,6 +281,88 @@ pub const all: List<Level> = [
       ..h....
       ....cd.
       sss....
+      """),
+  },
+  Level {
+    id: "seeing-double",
+    act: :encore,
+    title: "Seeing Double",
+    tip: "The twins pretend that the jack-in-the-box has a reflection too. That pretend jack stops them just as furniture does.",
+    par: 5,
+    room: drawn("""
+      N..kA
+      n....
+      ...j.
+      ...ua
+      """),
+  },
+  Level {
+    id: "off-my-mat",
+    act: :encore,
+    title: "Off My Mat!",
+    tip: "Nobody can land on a mat while a pretend jack is on it. When a new mirror is offered, an outline shows where it would go.",
+    par: 7,
+    room: drawn("""
+      .s...
+      .NaA.
+      n..bj
+      ....t
+      """),
+  },
+  Level {
+    id: "scoot-over",
+    act: :encore,
+    title: "Scoot Over",
+    tip: "Sliding the mirror doesn't change how Aron copies, but it does shift the pretend jack.",
+    par: 7,
+    room: drawn("""
+      .....
+      a.kj.
+      A..Nn
+      .b.d.
+      """),
+  },
+  Level {
+    id: "doorstop",
+    act: :encore,
+    title: "Doorstop",
+    tip: "A pretend jack can be a help. Put it where it will keep one twin waiting.",
+    par: 9,
+    room: drawn("""
+      .A.tN
+      h.kn.
+      p....
+      .j...
+      .a...
+      """),
+  },
+  Level {
+    id: "pair-of-jacks",
+    act: :encore,
+    title: "A Pair of Jacks",
+    tip: "One new mirror moves every pretend jack at once, so check all the outlines before you declare.",
+    par: 12,
+    room: drawn("""
+      ..sju.
+      ......
+      .n...A
+      kp.a.t
+      .jcN..
+      """),
+  },
+  Level {
+    id: "curtain-call",
+    act: :encore,
+    title: "Curtain Call",
+    tip: "A jack casts nothing onto furniture or beyond a wall, so each mirror sets the stage differently. Take a bow!",
+    par: 18,
+    room: drawn("""
+      ...n.j
+      ..jh..
+      ....cs
+      ....u.
+      k.a.j.
+      .bpNA.
       """),
   },
 ]

@@ -9,7 +9,7 @@ test "the list of rooms shows each par, best and star" {
   tab.click("Next room")
   play(tab, "DDUDUD")
   tab.click("Rooms")
-  expect tab.count(css(".door")) == 18 and text_of(tab, "#star-total") == "4 of 54 stars"
+  expect tab.count(css(".door")) == 24 and text_of(tab, "#star-total") == "4 of 72 stars"
   expect tab.texts(css(".door small"))[..3] == ["Par 3 · best 9", "Par 6 · best 6", "Par 4"]
   expect tab.count(css("#door-first-steps .earned")) == 1
   expect tab.count(css("#door-long-way-round[aria-current] .earned")) == 3
@@ -48,8 +48,8 @@ test "the help shows what each mirror does" {
 }
 
 test "the last room ends by offering the list" {
-  tab = open_quietly("/?room=grand-finale")
-  play_to_finish(tab, "DDLLMDLDDLMLDLMULUUMRU")
+  tab = open_quietly("/?room=curtain-call")
+  play_to_finish(tab, "LMULLMDRUUMUURDDRD")
   tab.click("Choose a room")
-  expect text_of(tab, "#door-grand-finale small") == "Par 22 · best 22"
+  expect text_of(tab, "#door-curtain-call small") == "Par 18 · best 18"
 }

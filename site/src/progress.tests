@@ -38,7 +38,7 @@ test "a saved score below par counts as none, and the next finish replaces it" {
   tab.visit("/")
   expect text_of(tab, "h2") == "First Steps"
   tab.click("Rooms")
-  expect text_of(tab, "#star-total") == "5 of 54 stars"
+  expect text_of(tab, "#star-total") == "5 of 72 stars"
   expect tab.texts(css(".door small"))[..4]
     == ["Par 3", "Par 6", "Par 4 · best 4", "Par 6 · best 9"]
   tab.click("Close")
@@ -46,7 +46,7 @@ test "a saved score below par counts as none, and the next finish replaces it" {
   expect text_of(tab, ".applause p") == "9 moves, 6 over par."
   tab.reload()
   tab.click("Rooms")
-  expect text_of(tab, "#star-total") == "6 of 54 stars"
+  expect text_of(tab, "#star-total") == "6 of 72 stars"
   expect tab.texts(css(".door small"))[..4]
     == ["Par 3 · best 9", "Par 6", "Par 4 · best 4", "Par 6 · best 9"]
 }
