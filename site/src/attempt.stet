@@ -2,6 +2,7 @@
 // it.
 import ./acrobat { Who }
 import ./geometry { Direction }
+import ./jacks { has_pretend_jack }
 import ./plan { Plan }
 import ./position { Pose, Position }
 
@@ -27,8 +28,13 @@ fn Attempt.outcome(self, who: Who, plan: Plan) -> Text {
     return "tumbles {way.name} onto {resting_on(who, who.twin(@after).pose)}"
   }
 
-  tile = plan.tile(who.twin(@before).square.step(way)) else return "bumps into the wall"
+  ahead = who.twin(@before).square.step(way)
+  tile = plan.tile(ahead) else return "bumps into the wall"
   if tile.role == :furniture { return "bumps into the {tile.label.lower_ascii()}" }
+  if has_pretend_jack(plan, @before.mirror, ahead) {
+    return "bumps into the pretend jack-in-the-box"
+  }
+
   "bumps into {who.their} twin"
 }
 

@@ -152,7 +152,7 @@ view Plant() {
 }
 
 // It leans one way and has its crank on the other side, so that its reflection looks like one.
-view Jack() {
+pub view Jack() {
   <path d="M23 26h12v-14h7" fill="none" stroke-width="4"/>
   <circle cx="42" cy="12" r="4.5" fill="#f7cd5c" stroke-width="2"/>
   <rect x="-27" y="-19" width="9" height="32" rx="3" fill="#f7cd5c" transform="rotate(-32 -23 10)"/>

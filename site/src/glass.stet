@@ -1,7 +1,9 @@
-// Mirrors, drawn as lines across the floor.
+// Mirrors, drawn as lines across the floor, and the pretend jacks that they cast.
+import ./furniture { Jack }
 import ./geometry { Mirror, Slant }
+import ./jacks { pretend_jacks }
 import ./plan { Plan }
-import ./scenery { unit }
+import ./scenery { onto, unit }
 
 // The glass is drawn lying along the x axis, and then turned by this many degrees.
 pub table angle(slant: Slant) -> Int {
@@ -39,6 +41,30 @@ pub view Glass(mirror: Mirror, plan: Plan) {
 // A mirror that the twins could declare.
 pub view Outline(mirror: Mirror, plan: Plan) {
   <Laid class="outline" mirror={mirror} plan={plan}><path d="M-600 0h1200"/></Laid>
+}
+
+// Each is turned over just as the mirror would turn the real one.
+pub view PretendJacks(mirror: Mirror, plan: Plan) {
+  for square in pretend_jacks(plan, mirror) key (square.x, square.y) {
+    <g class="inked pretend-jack" transform={onto(square)}>
+      <g transform="rotate({2 * angle(mirror.slant)}) scale(1 -1)"><Jack/></g>
+    </g>
+  }
+}
+
+// The squares on which a mirror would have pretend jacks, if it were declared.
+pub view JackOutlines(mirror: Mirror, plan: Plan) {
+  for square in pretend_jacks(plan, mirror) key (square.x, square.y) {
+    <rect
+      class="jack-outline"
+      transform={onto(square)}
+      x="-44"
+      y="-44"
+      width="88"
+      height="88"
+      rx="16"
+    />
+  }
 }
 
 view Laid(mirror: Mirror, plan: Plan, children: view(), ...g) {

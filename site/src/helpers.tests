@@ -51,6 +51,22 @@ fn drawn_twin(tab: BrowserTab, id: Str) -> Text {
   if turn.contains("rotate(180)") { "{square} hands" } else { "{square} back" }
 }
 
+// The columns and rows, counted from 1, of all that's drawn on a square and matches the selector.
+pub fn drawn_squares(tab: BrowserTab, selector: Str) -> List<(Int, Int)> {
+  count = tab.count(css(selector))
+  var squares = List<(Int, Int)>()
+  for at in 0..49 {
+    if squares.size == count { break }
+    (x, y) = (at % 7, at / 7)
+    if tab.count(css("{selector}[transform='translate({x * 100} {y * 100})']")) == 1 {
+      squares.push((x + 1, y + 1))
+    }
+  }
+
+  expect squares.size == count
+  squares
+}
+
 pub fn text_of(tab: BrowserTab, selector: Str) -> Text { tab.texts(css(selector)).join(" | ") }
 
 pub fn saved_scores(tab: BrowserTab) -> Text? { tab.stored(:local, "pretend-mirror-scores") }

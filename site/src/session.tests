@@ -2,9 +2,9 @@
 import json
 import random
 import test_tabs { BrowserTab, css, wait }
-import ./helpers { drawn_twins, open_quietly, play, saved_scores, text_of }
+import ./helpers { drawn_squares, drawn_twins, open_quietly, play, saved_scores, text_of }
 import ./levels
-import ./model { Floor, Line, Scene, pose_name, twins_in }
+import ./model { Floor, JackCount, Line, Scene, pose_name, twins_in }
 import ./plan { Side }
 
 with test_tabs
@@ -50,12 +50,15 @@ fn drawn_line(tab: BrowserTab, selector: Str) -> Line? {
 fn expect_playroom(tab: BrowserTab, floor: Floor, scene: Scene) {
   expect drawn_twins(tab) == twins_in(scene)
   expect drawn_line(tab, ".glass") == scene.mirror
+  expect drawn_squares(tab, ".pretend-jack") == floor.pretend_jacks(scene.mirror)
   if floor.is_won(scene) {
-    expect tab.count(css(".outline, .signpost")) == 0
+    expect tab.count(css(".outline, .jack-outline, .signpost")) == 0
     return
   }
 
   expect drawn_line(tab, ".outline") == scene.offer()
+  expect drawn_squares(tab, ".jack-outline")
+    == (scene.offer().map(line => floor.pretend_jacks(line)) else [])
   for move in model.moves[..4] {
     next = floor.after(scene, move)
     arrow = model.arrow(move)
@@ -89,10 +92,10 @@ fn expect_controls(tab: BrowserTab, scene: Scene) {
   expect tab.is_visible(css(".declare.offered")) == (scene.offer() is not none)
 }
 
-fn playable_code(seed: u32, width: Side, height: Side) -> Text {
+fn playable_code(seed: u32, width: Side, height: Side, jacks: Int = 0) -> Text {
   var rng = random.new(seed)
   loop {
-    code = model.jumbled_code(u32(rng.below(1_000_000)), width, height)
+    code = model.jumbled_code(u32(rng.below(1_000_000)), width, height, jacks)
     if Floor(code).fewest_moves(Floor(code).start()) is not none { return code }
   }
 }
@@ -101,9 +104,10 @@ test "the twins, mirrors and arrows follow any moves in any room" (
   seed: u32,
   width: Side,
   height: Side,
+  jacks: JackCount,
 ) {
   set_time_limit(120s)
-  code = playable_code(seed, width, height)
+  code = playable_code(seed, width, height, jacks)
   floor = Floor(code)
   tab = open_quietly("/?plan={code}&from=home")
   var scene = floor.start(), rng = random.new(seed)
@@ -363,8 +367,8 @@ test "the page follows any mix of steps, from each listed room" {
 
 test "the page follows any mix of steps, from a homemade room" {
   set_time_limit(120s)
-  side = each(3..=7)
+  (side, jacks) = each((3, 0), (4, 0), (5, 0), (6, 0), (7, 0), (4, 3), (7, 2))
   seed = u32(100 + side)
-  code = playable_code(seed, side, 10 - side)
+  code = playable_code(seed, side, 10 - side, jacks)
   play_session("/?plan={code}&from=home", Stay(none, Floor(code)), seed)
 }

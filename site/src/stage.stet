@@ -3,8 +3,9 @@ import ./acrobat { Acrobat, Who }
 import ./attempt { Attempt }
 import ./finish { Confetti }
 import ./game
-import ./geometry { Direction }
-import ./glass { Glass, OnFloor, Outline }
+import ./geometry { Direction, Square }
+import ./glass { Glass, JackOutlines, OnFloor, Outline, PretendJacks }
+import ./jacks { pretend_jacks }
 import ./plan { Plan }
 import ./pointing
 import ./scenery { Playroom, onto, unit }
@@ -40,17 +41,29 @@ fn in_words(plan: Plan) -> Text {
   var words = "A playroom of {plan.width} columns and {plan.height} rows."
   for square in plan.squares() {
     if plan.tile(square) is some(tile) and tile is not :floor | :nora | :aron {
-      words.add(" {tile.label} at column {square.x + 1}, row {square.y + 1}.")
+      words.add(" {tile.label} at {place(square)}.")
     }
+  }
+
+  for square in pretend_jacks(plan, game.routine.position.mirror) {
+    words.add(" Pretend jack-in-the-box at {place(square)}.")
+  }
+
+  offer = game.offer else return words
+  for square in pretend_jacks(plan, offer) {
+    words.add(" The new mirror would put a pretend jack-in-the-box at {place(square)}.")
   }
 
   words
 }
 
+fn place(square: Square) -> Text { "column {square.x + 1}, row {square.y + 1}" }
+
 view Mirrors() {
   plan = game.routine.room.plan
   position = game.routine.position
 
+  <PretendJacks mirror={position.mirror} plan={plan}/>
   <OnFloor plan={plan}>
     <Glass mirror={position.mirror} plan={plan}/>
     if game.offer is some(offer) {
@@ -59,6 +72,7 @@ view Mirrors() {
         <path class="sight" d="M{from.x * unit} {from.y * unit}L{to.x * unit} {to.y * unit}"/>
         <Outline mirror={offer} plan={plan}/>
       </g>
+      <JackOutlines mirror={offer} plan={plan}/>
     }
   </OnFloor>
 }

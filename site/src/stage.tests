@@ -50,3 +50,13 @@ test "a screen reader is told where everything is" {
   play(tab, "D")
   expect text_of(tab, ".twin .sr-only") == "Column 1, row 2 | Column 3, row 2"
 }
+
+test "a screen reader is told of jacks, pretend jacks and outlines" {
+  tab = open_quietly("/?room=seeing-double")
+  pretend = "Aron's mat at column 5, row 4. Pretend jack-in-the-box at column 2, row 3."
+  words = tab.name_of(css(".stage .playroom"))
+  expect words.contains(" Jack-in-the-box at column 4, row 3. ") and words.ends_with(pretend)
+  play(tab, "R")
+  expect tab.name_of(css(".stage .playroom"))
+    == words + " The new mirror would put a pretend jack-in-the-box at column 3, row 3."
+}

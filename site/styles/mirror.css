@@ -19,6 +19,16 @@
 .sight { stroke-width: 5; stroke-dasharray: 0 12; opacity: 0.6 }
 @keyframes appear { from { opacity: 0 } }
 
+.pretend-jack { stroke: #2f6fb5; opacity: 0.5; animation: appear 400ms }
+.jack-outline {
+  fill: none;
+  stroke: var(--magic);
+  stroke-width: 6;
+  stroke-linecap: round;
+  stroke-dasharray: 11 12.2;
+  animation: appear 250ms 250ms backwards;
+}
+
 .signposts { animation: appear 150ms 330ms backwards }
 .signpost { fill: var(--way); stroke-width: 2 }
 .signpost.blocked { opacity: 0.55; scale: 0.75 }
@@ -46,6 +56,6 @@
 .declare.offered { border: 2px solid var(--ink); background: var(--magic); box-shadow: 0 3px 0 var(--ink); color: #fff }
 .declare.offered:active { translate: 0 3px; box-shadow: none }
 
-/* A mirror that would copy the same way is allowed, but it shouldn't tempt anyone. */
+/* A mirror that would copy the same way only moves the pretend jacks, so it's offered more quietly. */
 .declare.same-slant { background: #e7dcfa; color: var(--ink) }
 g.same-slant { opacity: 0.4 }
