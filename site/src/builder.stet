@@ -5,7 +5,8 @@ import ./address
 import ./draft { Verdict }
 import ./furniture { Piece }
 import ./geometry { Square }
-import ./glass { Glass, OnFloor }
+import ./glass { Glass, OnFloor, PretendJacks }
+import ./jacks { has_pretend_jack }
 import ./plan { Side, Tile, longest_side, shortest_side }
 import ./scenery { Playroom, Starters, onto }
 import ./surprise
@@ -44,6 +45,7 @@ fn explain(verdict: Verdict) -> Text {
 view Floor() {
   <Playroom plan={draft.current} role="group" aria-label="The floor">
     if draft.checked_room is some(room) {
+      <PretendJacks mirror={room.first_mirror} plan={room.plan}/>
       <OnFloor plan={room.plan}><Glass mirror={room.first_mirror} plan={room.plan}/></OnFloor>
     }
     <Starters plan={draft.current}/>
@@ -58,13 +60,16 @@ view Spot(square: Square) {
   }
 
   tile = draft.current.tile(square) else return
+  is_cast_on =
+    draft.checked_room is some(room) and has_pretend_jack(room.plan, room.first_mirror, square)
+  pretend = if is_cast_on { ", with a pretend jack-in-the-box" } else { "" }
 
   <rect
     class="spot"
     id="spot-{square.x}-{square.y}"
     role="button"
     tabindex="0"
-    aria-label="Column {square.x + 1}, row {square.y + 1}: {tile.label}"
+    aria-label="Column {square.x + 1}, row {square.y + 1}: {tile.label}{pretend}"
     transform={onto(square)}
     x="-48"
     y="-48"

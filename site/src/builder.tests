@@ -1,6 +1,7 @@
 import random
 import test_tabs { BrowserTab, css }
-import ./helpers { drawn_twins, open_quietly, play, text_of }
+import ./helpers { drawn_squares, drawn_twins, open_quietly, play, text_of }
+import ./model
 import ./plan { Tile }
 
 with test_tabs
@@ -90,6 +91,45 @@ test "a jack is put down and taken away like other furniture" {
   expect tab.count(css(".playroom .piece-jack")) == 1
   place(tab, "Jack-in-the-box", 2, 0)
   expect tab.count(css(".playroom .piece-jack")) == 0
+}
+
+test "the workshop draws the first mirror's pretend jacks, and its par allows for them" {
+  tab = open_quietly("/?build=room")
+  place(tab, "Jack-in-the-box", 1, 2)
+  expect drawn_squares(tab, ".pretend-jack") == [(4, 3)]
+  expect tab.is_visible("Column 4, row 3: Bare floor, with a pretend jack-in-the-box")
+  expect text_of(tab, ".commentary").starts_with("Par is 6,")
+  place(tab, "Drum", 0, 3)
+  expect text_of(tab, ".commentary").starts_with("Par is 19,")
+  place(tab, "Jack-in-the-box", 0, 3)
+  expect drawn_squares(tab, ".pretend-jack") == [(4, 3), (5, 4)]
+  expect tab.is_visible("There's no way to finish this room yet. Try moving something.")
+  tab.reload()
+  tab.click("Undo")
+  expect text_of(tab, ".commentary").starts_with("Par is 19,")
+  tab.click("Play this room")
+  expect text_of(tab, "#par") == "19"
+}
+
+test "a plan that has no first mirror has no pretend jacks" {
+  tab = open_quietly("/?build=room")
+  place(tab, "Jack-in-the-box", 1, 2)
+  expect tab.count(css(".glass, .pretend-jack")) == 2
+  place(tab, "Aron", 3, 2)
+  expect tab.count(css(".glass, .pretend-jack")) == 0
+}
+
+test "the largest room with a jack and no finish gets its verdict" {
+  set_time_limit(120s)
+  tab = open_quietly("/?build=room")
+  tab.store(
+    :local,
+    "pretend-mirror-draft",
+    `"ns.....-s......-.......-..N.A..-.......-.......-......a"`,
+  )
+  place(tab, "Jack-in-the-box", 3, 5)
+  expect tab.is_visible("Column 4, row 6: Jack-in-the-box")
+  expect tab.is_visible("There's no way to finish this room yet. Try moving something.")
 }
 
 test "the toybox has three full rows, on a phone too" {
@@ -311,10 +351,14 @@ fn change_at_random(tab: BrowserTab, take sketch: Sketch, edit rng: random.Rng) 
 fn expect_sketch(tab: BrowserTab, sketch: Sketch) {
   expect (saved_sketch(tab) else sketch) == sketch
   expect tab.count(css(".spot")) == sketch.rows.sum(row => row.size)
+  floor = model.Floor { rows: sketch.rows.map(row => row.utf8_lossy()) }
+  cast = floor.first_mirror().map(line => floor.pretend_jacks(line)) else []
+  expect drawn_squares(tab, ".pretend-jack") == cast
   for y, row in sketch.rows {
     for x, letter in row {
       tile = Tile.all.first_where(it => it.letter[0] == letter) else panic("no such tile")
-      expect tab.name_of(css("#spot-{x}-{y}")).ends_with(": {tile.label}")
+      pretend = if cast.has((x + 1, y + 1)) { ", with a pretend jack-in-the-box" } else { "" }
+      expect tab.name_of(css("#spot-{x}-{y}")).ends_with(": {tile.label}{pretend}")
     }
   }
 }

@@ -3,7 +3,7 @@ import icons { Icon }
 import widgets/dialog
 import widgets/shortcuts
 import ./acrobat { Portrait }
-import ./glass { Glass, OnFloor }
+import ./glass { Glass, OnFloor, PretendJacks }
 import ./keys
 import ./position { Pose }
 import ./room { Room }
@@ -13,6 +13,8 @@ import ./scenery { Playroom, Starters }
 const line_ups: List<Room> = ["n.a-N.A-...", "nN.-...-aA.", "Nn.-..a-..A", ".aA-n..-N.."].map(
   code => room.from_code(code) else panic("{code} isn't a room")
 )
+
+const with_jack = room.from_code("N...A-j....-n...a") else panic("this isn't a room")
 
 pub view Help(on.close) {
   <dialog.Dialog class="booklet help" aria-label="How to play" on.close={on.close()}>
@@ -43,16 +45,22 @@ pub view Help(on.close) {
     <div class="line-ups">
       for i, line_up in line_ups key i {
         <figure>
-          <Playroom plan={line_up.plan} aria-hidden="true">
-            <OnFloor plan={line_up.plan}>
-              <Glass mirror={line_up.first_mirror} plan={line_up.plan}/>
-            </OnFloor>
-            <Starters plan={line_up.plan}/>
-          </Playroom>
+          <Picture room={line_up}/>
           <figcaption>"This {glass.effect(line_up.first_mirror.slant)}."</figcaption>
         </figure>
       }
     </div>
+    <h3>"The jack-in-the-box"</h3>
+    <p>
+      "The twins pretend that each jack-in-the-box has a reflection too. That see-through pretend jack "
+      "stops either twin just as furniture does, even on a mat. There's none if its square would be "
+      "beyond a wall, or has furniture."
+    </p>
+    <div class="with-jack"><Picture room={with_jack}/></div>
+    <p>
+      "Every new mirror moves the pretend jacks, even one that only slides. While a mirror is offered, "
+      "a dashed outline marks each square that would have one."
+    </p>
     <h3>"Par"</h3>
     <p>
       "Par is the fewest moves known for a room, and matching it earns three stars. Declaring a mirror "
@@ -61,4 +69,12 @@ pub view Help(on.close) {
     <h3>"Keys"</h3>
     <shortcuts.Sheet commands={keys.commands}/>
   </dialog.Dialog>
+}
+
+view Picture(room: Room) {
+  <Playroom plan={room.plan} aria-hidden="true">
+    <PretendJacks mirror={room.first_mirror} plan={room.plan}/>
+    <OnFloor plan={room.plan}><Glass mirror={room.first_mirror} plan={room.plan}/></OnFloor>
+    <Starters plan={room.plan}/>
+  </Playroom>
 }

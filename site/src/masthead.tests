@@ -47,6 +47,13 @@ test "the help shows what each mirror does" {
   ]
 }
 
+test "the help explains pretend jacks, and shows one" {
+  tab = open_quietly("/")
+  tab.click("How to play")
+  expect tab.is_visible("The jack-in-the-box") and tab.has_text(css("dialog"), "pretend jack")
+  expect tab.count(css("dialog .piece-jack")) == 1 and tab.count(css("dialog .pretend-jack")) == 1
+}
+
 test "the last room ends by offering the list" {
   tab = open_quietly("/?room=curtain-call")
   play_to_finish(tab, "LMULLMDRUUMUURDDRD")

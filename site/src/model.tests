@@ -69,6 +69,12 @@ pub fn Floor.start(self) -> Scene {
   Scene { nora, aron, mirror: line_between(nora, aron) else panic("they don't line up") }
 }
 
+// This is none unless each twin and each mat is there, and the twins line up.
+pub fn Floor.first_mirror(self) -> Line? {
+  if not "NAna".bytes.all(letter => @rows.any(row => row.has(letter))) { return none }
+  line_between(@upright_on('N'), @upright_on('A'))
+}
+
 pub fn Floor.is_won(self, scene: Scene) -> Bool {
   scene.nora == @upright_on('n') and scene.aron == @upright_on('a')
 }

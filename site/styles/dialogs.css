@@ -32,6 +32,7 @@ dialog.booklet > h3 { margin-top: 1.1rem; font: 700 1.15rem var(--font-heading) 
 .line-ups { display: grid; grid-template-columns: repeat(4, 1fr); gap: 0.75rem }
 .line-ups figure { margin: 0 }
 .line-ups figcaption { margin-top: 0.3rem; font-size: 0.8rem; line-height: 1.25; text-align: center }
+.with-jack { --stage-height: 11rem }
 
 @media (max-width: 50rem) {
   dialog.booklet { padding: 1rem 0.75rem }
