@@ -38,7 +38,8 @@ pub fn go_to_builder() {
 pub fn go_to_homemade(made: Room) { router.push("?plan={made.plan.code()}&from=home") }
 
 pub fn go_to_surprise() {
-  router.push("?plan={surprise.any_room().plan.code()}&from=surprise")
+  made = surprise.any_room(progress.knows_jacks())
+  router.push("?plan={made.plan.code()}&from=surprise")
 }
 
 pub action copy_link() {

@@ -23,3 +23,8 @@ pub fn record(level: Level, routine: Routine) {
 pub fn first_unfinished() -> Level {
   levels.all.first_where(level => best(level) is none) else levels.all[0]
 }
+
+const first_with_a_jack = levels.find("seeing-double") else panic("this room isn't listed")
+
+// Until then, no room that's made up has a jack.
+pub fn knows_jacks() -> Bool { best(first_with_a_jack) is not none }
