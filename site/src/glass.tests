@@ -149,3 +149,21 @@ test "of six jacks, only the one whose reflection has a square to itself casts o
   expect text_of(tab, "#par") == "11" and tab.count(css(".piece-jack")) == 6
   expect pretend(tab) == [(3, 5)]
 }
+
+test "no two arrows touch, even between twins who are neighbors" {
+  (address, moves) = each(("/?room=grand-finale", "DDLLMDLDDL"), ("/?room=wallflower", ""))
+  tab = open_quietly(address)
+  play(tab, moves)
+  wait(1s)
+  boxes = ["nora", "aron"].flat_map(who => {
+    ["up", "right", "down", "left"].map(way => tab.bounding_box(css("#round-{who} .way-{way}")))
+  })
+
+  for i, one in boxes {
+    for other in boxes[..i] {
+      across = max(one.x - other.x - other.width, other.x - one.x - one.width)
+      down = max(one.y - other.y - other.height, other.y - one.y - one.height)
+      expect max(across, down) > 4.0
+    }
+  }
+}

@@ -97,7 +97,11 @@ view Signposts(who: Who) {
     for direction in Direction.all {
       attempt = Attempt.new(game.routine.room.plan, position, direction)
       way = attempt.way(who)
-      <g transform="rotate({90 * Int(way)}) translate(0 -54)">
+      ahead = who.twin(position).square.step(way)
+
+      // Arrows between neighboring twins each keep to their own right, so that they pass.
+      aside = if ahead == position.nora.square or ahead == position.aron.square { 28 } else { 0 }
+      <g transform="rotate({90 * Int(way)}) translate({aside} -54)">
         <path
           class="signpost way-{direction.name}"
           class.blocked={not attempt.is_completed(who)}
