@@ -28,6 +28,7 @@ test "a mirror is offered when the twins line up, and declaring it changes the c
   expect drawn_twins(tab) == "2,0 feet / 2,1 back"
   expect placement(tab, ".outline") == "translate(200 50) rotate(0)"
   expect text_of(tab, ".declare > :not(svg)") == "Declare mirror! | It swaps up and down"
+  expect tab.count(css(".declare [transform='rotate(0)'] > .wedge")) == 2
 
   tab.click(css(".declare"))
   expect placement(tab, ".glass") == "translate(200 50) rotate(0)"

@@ -120,8 +120,8 @@ view DeclareButton() {
     <svg viewBox="-20 -20 40 40" aria-hidden="true">
       <g transform="rotate({glass.angle(slant)})">
         <rect x="-19" y="-2.5" width="38" height="5" rx="2"/>
-        <circle cy="-12.5" r="5.5"/>
-        <circle cy="12.5" r="5.5"/>
+        <path class="wedge nora" d="M-14 -5.5h28v-12Z"/>
+        <path class="wedge aron" d="M-14 5.5h28v12Z"/>
       </g>
     </svg>
     if game.is_offer_same_slant {

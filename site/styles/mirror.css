@@ -50,8 +50,8 @@
   text-align: center;
   touch-action: manipulation;
 }
-.declare svg { width: 2.6rem; fill: #c9f1ff; stroke: currentColor; stroke-width: 1.5 }
-.declare circle { fill: #f0bd93 }
+.declare svg { width: 2.6rem; overflow: visible; fill: #c9f1ff; stroke: currentColor; stroke-width: 1.5 }
+.declare .wedge { fill: var(--own); stroke-linejoin: round }
 .declare small { color: inherit; font-size: 0.72rem }
 .declare.offered { border: 2px solid var(--ink); background: var(--magic); box-shadow: 0 3px 0 var(--ink); color: #fff }
 .declare.offered:active { translate: 0 3px; box-shadow: none }
