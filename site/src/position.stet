@@ -108,6 +108,11 @@ pub fn Position.tumbled(self, plan: Plan, direction: Direction) -> Position {
   }
 }
 
+// This doesn't call `is_free`, so that a slip there can't be in the claims too.
+spec fn has_room(plan: Plan, mirror: Mirror, square: Square) -> Bool {
+  plan.is_clear(square) and not has_pretend_jack(plan, mirror, square)
+}
+
 // A somersault needs a free square that the other twin isn't heading for. If the other twin is on
 // it, that twin has to be leaving, and not head on.
 spec fn completes(
@@ -119,8 +124,8 @@ spec fn completes(
   other_landing: Twin,
 ) -> Bool {
   is_other_leaving =
-    is_free(plan, mirror, other_landing.square) and other_landing.square != twin.square
-  is_free(plan, mirror, landing.square)
+    has_room(plan, mirror, other_landing.square) and other_landing.square != twin.square
+  has_room(plan, mirror, landing.square)
     and landing.square != other_landing.square
     and (landing.square != other.square or is_other_leaving)
 }
@@ -158,9 +163,8 @@ pub fn Position.after(self, plan: Plan, move: Move) -> Position? {
 
 // Neither twin is beyond a wall, in furniture or on a square with a pretend jack.
 pub spec fn is_standing_free(plan: Plan, position: Position) -> Bool {
-  every square in [position.nora.square, position.aron.square] {
-    plan.is_clear(square) and not has_pretend_jack(plan, position.mirror, square)
-  }
+  has_room(plan, position.mirror, position.nora.square)
+    and has_room(plan, position.mirror, position.aron.square)
 }
 
 // What must never happen, said without regard to how a move is worked out.
