@@ -2,7 +2,7 @@
 
 A puzzle in a web page. Nora and Aron are pretending to be each other's reflection in a cluttered playroom. You somersault Nora, Aron makes the mirrored move, and furniture can stop either of them alone. When they line up, they may declare a new mirror. Get both upright on their own mats, in par if you can.
 
-There are eighteen rooms, any number of surprise rooms, and a workshop that works out the par of a room as you build it. A room can be sent to a friend as a link.
+There are twenty-four rooms, any number of surprise rooms, and a workshop that works out the par of a room as you build it. A room can be sent to a friend as a link.
 
     stet run --watch    # serves it at http://127.0.0.1:8080
     stet test           # some of the tests need Chromium
@@ -41,14 +41,15 @@ These hold for every room and every move. They're about the rules' code, since n
 
 **Moves**
 - **Aron's direction is the exact reflection of Nora's** in the current mirror: the part along the glass is kept, and the part through it is reversed. Twins who are each other's reflection stay so if both complete a somersault.
-- **Only a completed somersault changes which way up a twin is.** It goes exactly one square, the way that was asked or its reflection, and lands the next way up: feet, hands, back, feet. It's completed exactly when its square is clear and the other twin isn't in the way.
+- **Only a completed somersault changes which way up a twin is.** It goes exactly one square, the way that was asked or its reflection, and lands the next way up: feet, hands, back, feet. It's completed exactly when its square has no furniture or pretend jack, and the other twin isn't in the way.
 - **A new mirror is offered exactly when the twins share a row, column or diagonal** and aren't already facing each other across the current one. It lies halfway between them, at a right angle. Declaring takes that offer, and the mirror moves in no other way.
-- The walls and all nine kinds of furniture stop a twin. Bare floor, mats and starting squares never do. The twins never share a square, pass through each other, or stand in furniture or beyond a wall.
+- The walls and all ten kinds of furniture stop a twin. Bare floor, mats and starting squares do so only while they have a pretend jack. The twins never share a square, pass through each other, or stand in furniture or beyond a wall.
+- **Pretend jacks stand exactly where the mirror reflects real ones onto squares without furniture,** so a room without jacks has none. **No twin is ever on a square with one,** at the start, after a somersault or after a new mirror. That the page draws them for the current mirror, and outlines for the offered one, is only tested.
 - A plan is accepted as a room exactly when it has just one starting square and one mat for each twin, and the twins line up. Each starts upright on her or his own square, facing the other across the room's first mirror.
 - A room is finished exactly when both twins are upright on their own mats. Until then, a move is counted exactly when it changes something, and the counted moves lead from the start to where the twins are.
 
 **Hints and par**
-- From the start, or from anywhere that the twins can get to, **the search finds a shortest way to finish, and finds none only if there is none.** It always ends, and never panics. Showing its answer is only tested.
+- From the start, or from anywhere that the twins can get to, **the search finds a shortest way to finish, and finds none only if there is none.** That holds with jacks too, where it may slide the mirror. It always ends, and never panics. Showing its answer is only tested.
 - A room in a link gets its par from that search, and is called a surprise only if its par routine declares a mirror. The listed rooms' pars are written by hand, and a test compares each with the search.
 
 **Stars and scores**
@@ -66,24 +67,24 @@ The proofs stop at the Stet source, and those about saving assume that a page's 
 ## What's only tested
 Many of the tests compare the game with model.tests, which has the rules and a search written again, and shares no code with it.
 
-- **What the page draws.** After every step of 23 long sessions, its twins, mirrors, arrows, buttons, counts, stars and saved scores are compared with the model. The sessions mix moves, Undo, Redo, Restart, hints, the par show, changes of room, Back, the workshop and reloads. Moves alone are tried in jumbled rooms too. Of the drawing, all that's proved is that the point which a mirror is drawn through lies on it.
-- That a hint marks its own button and no other, for each of the five moves, and that following the hints finishes every listed room on par. Hints are also compared with the model's, from partway through rooms of every size from 3 by 3 to 7 by 7.
+- **What the page draws.** After every step of 31 long sessions, its twins, mirrors, pretend jacks, outlines, arrows, buttons, counts, stars and saved scores are compared with the model. The sessions mix moves, Undo, Redo, Restart, hints, the par show, changes of room, Back, the workshop and reloads. Moves alone are tried in jumbled rooms too. Of the drawing, all that's proved is that the point which a mirror is drawn through lies on it.
+- That a hint marks its own button and no other, for each of the five moves, and that following the hints finishes every listed room on par. Hints are also compared with the model's, from partway through rooms of every size from 3 by 3 to 7 by 7, with jacks and without.
 - The pause at a finish. Every button is pressed by a click, Enter and Space, after each way of finishing, and by a tap after a move. The sessions check it too.
 - That a half-played room is taken up where it was left. The sessions check this too.
-- Reading plans and links, and making surprise rooms. The workshop is compared with a model of its own, after any mix of changes, Undo, Redo, reloads and closed tabs, in two tabs at once.
+- Reading plans and links, and making surprise rooms, including when they have jacks. The workshop is compared with a model of its own, after any mix of changes, Undo, Redo, reloads and closed tabs, in two tabs at once.
 - Each key's direction, and that a held key makes one move. Taps, swipes, pinches and interrupted touches, in random mixes of up to three fingers.
 - Two tabs at once, damaged links and saves, and phone screens.
 
-No test checks how the animations look or how the sounds sound.
+No test checks how the animations look, how the sounds sound, or how long a search takes. Timed by hand in Chromium on a desktop machine, a 7 by 7 room with a jack and no finish took 0.2 to 0.5 seconds, and the slowest of 1,000 surprise rooms took 0.12.
 
 ## The code
 It's in site/src, with the styles in site/styles.
 
 | Files | What they have |
 |-|-|
-| geometry, plan, room, position, routine, scores, history | The rules and their claims, with no vars or views |
-| solver, levels, surprise, puzzle | The search, and where rooms come from |
-| proofs/solver | Why the search finds a shortest finish |
+| geometry, plan, jacks, room, position, routine, scores, history | The rules and their claims, with no vars or views |
+| solver, course, levels, surprise, puzzle | The search, the numbers that it works on, and where rooms come from |
+| proofs/solver, proofs/course | Why the search finds a shortest finish, and why its numbers follow the rules |
 | game, unfinished, draft, progress, address | The page's state |
 | keys, pointing, pause, sounds | Input and sound |
 | scenery, furniture, acrobat, glass, stage, attempt | The SVG playroom, and how a move is acted out |
