@@ -35,6 +35,10 @@ Move with the arrow keys, WASD, the buttons, a swipe, or a tap beside either twi
 - **The workshop's Undo and Redo last as long as its room does,** through a reload and after the tab is closed, so Jumble doesn't ask first. They reach back 1,000 changes, and a new change ends what could be redone.
 - Tabs share the workshop's room, and its Undo and Redo. Undo takes back the latest change, whichever tab made it. If two tabs make a change within a few milliseconds, one change or the steps back may be lost, since a browser has no lock on its storage.
 - If the workshop's saved changes are missing, can't be read or lead to some other room, the room still opens, with nothing to undo or redo. If they can't be saved, the page says so, and a reload may lose them.
+- **"Play this room" keeps the player's place.** A tab's *try* is the latest room that it opened by that button, as it was last left. If the try is half-played and the workshop's room has changed, the changed room opens with the twins on the same squares and the same ways up, with the same mirror and count of moves, and the commentary says so, once. From then on it's a half-played room like any other. Changes, reloads and visits to other rooms may come between.
+- **A place is kept only if that many moves can lead to it in the changed room,** since the counted moves always lead from the start to where the twins are. So none is kept in furniture, on a pretend jack, beyond a wall or out of reach. Nor is one that the changed room counts as its finish, since no room opens already won. The moves behind a kept place, which Undo takes back, are the player's own if those still lead there, and otherwise a detour of just as many.
+- No place is kept if the changed room is itself half-played in this tab, or if Jumble has been pressed in any tab since the try was opened, even if it was then undone. Undo and Redo are changes like any other, even across an earlier Jumble. Whenever no place is kept, the room opens as it would from its link.
+- A kept place stays with the homemade room. A listed or surprise room with the very same plan doesn't get it, or the moves that follow it.
 
 ## What's proved
 These hold for every room and every move. They're about the rules' code, since no claim covers what a page draws.
