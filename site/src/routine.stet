@@ -26,6 +26,15 @@ pub fn Routine.new(take room: Room) -> Routine {
   Routine { position: position.start(room), room, moves: [] }
 }
 
+// Moves that the rules refuse are left out.
+pub fn of_moves(take room: Room, moves: [Move]) -> Routine {
+  claim result.room == room
+
+  var made = Routine(room)
+  for move in moves { _ = made.perform(move) }
+  made
+}
+
 pub fn Routine.is_finished(self) -> Bool { @position.is_finish(@room) }
 
 // Returns false if the move would change nothing, or if the routine is over.
