@@ -12,6 +12,7 @@ import ./progress
 import ./pointing
 import ./draft
 import ./sounds
+import ./tryout
 import ./unfinished
 
 const config = site.Config { base: "./" }
@@ -20,8 +21,18 @@ const config = site.Config { base: "./" }
 claim never uses progress.record except [game.make]
 claim never uses game.make except [keys.press, pointing.lift, panel.Pad, panel.DeclareButton]
 
-// All else that's saved is half-played rooms, the workshop's room, and whether the sound is on.
-claim never uses Storage.set except [progress.record, unfinished.keep, draft.save, sounds.toggle]
+// Only the workshop's buttons carry a place over.
+claim never uses unfinished.carry_over except [builder.Actions]
+
+// All else that's saved is half-played rooms, the try, the workshop's room, and whether the sound
+// is on.
+claim never uses Storage.set except [
+  progress.record,
+  unfinished.keep,
+  tryout.begin,
+  draft.save,
+  sounds.toggle,
+]
 
 view Page() {
   <div class="page" on.keydown={if not address.is_building { keys.press(event) }}>

@@ -1,9 +1,9 @@
 // The screen on which someone builds a room of their own.
 import icons { Icon }
 import ./acrobat { Acrobat }
-import ./address
 import ./draft { Verdict }
 import ./furniture { Piece }
+import ./game
 import ./geometry { Square }
 import ./glass { Glass, OnFloor, PretendJacks }
 import ./jacks { has_pretend_jack }
@@ -162,7 +162,7 @@ view Actions() {
   <button
     class="primary"
     disabled={draft.verdict is not :playable(_, _)}
-    on.click={if draft.checked_room is some(room) { address.go_to_homemade(room) }}
+    on.click={if draft.checked_room is some(room) { game.try_out(room) }}
   >
     <Icon name={icons.play}/>"Play this room"
   </button>

@@ -12,6 +12,7 @@ fn comment() -> Text {
   match game.latest {
     :opened if game.is_showing => "Watch closely…"
     :opened => "Lead Nora with the arrows, a swipe, or a tap beside her."
+    :carried_on => "Carrying on from where you left off."
     :tried(attempt) => attempt.description(routine.room.plan)
     :declared => "“The mirror's here now!” It {glass.effect(routine.position.mirror.slant)}."
     :no_offer if routine.position.is_lined_up() => "The mirror is already halfway between them."

@@ -8,9 +8,11 @@ import ./pause
 import ./position { Move }
 import ./progress
 import ./puzzle { Puzzle }
+import ./room { Room }
 import ./routine { Routine }
 import ./solver
 import ./sounds
+import ./tryout
 import ./unfinished
 
 // This is none until the address has named a puzzle.
@@ -32,6 +34,7 @@ pub live is_offer_same_slant = @offer?.slant == some(@routine.position.mirror.sl
 // What the player did last. `beat` counts such events, so that the same one twice is shown twice.
 pub type Event =
   | opened
+  | carried_on
   | tried(Attempt)
   | declared
   | no_offer
@@ -61,6 +64,14 @@ fn sound_out(event: Event) {
   }
 }
 
+// The room that's about to open has just been given the player's place.
+var is_carrying_on = false
+
+pub fn try_out(built: Room) {
+  @is_carrying_on = tryout.begin(built)
+  address.go_to_homemade(built)
+}
+
 task follow_address {
   restart on router.url
 
@@ -68,6 +79,10 @@ task follow_address {
   pause.end()
   if address.is_building { return }
   named = address.named_puzzle() else return address.fall_back()
+  if replace(edit @is_carrying_on, false) {
+    open(named)
+    return report(:carried_on)
+  }
 
   // Someone who only looked in at the workshop finds the twins where they were.
   if @opened is not none and named == @current { return }
@@ -79,7 +94,7 @@ fn open(named: Puzzle) {
   @opened = named
   @own = Routine(named.room)
   @history.clear()
-  for move in unfinished.moves_in(named.room) { _ = perform(move) }
+  for move in unfinished.moves_in(named.room, named.is_homemade()) { _ = perform(move) }
 }
 
 // Returns false if the move doesn't count.
@@ -92,7 +107,7 @@ fn perform(move: Move) -> Bool {
 
 // Every change that the player makes to the routine ends here.
 fn keep_and_report(take event: Event) {
-  unfinished.keep(@own)
+  unfinished.keep(@own, @current.is_homemade())
   if @own.is_finished() { pause.start() } else { pause.end() }
   report(event)
 }

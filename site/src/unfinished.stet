@@ -5,24 +5,36 @@ import ./position { Move }
 import ./room { Room }
 import ./routine { Routine }
 
-// The keys are plans' codes.
-data Unfinished { moves: Map<Text, List<Move>> = Map() }
+// The keys are plans' codes. Once a place has been carried over to a homemade room, its moves go in
+// `carried`, so that a listed or surprise room with the same plan doesn't get them.
+data Unfinished { moves: Map<Text, List<Move>> = Map(), carried: Map<Text, List<Move>> = Map() }
 Unfinished is Json
 
 // A browser that can't save would otherwise bring up a notice at every move.
 live saved =
   storage.slot("pretend-mirror-unfinished", Unfinished {}, area: :session, shows_notice: false)
 
-pub fn moves_in(room: Room) -> List<Move> { @saved.value.moves.get(room.plan.code()) else [] }
+pub fn moves_in(room: Room, is_homemade: Bool) -> List<Move> {
+  code = room.plan.code()
+  if is_homemade and @saved.value.carried.get(code) is some(moves) { return moves }
+  @saved.value.moves.get(code) else []
+}
+
+pub fn carry_over(routine: Routine) {
+  @saved.change(it => it.carried[routine.room.plan.code()] = routine.moves)
+}
 
 // A room that's left finished starts afresh the next time.
-pub fn keep(routine: Routine) {
+pub fn keep(routine: Routine, is_homemade: Bool) {
   code = routine.room.plan.code()
+  moves: List<Move> = if routine.is_finished() { [] } else { routine.moves }
   @saved.change(it => {
-    if routine.moves.is_empty() or routine.is_finished() {
+    if is_homemade and it.carried.has(code) {
+      it.carried[code] = moves
+    } else if moves.is_empty() {
       _ = it.moves.swap_remove(code)
     } else {
-      it.moves[code] = routine.moves
+      it.moves[code] = moves
     }
   })
 }

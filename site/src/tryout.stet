@@ -1,0 +1,28 @@
+// The player's try: the latest room that this tab opened from the workshop.
+import storage
+import ./draft
+import ./place
+import ./progress
+import ./room { Room }
+import ./routine { Routine }
+import ./unfinished
+
+live saved = storage.slot("pretend-mirror-try", "", area: :session, shows_notice: false)
+
+// Makes this room the try. Returns true if the place in the last one was carried over to it.
+pub fn begin(built: Room) -> Bool {
+  claim never uses progress.record
+  claim never uses draft.save
+
+  carried = place_in(built)
+  @saved.set(built.plan.code())
+  unfinished.carry_over(carried else return false)
+  true
+}
+
+// An unchanged room needs no case of its own, since it's half-played exactly when the try is.
+fn place_in(built: Room) -> Routine? {
+  if not unfinished.moves_in(built, is_homemade: true).is_empty() { return none }
+  tried = try room.from_code(@saved.value)
+  place.kept(routine.of_moves(tried, unfinished.moves_in(tried, is_homemade: true)), built)
+}

@@ -1,0 +1,246 @@
+import test_tabs { BrowserTab, css }
+import ./helpers {
+  drawn_squares, drawn_twins, open_quietly, play, play_to_finish, saved_scores, text_of,
+}
+
+with test_tabs
+
+const carrying_on = "Carrying on from where you left off."
+const first_words = "Lead Nora with the arrows, a swipe, or a tap beside her."
+
+// Goes to the workshop, and puts something on a square that's counted from 1.
+fn put(tab: BrowserTab, label: Str, column: Int, row: Int) {
+  tab.click("Build a room")
+  tab.click(label)
+  tab.click(css("#spot-{column - 1}-{row - 1}"))
+}
+
+// Each of the ticket's cases begins like this.
+fn open_at_the_place() -> BrowserTab {
+  tab = open_quietly("/")
+  put(tab, "Sofa", 4, 3)
+  tab.click("Play this room")
+  expect text_of(tab, "#moves, #par") == "0 | 6"
+  play(tab, "DDM")
+  expect_the_place(tab)
+  tab
+}
+
+fn expect_the_place(tab: BrowserTab) {
+  expect text_of(tab, "#moves") == "3" and drawn_twins(tab) == "1,3 back / 3,1 feet"
+  expect tab.is_visible("Nora up, Aron left") and tab.is_visible("Nora down, Aron right")
+}
+
+fn carry_on(tab: BrowserTab) {
+  tab.click("Play this room")
+  expect text_of(tab, ".commentary") == carrying_on
+}
+
+fn expect_fresh_start(tab: BrowserTab) {
+  expect text_of(tab, "#moves") == "0" and text_of(tab, ".commentary") == first_words
+  expect tab.is_disabled("Undo")
+}
+
+fn choose_room(tab: BrowserTab, id: Str) {
+  tab.click("Rooms")
+  tab.click(css("#door-{id}"))
+}
+
+test "a place is kept when a mat moves, with the changed room's par, hints and finish" {
+  tab = open_at_the_place()
+  put(tab, "Aron's mat", 4, 1)
+  carry_on(tab)
+  expect_the_place(tab)
+  expect text_of(tab, "#par") == "7"
+  tab.click("Hint")
+  expect text_of(tab, ".commentary").ends_with("From here you can finish in 4 moves.")
+  play(tab, "UDLD")
+  expect text_of(tab, ".applause p") == "7 moves, right on par." and saved_scores(tab) is none
+}
+
+test "a kept place lasts through a reload, and has Undo, Redo and Restart" {
+  tab = open_at_the_place()
+  put(tab, "Aron's mat", 4, 1)
+  carry_on(tab)
+  if each(true, false) {
+    tab.reload()
+    expect text_of(tab, ".commentary") == first_words
+  }
+
+  expect_the_place(tab)
+  tab.click("Undo")
+  expect text_of(tab, "#moves") == "2" and tab.is_visible("Nora left, Aron right")
+  expect text_of(tab, ".declare strong") == "Declare mirror!"
+  tab.click("Redo")
+  expect_the_place(tab)
+  tab.click("Restart")
+  expect text_of(tab, "#moves") == "0" and drawn_twins(tab) == "1,1 feet / 3,1 feet"
+  tab.reload()
+  expect_fresh_start(tab)
+}
+
+test "a kept place has the changed room's pretend jacks" {
+  tab = open_at_the_place()
+  put(tab, "Jack-in-the-box", 1, 4)
+  carry_on(tab)
+  expect_the_place(tab)
+  expect text_of(tab, "#par") == "9" and drawn_squares(tab, ".pretend-jack") == [(4, 1)]
+  tab.click("Hint")
+  expect text_of(tab, ".commentary").ends_with("From here you can finish in 11 moves.")
+  tab.click("Undo")
+  expect drawn_squares(tab, ".pretend-jack") == [(5, 4)]
+  expect drawn_squares(tab, ".jack-outline") == [(4, 1)]
+}
+
+test "a place is kept across several changes and a reload, and then kept again" {
+  tab = open_at_the_place()
+  put(tab, "Bookshelf", 1, 2)
+  tab.click("Deeper")
+  tab.reload()
+  carry_on(tab)
+  expect_the_place(tab)
+  expect text_of(tab, "#par") == "7"
+  play(tab, "U")
+  put(tab, "Toy chest", 3, 5)
+  carry_on(tab)
+  expect text_of(tab, "#moves") == "4" and drawn_twins(tab) == "1,2 feet / 2,1 hands"
+  play(tab, "DDRRRML")
+  expect text_of(tab, ".applause p") == "11 moves, 4 over par."
+}
+
+test "a place is kept across a visit to another room, and isn't in the link" {
+  tab = open_at_the_place()
+  choose_room(tab, "first-steps")
+  play(tab, "R")
+  put(tab, "Aron's mat", 4, 1)
+  carry_on(tab)
+  expect_the_place(tab)
+  tab.click("Share")
+  (_, query) = (tab.copied() else "").cut('?')
+  expect query == "plan=t..ap-.N.A.-..ds.-.....-n....&from=home"
+  expect_fresh_start(open_quietly("/?{query else ""}"))
+  choose_room(tab, "first-steps")
+  expect text_of(tab, "#moves") == "1" and drawn_twins(tab) == "1,1 hands / 3,1 hands"
+}
+
+test "no place is kept from a try that was left at its start, or finished" {
+  tab = open_at_the_place()
+  tab.click("Restart")
+  put(tab, "Aron's mat", 4, 1)
+  tab.click("Play this room")
+  expect_fresh_start(tab)
+  play_to_finish(tab, "UDDDMLD")
+  expect text_of(tab, ".applause p") == "7 moves, right on par."
+  put(tab, "Bookshelf", 3, 1)
+  tab.click("Play this room")
+  expect_fresh_start(tab)
+}
+
+test "a changed room that's itself half-played opens where it was left" {
+  tab = open_at_the_place()
+  put(tab, "Bookshelf", 3, 1)
+  carry_on(tab)
+  expect_the_place(tab)
+  play(tab, "U")
+  tab.click("Build a room")
+  tab.click("Undo")
+  tab.click("Play this room")
+  expect_the_place(tab)
+  expect text_of(tab, ".commentary") == first_words
+  tab.click("Build a room")
+  tab.click("Redo")
+  tab.click("Play this room")
+  expect text_of(tab, "#moves") == "4" and text_of(tab, ".commentary") == first_words
+}
+
+test "a change that leaves the twins no way to be where they were starts the room afresh" {
+  tab = open_at_the_place()
+  (label, column, row) = each(("Toy chest", 2, 4), ("Toy chest", 2, 3), ("Bare floor", 4, 3))
+  put(tab, label, column, row)
+  tab.click("Play this room")
+  expect_fresh_start(tab)
+
+  // The room that was tried still waits.
+  tab.click("Build a room")
+  tab.click("Undo")
+  tab.click("Play this room")
+  expect_the_place(tab)
+}
+
+test "a link carries no place over, but Play this room then does, though its room is open" {
+  tab = open_at_the_place()
+  tab.visit("/?plan=t..ap-.N.A.-..ds.-.....-n....&from=home")
+  expect_fresh_start(tab)
+  put(tab, "Aron's mat", 4, 1)
+  carry_on(tab)
+  expect_the_place(tab)
+}
+
+test "a place stays in its own tab, whichever tab changes the room" {
+  (tab, other) = (open_at_the_place(), open_quietly("/"))
+  put(other, "Aron's mat", 4, 1)
+  other.click("Play this room")
+  expect_fresh_start(other)
+  play(other, "U")
+  tab.click("Build a room")
+  carry_on(tab)
+  expect_the_place(tab)
+  other.reload()
+  expect text_of(other, "#moves") == "1"
+}
+
+test "a listed or surprise room with the same plan doesn't get a kept place" {
+  tab = open_quietly("/?build=room")
+  tab.store(:local, "pretend-mirror-draft", `"....p-.hN.A-.ss.a-....n-kd..t"`)
+  tab.click("Play this room")
+  play(tab, "U")
+  put(tab, "Bare floor", 5, 5)
+  carry_on(tab)
+  tab.visit("/?plan=....p-.hN.A-.ss.a-....n-kd...&from=surprise")
+  expect text_of(tab, "h2") == "Surprise!"
+  expect_fresh_start(tab)
+
+  tab.store(:local, "pretend-mirror-draft", `"tb..p-N...A-.....-dn.ak"`)
+  tab.click("Build a room")
+  tab.click("Play this room")
+  play(tab, "R")
+  put(tab, "Bare floor", 2, 1)
+  carry_on(tab)
+  play(tab, "D")
+  choose_room(tab, "first-steps")
+  expect_fresh_start(tab)
+  play(tab, "D")
+  tab.back()
+  expect text_of(tab, "h2") == "Homemade" and drawn_twins(tab) == "1,2 back / 3,2 back"
+  play(tab, "D")
+  expect text_of(tab, ".applause p") == "3 moves, right on par." and saved_scores(tab) is none
+}
+
+test "keeping a place changes nothing that the workshop has saved" {
+  tab = open_at_the_place()
+  put(tab, "Aron's mat", 4, 1)
+  keys = ["pretend-mirror-draft", "pretend-mirror-draft-history"]
+  before = keys.map(name => tab.stored(:local, name))
+  carry_on(tab)
+  expect keys.map(name => tab.stored(:local, name)) == before and before.all(it => it is not none)
+}
+
+test "a place is kept in a browser that can't save" {
+  tab = open_quietly("/")
+  tab.set_storage_full(true)
+  put(tab, "Sofa", 4, 3)
+  tab.click("Play this room")
+  play(tab, "DDM")
+  put(tab, "Aron's mat", 4, 1)
+  carry_on(tab)
+  expect_the_place(tab)
+}
+
+test "a try that can't be read has no place to keep" {
+  tab = open_at_the_place()
+  tab.store(:session, "pretend-mirror-try", each("[oops", `"N.A"`))
+  tab.reload()
+  put(tab, "Aron's mat", 4, 1)
+  tab.click("Play this room")
+  expect_fresh_start(tab)
+}
