@@ -24,13 +24,14 @@ claim never uses game.make except [keys.press, pointing.lift, panel.Pad, panel.D
 // Only the workshop's buttons carry a place over.
 claim never uses unfinished.carry_over except [builder.Actions]
 
-// All else that's saved is half-played rooms, the try, the workshop's room, and whether the sound
-// is on.
+// All else that's saved is half-played rooms, the try, the workshop's room and its count of
+// Jumbles, and whether the sound is on.
 claim never uses Storage.set except [
   progress.record,
   unfinished.keep,
   tryout.begin,
   draft.save,
+  draft.jumble,
   sounds.toggle,
 ]
 

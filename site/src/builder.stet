@@ -8,9 +8,7 @@ import ./geometry { Square }
 import ./glass { Glass, OnFloor, PretendJacks }
 import ./jacks { has_pretend_jack }
 import ./plan { Side, Tile, longest_side, shortest_side }
-import ./progress
 import ./scenery { Playroom, Starters, onto }
-import ./surprise
 
 var brush = Tile.sofa
 
@@ -155,7 +153,7 @@ view Actions() {
     <button disabled={not draft.changes.can_redo()} on.click={draft.redo()}>
       <Icon name={icons.redo_2}/>"Redo"
     </button>
-    <button on.click={draft.change_to(surprise.any_room(progress.knows_jacks()).plan)}>
+    <button on.click={draft.jumble()}>
       <Icon name={icons.dices}/>"Jumble"
     </button>
   </div>

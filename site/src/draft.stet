@@ -4,14 +4,20 @@ import storage
 import ./geometry { Square }
 import ./history { History }
 import ./plan { Plan, Side, Tile }
+import ./progress
 import ./room { Flaw, Room }
 import ./solver
+import ./surprise
 
 const first_plan = plan.parse("t...p-.N.A.-..d..-.....-n...a") else panic("this isn't a plan")
 
 // The room is saved by itself too, so that it opens even if its history can't be read.
 live saved_room = storage.slot("pretend-mirror-draft", "")
 live saved_history = storage.slot("pretend-mirror-draft-history", History(first_plan))
+
+// How often Jumble has been pressed, so that a tab can tell if it has been since some earlier time.
+live saved_jumbles = storage.slot("pretend-mirror-jumbles", 0, shows_notice: false)
+pub live jumbles = @saved_jumbles.value
 
 pub live current = plan.parse(@saved_room.value) else first_plan
 
@@ -48,7 +54,11 @@ pub fn resize(width: Side, height: Side) {
   save(it => it.change_to(it.current.resized(width, height)))
 }
 
-pub fn change_to(changed: Plan) { save(it => it.change_to(changed)) }
+pub fn jumble() {
+  jumbled = surprise.any_room(progress.knows_jacks())
+  @saved_jumbles.change(it => it += 1)
+  save(it => it.change_to(jumbled.plan))
+}
 
 pub fn take_back() { save(it => it.undo()) }
 

@@ -1,4 +1,5 @@
 // The player's try: the latest room that this tab opened from the workshop.
+import json { Json }
 import storage
 import ./draft
 import ./place
@@ -7,7 +8,11 @@ import ./room { Room }
 import ./routine { Routine }
 import ./unfinished
 
-live saved = storage.slot("pretend-mirror-try", "", area: :session, shows_notice: false)
+// Its plan's code, and what `draft.jumbles` was when it was opened.
+data Tryout { code: Text = "", jumbles: Int = 0 }
+Tryout is Json
+
+live saved = storage.slot("pretend-mirror-try", Tryout {}, area: :session, shows_notice: false)
 
 // Makes this room the try. Returns true if the place in the last one was carried over to it.
 pub fn begin(built: Room) -> Bool {
@@ -15,14 +20,15 @@ pub fn begin(built: Room) -> Bool {
   claim never uses draft.save
 
   carried = place_in(built)
-  @saved.set(built.plan.code())
+  @saved.set(Tryout { code: built.plan.code(), jumbles: draft.jumbles })
   unfinished.carry_over(carried else return false)
   true
 }
 
 // An unchanged room needs no case of its own, since it's half-played exactly when the try is.
 fn place_in(built: Room) -> Routine? {
+  if @saved.value.jumbles != draft.jumbles { return none }
   if not unfinished.moves_in(built, is_homemade: true).is_empty() { return none }
-  tried = try room.from_code(@saved.value)
+  tried = try room.from_code(@saved.value.code)
   place.kept(routine.of_moves(tried, unfinished.moves_in(tried, is_homemade: true)), built)
 }

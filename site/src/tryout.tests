@@ -123,7 +123,7 @@ test "a place is kept across a visit to another room, and isn't in the link" {
   expect text_of(tab, "#moves") == "1" and drawn_twins(tab) == "1,1 hands / 3,1 hands"
 }
 
-test "no place is kept from a try that was left at its start, or finished" {
+test "no place is kept from a try that was left at its start or finished, or after Jumble" {
   tab = open_at_the_place()
   tab.click("Restart")
   put(tab, "Aron's mat", 4, 1)
@@ -134,6 +134,25 @@ test "no place is kept from a try that was left at its start, or finished" {
   put(tab, "Bookshelf", 3, 1)
   tab.click("Play this room")
   expect_fresh_start(tab)
+  play(tab, "D")
+  for label in ["Build a room", "Jumble", "Play this room"] { tab.click(label) }
+  expect_fresh_start(tab)
+}
+
+// A jumbled room seldom has a way to the place anyway, so this undoes it, and makes a harmless
+// change.
+test "no place is kept after Jumble in any tab, but a later try's is" {
+  tab = open_at_the_place()
+  jumbler = if each(true, false) { tab } else { open_quietly("/") }
+  for label in ["Build a room", "Jumble", "Undo"] { jumbler.click(label) }
+  tab.reload()
+  put(tab, "Aron's mat", 4, 1)
+  tab.click("Play this room")
+  expect_fresh_start(tab)
+  play(tab, "DDM")
+  put(tab, "Bookshelf", 3, 1)
+  carry_on(tab)
+  expect_the_place(tab)
 }
 
 test "a changed room that's itself half-played opens where it was left" {
@@ -238,7 +257,7 @@ test "a place is kept in a browser that can't save" {
 
 test "a try that can't be read has no place to keep" {
   tab = open_at_the_place()
-  tab.store(:session, "pretend-mirror-try", each("[oops", `"N.A"`))
+  tab.store(:session, "pretend-mirror-try", each("[oops", `{"code":"N.A"}`))
   tab.reload()
   put(tab, "Aron's mat", 4, 1)
   tab.click("Play this room")
