@@ -24,20 +24,20 @@ type TwinNumber = Int where 0 <= it < twin_count
 type MirrorNumber = Int where 0 <= it < slant_count * place_count
 pub type Number = u32 where it < slant_count * place_count * pair_count
 
-pub type Course { pub readonly room: Room, has_jacks: Bool, goal: Number, landings: List<u8> }
-  claim @has_jacks == @room.plan.has_jacks()
+pub type Course { pub readonly room: Room, has_all_mirrors: Bool, goal: Number, landings: List<u8> }
+  claim if @room.plan.has_jacks() { @has_all_mirrors }
   claim @goal == joined(0, mat_number(@room.nora_mat), mat_number(@room.aron_mat))
-  claim @landings.size == mirror_count(@has_jacks) * cell_count * direction_count
+  claim @landings.size == mirror_count(@has_all_mirrors) * cell_count * direction_count
   claim every i in 0..@landings.size { @landings[i] == landing(@room, i) }
 
-pub fn Course.new(take room: Room) -> Course {
+pub fn Course.new(take room: Room, tells_mirrors_apart: Bool = false) -> Course {
   claim result.room == room
 
-  has_jacks = room.plan.has_jacks()
-  size = mirror_count(has_jacks) * cell_count * direction_count
+  has_all_mirrors = tells_mirrors_apart or room.plan.has_jacks()
+  size = mirror_count(has_all_mirrors) * cell_count * direction_count
   landings = List.filled_by(size, i => u8(landing(room, i)))
   goal = joined(0, mat_number(room.nora_mat), mat_number(room.aron_mat))
-  Course { room, has_jacks, goal, landings }
+  Course { room, has_all_mirrors, goal, landings }
 }
 
 // The cell that a somersault ends on, but for the other twin. `entry` numbers the mirror, the cell
@@ -50,7 +50,7 @@ fn landing(room: Room, entry: Int) -> Cell {
 }
 
 // Every position's number is below this.
-pub fn Course.size(self) -> Int { mirror_count(@has_jacks) * pair_count }
+pub fn Course.size(self) -> Int { mirror_count(@has_all_mirrors) * pair_count }
 
 pub fn Course.number(self, position: Position) -> Number {
   proved require is_inside(@room.plan, position)
@@ -82,6 +82,35 @@ pub fn Course.after(self, number: Number, move: Move) -> Number {
   joined(mirror, rolled_onto(nora, nora_lands), rolled_onto(aron, aron_lands))
 }
 
+// Each move that leads to this number, with the number that it leads from.
+pub fn Course.ways_into(self, number: Number) -> List<(Number, Move)> {
+  require number < @size()
+
+  mirror: MirrorNumber = number / pair_count
+  nora: TwinNumber = number / twin_count % twin_count
+  aron: TwinNumber = number % twin_count
+  var guesses = List<(Number, Move)>()
+  for way in Direction.all {
+    for nora_was in twins_before(nora, way) {
+      for aron_was in twins_before(aron, reflect(Slant.all[mirror % slant_count], way)) {
+        guesses.push((joined(mirror, nora_was, aron_was), :tumble(way)))
+      }
+    }
+  }
+
+  for other in 0..mirror_count(@has_all_mirrors) {
+    guesses.push((joined(other, nora, aron), :declare))
+  }
+
+  guesses.filter(((earlier, move)) => earlier != number and @after(earlier, move) == number)
+}
+
+// A twin who has tried to go this way either was stopped, or came from one square back.
+fn twins_before(twin: TwinNumber, way: Direction) -> List<TwinNumber> {
+  cell = Cell.of(twin / pose_count - way.dy * longest_side - way.dx) else return [twin]
+  [twin, cell * pose_count + (twin + pose_count - 1) % pose_count]
+}
+
 fn Course.lands_on(self, mirror: MirrorNumber, cell: Cell, direction: Direction) -> Cell {
   @landings[(mirror * cell_count + cell) * direction_count + Int(direction)]
 }
@@ -102,13 +131,13 @@ fn twin_number(twin: Twin) -> TwinNumber { cell_of(twin.square) * pose_count + I
 
 fn mat_number(mat: Square) -> TwinNumber { twin_number(Twin { square: mat }) }
 
-// With no jacks, mirrors of one slant share a number, since where they stand changes no move.
-fn mirror_count(has_jacks: Bool) -> Int {
-  if has_jacks { slant_count * place_count } else { slant_count }
+// With no jacks, mirrors of one slant can share a number, since where they stand changes no move.
+fn mirror_count(has_all_mirrors: Bool) -> Int {
+  if has_all_mirrors { slant_count * place_count } else { slant_count }
 }
 
 fn Course.mirror_number(self, mirror: Mirror) -> MirrorNumber {
-  if not @has_jacks { return Int(mirror.slant) }
+  if not @has_all_mirrors { return Int(mirror.slant) }
   place = match mirror.slant {
     :vertical | :horizontal => mirror.offset
     :rising => mirror.offset / 2
@@ -130,7 +159,7 @@ fn mirror_at(number: MirrorNumber) -> Mirror {
 }
 
 // The twins are within the walls, and the mirror is one that the largest room could have.
-pub spec fn is_inside(plan: Plan, position: Position) -> Bool {
+pub fn is_inside(plan: Plan, position: Position) -> Bool {
   (nora, aron, offset) = (position.nora.square, position.aron.square, position.mirror.offset)
   0 <= nora.x < plan.width
     and 0 <= nora.y < plan.height

@@ -146,6 +146,20 @@ pub fn Floor.fewest_moves(self, from: Scene) -> Int? {
   none
 }
 
+// Wherever exactly this many moves can leave the twins, if they haven't finished.
+pub fn Floor.scenes_after(self, count: Int) -> Set<Scene> {
+  var scenes = Set.of([@start()])
+  for _ in 0..count {
+    for scene in replace(edit scenes, Set()) {
+      for next in moves.map(move => @after(scene, move)) {
+        if next != scene and not @is_won(next) { scenes.add(next) }
+      }
+    }
+  }
+
+  scenes
+}
+
 // As many as fit in the smallest room, beside its other furniture.
 pub type JackCount = Int where 0 <= it <= 2
 

@@ -1,4 +1,6 @@
 // Keeps the player's place when a room is changed.
+import ./detour
+import ./position { Move }
 import ./room { Room }
 import ./routine { Routine }
 
@@ -17,6 +19,12 @@ pub fn kept(left: Routine, changed: Room) -> Routine? {
   }
 
   if left.moves.is_empty() or left.is_finished() or left.position.is_finish(changed) { return none }
-  again = routine.of_moves(changed, left.moves)
-  if again.position == left.position and again.moves.size == left.moves.size { again } else { none }
+  if reaching(left, changed, left.moves) is some(again) { return again }
+  reaching(left, changed, try detour.moves_to(changed, left.position, left.moves))
+}
+
+// This is none unless these moves come to the same place in the changed room.
+fn reaching(left: Routine, changed: Room, moves: [Move]) -> Routine? {
+  made = routine.of_moves(changed, moves)
+  if made.position == left.position and made.moves.size == left.moves.size { made } else { none }
 }

@@ -186,6 +186,22 @@ test "a change that leaves the twins no way to be where they were starts the roo
   expect_the_place(tab)
 }
 
+test "a toy in the twins' path keeps the place by a detour, which Undo takes back" {
+  tab = open_quietly("/?build=room")
+  tab.click("Play this room")
+  play(tab, "LDD")
+  put(tab, "Sofa", 1, 2)
+  carry_on(tab)
+  tab.reload()
+  expect text_of(tab, "#moves") == "3" and drawn_twins(tab) == "0,3 feet / 4,3 feet"
+  for twins in ["0,2 back / 4,2 back", "1,2 hands / 3,2 hands", "1,1 feet / 3,1 feet"] {
+    tab.click("Undo")
+    expect drawn_twins(tab) == twins
+  }
+
+  expect text_of(tab, "#moves") == "0" and tab.is_disabled("Undo")
+}
+
 test "a link carries no place over, but Play this room then does, though its room is open" {
   tab = open_at_the_place()
   tab.visit("/?plan=t..ap-.N.A.-..ds.-.....-n....&from=home")
