@@ -1,7 +1,10 @@
+import json
+import random
 import test_tabs { BrowserTab, css }
 import ./helpers {
-  drawn_squares, drawn_twins, open_quietly, play, play_to_finish, saved_scores, text_of,
+  drawn_squares, drawn_twins, open_quietly, play, play_to_finish, room_of, saved_scores, text_of,
 }
+import ./position { all_moves }
 
 with test_tabs
 
@@ -278,4 +281,23 @@ test "a try that can't be read has no place to keep" {
   put(tab, "Aron's mat", 4, 1)
   tab.click("Play this room")
   expect_fresh_start(tab)
+}
+
+test "a place a thousand moves into the largest room with a jack is kept by a detour" {
+  set_time_limit(120s)
+  code = "n......-s......-.......-..N.A..-.......-...j...-......a"
+  var wander = Routine(room_of(code)), rng = random.new(1)
+  while wander.moves.size < 1000 { _ = wander.perform(all_moves[rng.below(all_moves.size)]) }
+
+  tab = open_quietly("/?build=room")
+  tab.store(:local, "pretend-mirror-draft", json.encode(code))
+  moves = json.encode(Map.of([code], it => (it, wander.moves)))
+  tab.store(:session, "pretend-mirror-unfinished", `{"moves":` + moves + `}`)
+  tab.reload()
+  tab.click("Play this room")
+  expect text_of(tab, "#moves") == "1000"
+  twins = drawn_twins(tab)
+  put(tab, "Sofa", 3, 3)
+  carry_on(tab)
+  expect text_of(tab, "#moves") == "1000" and drawn_twins(tab) == twins
 }
