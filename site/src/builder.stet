@@ -18,7 +18,8 @@ pub view Builder() {
     <header class="heading">
       <hgroup><p>"Workshop"</p><h2>"Build a room"</h2></hgroup>
       <p class="tip">
-        "Pick something up, and put it on a square. Then play the room, and send its link to a friend."
+        "Pick something up, and put it on a square. Then play the room, and send its link to a friend. "
+        "After a change, you keep your place if the rules allow."
       </p>
     </header>
     <div class="scene">

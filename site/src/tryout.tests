@@ -301,3 +301,13 @@ test "a place a thousand moves into the largest room with a jack is kept by a de
   carry_on(tab)
   expect text_of(tab, "#moves") == "1000" and drawn_twins(tab) == twins
 }
+
+test "the workshop's tip tells of keeping a place, and fits a phone" {
+  tab = open_quietly("/?build=room")
+  tab.resize(each(320, 390), 800)
+  expect text_of(tab, ".tip").contains("to a friend. After a change, you keep your place")
+  expect not tab.overflows_horizontally(css("html"))
+  expect not tab.bounding_box(css(".tip")).overlaps(tab.bounding_box(css(".scene")))
+  toybox = tab.bounding_box(css(".toybox"))
+  expect toybox.y + toybox.height <= 800.0
+}
