@@ -4,6 +4,7 @@ import test_tabs { BrowserTab, css }
 import ./helpers {
   drawn_squares, drawn_twins, open_quietly, play, play_to_finish, room_of, saved_scores, text_of,
 }
+import ./model { Floor, Scene }
 import ./position { all_moves }
 
 with test_tabs
@@ -310,4 +311,83 @@ test "the workshop's tip tells of keeping a place, and fits a phone" {
   expect not tab.bounding_box(css(".tip")).overlaps(tab.bounding_box(css(".scene")))
   toybox = tab.bounding_box(css(".toybox"))
   expect toybox.y + toybox.height <= 800.0
+}
+
+// How a room was left, in the model.
+data Left { scene: Scene, moves: Int }
+
+// Each of its methods takes a step on the page, and the same step in the model.
+data Bench {
+  tab: BrowserTab,
+  code: Text = "t...p-.N.A.-..d..-.....-n...a",
+  tried: Text? = none,
+  half_played: Map<Text, Left> = Map(),
+  places_kept: Int = 0,
+}
+
+fn Bench.expect_room(self, left: Left) {
+  expect drawn_twins(@tab) == model.twins_in(left.scene)
+  expect text_of(@tab, "#moves") == "{left.moves}"
+  expect drawn_squares(@tab, ".pretend-jack") == Floor(@code).pretend_jacks(left.scene.mirror)
+}
+
+fn Bench.change_room(edit self, edit rng: random.Rng) {
+  match rng.below(10) {
+    0 => {
+      @tab.click("Jumble")
+      @tried = none
+    }
+    1 | 2 => if @tab.is_enabled("Undo") { @tab.click("Undo") }
+    else => put(
+      @tab,
+      ["Sofa", "Jack-in-the-box", "Aron's mat"][rng.below(3)],
+      1 + rng.below(5),
+      1 + rng.below(5),
+    )
+  }
+
+  // A room that can't be played is put back as it was.
+  while @tab.is_disabled("Play this room") { @tab.click("Undo") }
+  if @tab.stored(:local, "pretend-mirror-draft") is some(saved) { @code = saved.replace("\"", "") }
+}
+
+fn Bench.try_room(edit self, edit rng: random.Rng) {
+  floor = Floor(@code)
+  var left = @half_played.get(@code) else Left { scene: floor.start(), moves: 0 }
+  var is_kept = false
+  if left.moves == 0 and @tried is some(tried) and @half_played.get(tried) is some(last) {
+    is_kept = floor.scenes_after(last.moves).has(last.scene)
+    if is_kept { left = last }
+  }
+
+  @tab.click("Play this room")
+  expect (text_of(@tab, ".commentary") == carrying_on) == is_kept
+  if is_kept { @places_kept += 1 }
+  if rng.below(3) == 0 { @tab.reload() }
+  @expect_room(left)
+  for _ in 0..rng.below(4) {
+    move = model.moves[rng.below(model.moves.size)]
+    next = floor.after(left.scene, move)
+    if next == left.scene or floor.is_won(next) { continue }
+    play(@tab, move)
+    left = Left { scene: next, moves: left.moves + 1 }
+    @expect_room(left)
+  }
+
+  @tried = @code
+  if left.moves > 0 { @half_played[@code] = left }
+}
+
+test "the page keeps a place exactly when the model does, whatever comes between" {
+  set_time_limit(120s)
+  var bench = Bench { tab: open_quietly("/?build=room") }, rng = random.new(u32(each(0..4)))
+  for _ in 0..20 {
+    bench.try_room(edit rng)
+    if rng.below(4) == 0 { choose_room(bench.tab, "bump") }
+    bench.tab.click("Build a room")
+    for _ in 0..rng.below(3) { bench.change_room(edit rng) }
+    if rng.below(4) == 0 { bench.tab.reload() }
+  }
+
+  expect bench.places_kept > 0
 }
