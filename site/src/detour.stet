@@ -8,6 +8,8 @@ const unreached = u32.max_value()
 // Exactly as many moves as `own`, which lead from the start to `goal` and pass no finish. This is
 // none if there's no such way.
 pub fn moves_to(room: Room, goal: Position, own: [Move]) -> List<Move>? {
+  require not own.is_empty()
+
   if not is_inside(room.plan, goal) { return none }
   course = Course(room, tells_mirrors_apart: true)
   start = course.number(position.start(room))
@@ -52,9 +54,18 @@ fn distances_from(course: Course, start: Number, count: Int) -> List<u32> {
   distances
 }
 
-fn followed(course: Course, start: Number, onward: Map<(Number, Int), Move>, count: Int) -> List<Move> {
+fn followed(
+  course: Course,
+  start: Number,
+  onward: Map<(Number, Int), Move>,
+  count: Int,
+) -> List<Move> {
+  require start < course.size()
+
   var moves = List<Move>(), number = start
   for made in 0..count {
+    invariant number < course.size()
+
     move = onward.get((number, made)) else panic("the search left a gap")
     moves.push(move)
     number = course.after(number, move)

@@ -26,12 +26,28 @@ pub fn Routine.new(take room: Room) -> Routine {
   Routine { position: position.start(room), room, moves: [] }
 }
 
+// The rules count each of these moves, and none of them finishes the room.
+pub spec fn is_half_a_routine(room: Room, moves: [Move]) -> Bool {
+  every count in 0..=moves.size {
+    replayed(room.plan, position.start(room), moves[..count]) is some(end)
+      and not end.is_finish(room)
+  }
+}
+
 // Moves that the rules refuse are left out.
-pub fn of_moves(take room: Room, moves: [Move]) -> Routine {
+pub fn of_moves(room: Room, moves: [Move]) -> Routine {
   claim result.room == room
+  claim if is_half_a_routine(room, moves) { result.moves == moves }
 
   var made = Routine(room)
-  for move in moves { _ = made.perform(move) }
+  for at, move in moves {
+    invariant made.room == room
+    invariant if is_half_a_routine(room, moves) { made.moves == moves[..at] }
+
+    prove moves[..at + 1][..at] == moves[..at] and moves[..at + 1] == moves[..at] + [move]
+    _ = made.perform(move)
+  }
+
   made
 }
 
