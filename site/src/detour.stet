@@ -64,8 +64,6 @@ fn followed(
 
   var moves = List<Move>(), number = start
   for made in 0..count {
-    invariant number < course.size()
-
     move = onward.get((number, made)) else panic("the search left a gap")
     moves.push(move)
     number = course.after(number, move)

@@ -17,7 +17,6 @@ pub proof fn numbers_follow_the_rules(course: Course, position: Position, move: 
   claim leads_to(course, course.number(position), move)
     == course.number(position.after(course.room.plan, move) else position)
 
-  unfold leads_to(course, course.number(position), move)
   numbers_come_apart(course, position)
   if move is :tumble(direction) {
     landings_are_right(course, position, position.nora, direction)
