@@ -12,7 +12,7 @@ There are twenty-four rooms, any number of surprise rooms, and a workshop that w
 It's written in Stet, whose pages are experimental. It has been tried only in Chromium.
 
 ## How to play
-Move with the arrow keys, WASD, the buttons, a swipe, or a tap beside either twin. M declares a mirror, Z undoes, Y redoes, R restarts and H gives a hint. After a finish, the twins can show you the par routine. Best scores and the workshop's room are kept in the browser. A half-played room waits where it was left, through a reload or a visit to another room, until the tab is closed.
+Move with the arrow keys, WASD, the buttons, a swipe, or a tap beside either twin. M declares a mirror, Z undoes, Y redoes, R restarts and H gives a hint. After a finish, the twins can show you the par routine. Best scores and the workshop's room are kept in the browser. A half-played room waits where it was left, through a reload or a visit to another room, until the tab is closed. If you go back to the workshop and change a room that you're trying out, "Play this room" keeps your place wherever the rules allow.
 
 ## The rules
 [SPEC.md](SPEC.md) is the brief. Where it's silent, these were chosen.
@@ -36,7 +36,7 @@ Move with the arrow keys, WASD, the buttons, a swipe, or a tap beside either twi
 - Tabs share the workshop's room, and its Undo and Redo. Undo takes back the latest change, whichever tab made it. If two tabs make a change within a few milliseconds, one change or the steps back may be lost, since a browser has no lock on its storage.
 - If the workshop's saved changes are missing, can't be read or lead to some other room, the room still opens, with nothing to undo or redo. If they can't be saved, the page says so, and a reload may lose them.
 - **"Play this room" keeps the player's place.** A tab's *try* is the latest room that it opened by that button, as it was last left. If the try is half-played and the workshop's room has changed, the changed room opens with the twins on the same squares and the same ways up, with the same mirror and count of moves, and the commentary says so, once. From then on it's a half-played room like any other. Changes, reloads and visits to other rooms may come between.
-- **A place is kept only if that many moves can lead to it in the changed room,** since the counted moves always lead from the start to where the twins are. So none is kept in furniture, on a pretend jack, beyond a wall or out of reach. Nor is one that the changed room counts as its finish, since no room opens already won. The moves behind a kept place, which Undo takes back, are the player's own if those still lead there, and otherwise a detour of just as many.
+- **A place is kept only if that many moves can lead to it in the changed room,** since the counted moves always lead from the start to where the twins are. So none is kept in furniture, on a pretend jack, beyond a wall or out of reach. Nor is one that the changed room counts as its finish, since no room opens already won. The moves behind a kept place, which Undo takes back, are the player's own if those still lead there, and otherwise a detour of just as many, which favors the player's latest moves.
 - No place is kept if the changed room is itself half-played in this tab, or if Jumble has been pressed in any tab since the try was opened, even if it was then undone. Undo and Redo are changes like any other, even across an earlier Jumble. Whenever no place is kept, the room opens as it would from its link.
 - A kept place stays with the homemade room. A listed or surprise room with the very same plan doesn't get it, or the moves that follow it.
 
@@ -60,11 +60,16 @@ These hold for every room and every move. They're about the rules' code, since n
 - A finish earns three stars exactly when it's within par, at least two exactly when it's within half as many moves again or three more, and otherwise one.
 - **A score can be saved only for a routine that finishes that listed room,** and is that routine's count of moves. The rule that records it keeps the better of the old score and the new, unless the old one is below par, when it keeps the new. It changes no other room's. Saving a score always calls that rule, and no other code can alter an entry. That it's the saved scores which go through the rule, and that nothing replaces them whole, are only tested.
 - **A room's best is its saved score if that's at or above par, and otherwise it has none.** Other files can read a score only by that rule. That the page shows this best, and gives stars and picks the first room by it, is only tested.
-- Only making a move can save a score, and only the keys, the gestures and the move buttons can make one. The par show does neither. The compiler checks this over the whole page, and that the only other code that saves anything is what keeps half-played rooms, the workshop's room and its changes, and the sound switch. That a move hands over the player's own routine, and that every finish does get saved, are only tested.
+- Only making a move can save a score, and only the keys, the gestures and the move buttons can make one. The par show does neither. The compiler checks this over the whole page, and that the only other code that saves anything is what keeps half-played rooms, the try, the workshop's room, its changes and its count of Jumbles, and the sound switch. That a move hands over the player's own routine, and that every finish does get saved, are only tested.
 
 **The workshop**
 - Putting something on a plan changes that square and no other, except that a twin or a mat leaves the square where it was. Moving a wall keeps all that's still inside. That the buttons ask for the right change is only tested.
 - **Each of the latest 100 changes can be undone, and then redone, to exactly the plan that it was.** Undo and Redo each take one step, and neither loses or alters a plan. A new change ends what could be redone. That the buttons offer those steps, that they outlast reloads and are shared by tabs, and that the limit is 1,000, are only tested.
+
+**Keeping a place**
+- **A kept place has the twins, their ways up, the mirror and the count of moves of the routine that it came from,** which was half-played. Its moves lead there from the changed room's start, no twin is in furniture, on a pretend jack or beyond a wall, and it isn't a finish. For a detour, that's checked on every call.
+- **If the player's own moves all still count, pass no finish and lead to the same place, it's kept, with those moves.** That a detour is found whenever there's one is only tested.
+- Only the workshop's buttons can carry a place over, and the code that does so saves no score and no change to the workshop. Which routine is the try, the exceptions for Jumble and for a half-played room, and that the page then opens at the place, are only tested.
 
 The proofs stop at the Stet source, and those about saving assume that a page's vars behave as Stet says. They don't cover the JavaScript that's built from it, which has one known fault: an optional move that holds a somersault comes out `== some(Move.declare)`. So the page matches optional moves with `is`.
 
@@ -75,21 +80,22 @@ Many of the tests compare the game with model.tests, which has the rules and a s
 - That a hint marks its own button and no other, for each of the five moves, and that following the hints finishes every listed room on par. Hints are also compared with the model's, from partway through rooms of every size from 3 by 3 to 7 by 7, with jacks and without.
 - The pause at a finish. Every button is pressed by a click, Enter and Space, after each way of finishing, and by a tap after a move. The sessions check it too.
 - That a half-played room is taken up where it was left. The sessions check this too.
+- That a place is kept exactly when the model has a way to it in as many moves, after a toy, a mat or a twin is shifted in rooms of every size. The page is compared with the model too, through mixes of changes, Jumble, tries, other rooms and reloads.
 - Reading plans and links, and making surprise rooms, including when they have jacks. The workshop is compared with a model of its own, after any mix of changes, Undo, Redo, reloads and closed tabs, in two tabs at once.
 - Each key's direction, and that a held key makes one move. Taps, swipes, pinches and interrupted touches, in random mixes of up to three fingers.
 - Two tabs at once, damaged links and saves, and phone screens.
 
-No test checks how the animations look, how the sounds sound, or how long a search takes. Timed by hand in Chromium on a desktop machine, a 7 by 7 room with a jack and no finish took 0.2 to 0.5 seconds, and the slowest of 1,000 surprise rooms took 0.12.
+No test checks how the animations look, how the sounds sound, or how long a search takes. Timed by hand in Chromium on a desktop machine, a 7 by 7 room with a jack and no finish took 0.2 to 0.5 seconds, and the slowest of 1,000 surprise rooms took 0.12. Keeping a place by a detour, 1,000 moves into a 7 by 7 room with a jack, took 0.3.
 
 ## The code
 It's in site/src, with the styles in site/styles.
 
 | Files | What they have |
 |-|-|
-| geometry, plan, jacks, room, position, routine, scores, history | The rules and their claims, with no vars or views |
-| solver, course, levels, surprise, puzzle | The search, the numbers that it works on, and where rooms come from |
+| geometry, plan, jacks, room, position, routine, place, scores, history | The rules and their claims, with no vars or views |
+| solver, detour, course, levels, surprise, puzzle | The searches, the numbers that they work on, and where rooms come from |
 | proofs/solver, proofs/course | Why the search finds a shortest finish, and why its numbers follow the rules |
-| game, unfinished, draft, progress, address | The page's state |
+| game, unfinished, tryout, draft, progress, address | The page's state |
 | keys, pointing, pause, sounds | Input and sound |
 | scenery, furniture, acrobat, glass, stage, attempt | The SVG playroom, and how a move is acted out |
 | app, masthead, panel, commentary, finish, rooms_menu, help, builder | The rest of the page |
