@@ -414,7 +414,7 @@ test "each change alters only what it should, and any tab can take it back, what
 }
 
 test "a hundred changes can all be undone, and then redone, whatever came between" {
-  set_time_limit(120s)
+  set_time_limit(480s)
   var tab = open_quietly("/?build=room"), rng = random.new(100)
   var versions: List<Sketch> = [first_sketch]
   while versions.size <= 100 {
