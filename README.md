@@ -41,37 +41,38 @@ Move with the arrow keys, WASD, the buttons, a swipe, or a tap beside either twi
 - A kept place stays with the homemade room. A listed or surprise room with the very same plan doesn't get it, or the moves that follow it.
 
 ## What's proved
-These hold for every room and every move. They're about the rules' code, since no claim covers what a page draws.
+These hold for every room and every move. They're about the rules' code. **The page around that code is only tested:** that a key or a button asks for the right thing, that the rules' answer is what's drawn and saved, and that what's saved comes back later.
 
 **Moves**
 - **Aron's direction is the exact reflection of Nora's** in the current mirror: the part along the glass is kept, and the part through it is reversed. Twins who are each other's reflection stay so if both complete a somersault.
 - **Only a completed somersault changes which way up a twin is.** It goes exactly one square, the way that was asked or its reflection, and lands the next way up: feet, hands, back, feet. It's completed exactly when its square has no furniture or pretend jack, and the other twin isn't in the way.
 - **A new mirror is offered exactly when the twins share a row, column or diagonal** and aren't already facing each other across the current one. It lies halfway between them, at a right angle. Declaring takes that offer, and the mirror moves in no other way.
 - The walls and all ten kinds of furniture stop a twin. Bare floor, mats and starting squares do so only while they have a pretend jack. The twins never share a square, pass through each other, or stand in furniture or beyond a wall.
-- **Pretend jacks stand exactly where the mirror reflects real ones onto squares without furniture,** so a room without jacks has none. **No twin is ever on a square with one,** at the start, after a somersault or after a new mirror. That the page draws them for the current mirror, and outlines for the offered one, is only tested.
+- **Pretend jacks stand exactly where the mirror reflects real ones onto squares without furniture,** so a room without jacks has none. **No twin is ever on a square with one,** at the start, after a somersault or after a new mirror.
 - A plan is accepted as a room exactly when it has just one starting square and one mat for each twin, and the twins line up. Each starts upright on her or his own square, facing the other across the room's first mirror.
 - A room is finished exactly when both twins are upright on their own mats. Until then, a move is counted exactly when it changes something, and the counted moves lead from the start to where the twins are.
 
 **Hints and par**
-- From the start, or from anywhere that the twins can get to, **the search finds a shortest way to finish, and finds none only if there is none.** That holds with jacks too, where it may slide the mirror. It always ends, and never panics. Showing its answer is only tested.
+- From the start, or from anywhere that the twins can get to, **the search finds a shortest way to finish, and finds none only if there is none.** That holds with jacks too, where it may slide the mirror. It always ends, and never crashes.
 - A room in a link gets its par from that search, and is called a surprise only if its par routine declares a mirror. The listed rooms' pars are written by hand, and a test compares each with the search.
 
 **Stars and scores**
 - A finish earns three stars exactly when it's within par, at least two exactly when it's within half as many moves again or three more, and otherwise one.
-- **A score can be saved only for a routine that finishes that listed room,** and is that routine's count of moves. The rule that records it keeps the better of the old score and the new, unless the old one is below par, when it keeps the new. It changes no other room's. Saving a score always calls that rule, and no other code can alter an entry. That it's the saved scores which go through the rule, and that nothing replaces them whole, are only tested.
-- **A room's best is its saved score if that's at or above par, and otherwise it has none.** Other files can read a score only by that rule. That the page shows this best, and gives stars and picks the first room by it, is only tested.
-- Only making a move can save a score, and only the keys, the gestures and the move buttons can make one. The par show does neither. The compiler checks this over the whole page, and that the only other code that saves anything is what keeps half-played rooms, the try, the workshop's room, its changes and its count of Jumbles, and the sound switch. That a move hands over the player's own routine, and that every finish does get saved, are only tested.
+- **A score can be recorded only for a routine that finishes that listed room,** and is that routine's count of moves. The better of the old score and the new is kept, unless the old one is below par, when the new one is. No other room's score changes.
+- **A room's best is its saved score if that's at or above par, and otherwise it has none.**
+- Only a move made by a key, a gesture or a move button can record a score, so the par show can't. That every finish is recorded, with the player's own moves, and that nothing else overwrites the saved scores, are only tested.
+- No code saves anything, apart from what keeps the scores, half-played rooms, the try, the sound switch, and the workshop's room, changes and count of Jumbles.
 
 **The workshop**
-- Putting something on a plan changes that square and no other, except that a twin or a mat leaves the square where it was. Moving a wall keeps all that's still inside. That the buttons ask for the right change is only tested.
-- **Each of the latest 100 changes can be undone, and then redone, to exactly the plan that it was.** Undo and Redo each take one step, and neither loses or alters a plan. A new change ends what could be redone. That the buttons offer those steps, that they outlast reloads and are shared by tabs, and that the limit is 1,000, are only tested.
+- Putting something on a plan changes that square and no other, except that a twin or a mat leaves the square where it was. Moving a wall keeps all that's still inside.
+- **Each of the latest 100 changes can be undone, and then redone, to exactly the plan that it was.** Undo and Redo each take one step, and neither loses or alters a plan. A new change ends what could be redone. That they reach back as far as 1,000 changes is only tested.
 
 **Keeping a place**
-- **A kept place has the twins, their ways up, the mirror and the count of moves of the routine that it came from,** which was half-played. Its moves lead there from the changed room's start, no twin is in furniture, on a pretend jack or beyond a wall, and it isn't a finish. For a detour, that's checked on every call.
-- **If the player's own moves all still count, pass no finish and lead to the same place, it's kept, with those moves.** That a detour is found whenever there's one is only tested.
-- Only the workshop's buttons can carry a place over, and the code that does so saves no score and no change to the workshop. Which routine is the try, the exceptions for Jumble and for a half-played room, and that the page then opens at the place, are only tested.
+- **A kept place has the twins, their ways up, the mirror and the count of moves of the half-played routine that it came from.** That's checked on every call, and a place that fails the check isn't kept. Its moves lead there from the changed room's start, though after a detour they aren't all the player's. No twin is in furniture, on a pretend jack or beyond a wall, and it isn't a finish.
+- **If the player's own moves all still count, pass no finish and lead to the same place, it's kept, with those moves,** unless Jumble was pressed or the changed room is itself half-played. Those two exceptions are only tested. So are picking the try as the routine to keep, and finding a detour whenever there's one.
+- Only the workshop's buttons can carry a place over, and doing so records no score. That "Play this room" leaves the workshop as it was is only tested.
 
-The proofs stop at the Stet source, and those about saving assume that a page's vars behave as Stet says. They don't cover the JavaScript that's built from it, which has one known fault: an optional move that holds a somersault comes out `== some(Move.declare)`. So the page matches optional moves with `is`.
+The proofs stop at the Stet source, and those about saving assume that a page's vars behave as Stet says. They don't cover the JavaScript that's built from it. That has one known fault, which the page avoids: `==` can mistake an optional somersault for `some(Move.declare)`, so optional moves are matched with `is`.
 
 ## What's only tested
 Many of the tests compare the game with model.tests, which has the rules and a search written again, and shares no code with it.
