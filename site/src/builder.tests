@@ -1,6 +1,9 @@
 import random
-import test_tabs { BrowserTab, css }
-import ./helpers { drawn_squares, drawn_twins, open_quietly, play, text_of }
+import test_tabs { BrowserTab, css, wait }
+import ./helpers {
+  Spot, drawn_squares, drawn_twins, middle_of, open_on_touch_screen, open_quietly, play, tap_at,
+  text_of,
+}
 import ./model
 import ./plan { Tile }
 
@@ -150,6 +153,44 @@ test "Jumble makes a room that can be played" {
 fn drawn_room(tab: BrowserTab) -> Text {
   squares = List.filled_by(49, i => css("#spot-{i % 7}-{i / 7}")).filter(it => tab.count(it) > 0)
   squares.map(square => tab.name_of(square)).join("; ") + ". " + text_of(tab, ".commentary")
+}
+
+fn scroll_to_the_buttons(tab: BrowserTab) { tab.hover("Play this room") }
+
+fn tap_slowly(tab: BrowserTab, spot: Spot, times: Int) {
+  for _ in 0..times {
+    tap_at(tab, spot)
+    wait(700ms)
+  }
+}
+
+test "one tap too many where Undo was loses nothing" {
+  set_time_limit(120s)
+  (width, height) = each((390, 844), (412, 915), (768, 1024), (390, 664), (1280, 800))
+  tab = open_on_touch_screen("/?build=room", width, height)
+  first = drawn_room(tab)
+  tab.tap("Wider")
+  place(tab, "Sofa", 5, 2)
+  place(tab, "Drum", 0, 2)
+  built = drawn_room(tab)
+  scroll_to_the_buttons(tab)
+  tap_slowly(tab, Spot { ..middle_of(tab, "Undo"), x: tab.bounding_box("Undo").x + 18.0 }, 4)
+  expect text_of(tab, ".sizes span") == "5 wide | 5 deep" and drawn_room(tab) == first
+  for _ in 0..3 { tab.tap("Redo") }
+  expect text_of(tab, ".sizes span") == "6 wide | 5 deep" and drawn_room(tab) == built
+}
+
+test "a second tap where Wider, Shallower or Jumble was presses it again" {
+  set_time_limit(120s)
+  tab = open_on_touch_screen("/?build=room", 412, 915)
+  scroll_to_the_buttons(tab)
+  for label in ["Wider", "Shallower"] { tap_slowly(tab, middle_of(tab, label), 2) }
+  expect text_of(tab, ".sizes span") == "7 wide | 3 deep"
+  built = drawn_room(tab)
+  tap_slowly(tab, middle_of(tab, "Jumble"), 2)
+  expect text_of(tab, "h2") == "Build a room"
+  for _ in 0..2 { tab.tap("Undo") }
+  expect drawn_room(tab) == built
 }
 
 test "Undo and Redo reach across Jumble and a reload" {

@@ -86,3 +86,27 @@ pub fn open_quietly(address: Str, browser: Str = "laptop") -> BrowserTab {
   tab.visit(address)
   tab
 }
+
+// Opens the page quietly in a window of this size, which has a touch screen.
+pub fn open_on_touch_screen(address: Str, width: Int, height: Int) -> BrowserTab {
+  tab = open_blank_tab()
+  tab.add_touch_screen()
+  tab.resize(width, height)
+  tab.store(:local, "pretend-mirror-muted", "true")
+  tab.visit(address)
+  tab
+}
+
+// A point of the screen, which stays where it is whatever the page draws there.
+pub data Spot { x: F64, y: F64 }
+
+pub fn middle_of(tab: BrowserTab, target: Str) -> Spot {
+  box = tab.bounding_box(target)
+  Spot { x: box.x + box.width / 2.0, y: box.y + box.height / 2.0 }
+}
+
+pub fn tap_at(tab: BrowserTab, spot: Spot) {
+  page = tab.bounding_box(css("html"))
+  tab.finger_down(css("html"), spot.x - page.x, spot.y - page.y)
+  tab.finger_up()
+}
