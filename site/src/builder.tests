@@ -193,6 +193,50 @@ test "a second tap where Wider, Shallower or Jumble was presses it again" {
   expect drawn_room(tab) == built
 }
 
+// A walk through every size from 3 by 3 to 7 by 7, on which the verdict changes too.
+fn tour_of_sizes() -> List<Text> {
+  var labels: List<Text> = ["Jumble", "Undo", "Redo", "Undo", "Wider", "Wider", "Deeper", "Deeper"]
+  for row in 0..5 {
+    if row > 0 { labels.push("Shallower") }
+    for _ in 0..4 {
+      labels.push(if row % 2 == 0 { "Narrower" } else { "Wider" })
+    }
+  }
+
+  labels + ["Jumble", "Undo", "Redo"]
+}
+
+test "no button of the workshop moves when one is pressed, on any screen" {
+  set_time_limit(240s)
+  (width, height) = each(
+    (412, 1400),
+    (390, 844),
+    (320, 568),
+    (240, 480),
+    (768, 1024),
+    (844, 390),
+    (820, 560),
+    (1280, 800),
+  )
+  tab = open_on_touch_screen("/?build=room", width, height)
+
+  // At its foot, a page that gets shorter has to scroll, which moves the buttons too.
+  tab.scroll_by(css(".heading"), 0.0, 2000.0)
+  places = tab.bounding_boxes(css(".panel button"))
+  for label in tour_of_sizes() {
+    tap_at(tab, middle_of(tab, label))
+    expect tab.bounding_boxes(css(".panel button")) == places
+
+    // Nor is that done by letting one part run over another.
+    [floor, verdict, panel] = tab.bounding_boxes(css(".playroom, .commentary, .panel"))
+      else panic("a part of the workshop is missing")
+    expect not (floor.overlaps(verdict) or floor.overlaps(panel) or verdict.overlaps(panel))
+  }
+
+  tab.tap("Undo")
+  expect text_of(tab, ".sizes span") == "3 wide | 3 deep"
+}
+
 test "Undo and Redo reach across Jumble and a reload" {
   tab = open_quietly("/?build=room")
   first = drawn_room(tab)
