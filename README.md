@@ -33,6 +33,7 @@ Move with the arrow keys, WASD, the buttons, a swipe, or a tap beside either twi
 - The keys Z, Y and R, the buttons at the top of the page and Back never pause, and leaving the finish ends the pause. The end of the par show starts none.
 - A half-played room goes when its tab is closed, so two tabs can't overwrite each other's moves.
 - **The workshop's Undo and Redo last as long as its room does,** through a reload and after the tab is closed, so Jumble doesn't ask first. They reach back 1,000 changes, and a new change ends what could be redone.
+- **The workshop's Undo, Redo, Jumble and size buttons stay put when any of them is pressed,** on every screen. The floor has the same space whatever the room's size, so a wide room on a phone has a gap above and below it.
 - Tabs share the workshop's room, and its Undo and Redo. Undo takes back the latest change, whichever tab made it. If two tabs make a change within a few milliseconds, one change or the steps back may be lost, since a browser has no lock on its storage.
 - If the workshop's saved changes are missing, can't be read or lead to some other room, the room still opens, with nothing to undo or redo. If they can't be saved, the page says so, and a reload may lose them.
 - **"Play this room" keeps the player's place.** A tab's *try* is the latest room that it opened by that button, as it was last left. If the try is half-played and the workshop's room has changed, the changed room opens with the twins on the same squares and the same ways up, with the same mirror and count of moves, and the commentary says so, once. From then on it's a half-played room like any other. Changes, reloads and visits to other rooms may come between.

@@ -1,4 +1,10 @@
 /* The workshop. */
+
+/* The floor and its verdict have one height whatever they show, so that no change moves a button. */
+.builder .scene { display: flex; flex-direction: column; height: calc(var(--stage-height) + 3.45rem) }
+.builder .playroom { min-height: 0 }
+.builder .commentary { flex: none }
+
 .spot { fill: transparent; outline: none; cursor: pointer }
 .spot:hover, .spot:focus-visible { stroke: var(--magic); stroke-width: 4 }
 
@@ -18,10 +24,14 @@
   border-radius: var(--radius);
   background: var(--sheet);
 }
+.sizes span { font-size: min(1rem, 4.5vw); font-variant-numeric: tabular-nums; white-space: nowrap }
+.sizes button { touch-action: manipulation }
 
 .panel > button { min-height: 2.8rem }
 
 @media (max-width: 50rem) {
+  .builder { --stage-height: clamp(16rem, 100dvh - 29rem, min(110vw, 40rem)) }
+  .builder .scene { justify-content: center; height: calc(var(--stage-height) + 2.65rem) }
   .toybox { gap: 0.2rem }
   .toybox button { padding: 0 }
   .toybox svg { height: 2.4rem }
