@@ -1,8 +1,10 @@
+import json
 import test_tabs { BrowserTab, css, wait }
 import ./helpers {
-  come_back_after_grand_finale, drawn_twins, open_quietly, play, play_to_finish, saved_scores,
-  text_of,
+  choose_room, moves_of, come_back_after_grand_finale, drawn_twins, open_quietly, play,
+  play_to_finish, saved_scores, text_of,
 }
+import ./levels
 
 with test_tabs
 
@@ -22,6 +24,48 @@ test "twins who reach their mats on their backs haven't finished" {
   expect drawn_twins(tab) == "1,3 back / 3,3 back" and tab.count(css(".applause")) == 0
   play(tab, "UDUD")
   expect tab.count(css(".applause")) == 1
+}
+
+fn expect_start(tab: BrowserTab) {
+  expect text_of(tab, "#moves") == "0" and tab.is_disabled("Undo") and tab.is_disabled("Redo")
+  expect text_of(tab, ".commentary") == "Lead Nora with the arrows, a swipe, or a tap beside her."
+}
+
+test "a finished room opens at its start from Rooms or by Back, and its best stands" {
+  tab = open_quietly("/")
+  play(tab, "RDD")
+  tab.click("Rooms")
+  tab.press("escape")
+  expect tab.is_visible("3 moves, right on par.")
+  choose_room(tab, "first-steps")
+  expect_start(tab)
+  play(tab, "R")
+  choose_room(tab, "first-steps")
+  expect text_of(tab, "#moves") == "1"
+  play(tab, "DD")
+  tab.click("Build a room")
+  tab.back()
+  expect_start(tab)
+  tab.click("Rooms")
+  expect text_of(tab, "#door-first-steps small") == "Par 3 · best 3"
+}
+
+test "Play this room opens a finished room at its start" {
+  tab = open_quietly("/?build=room")
+  tab.click("Play this room")
+  play(tab, "UDDDDL")
+  expect tab.is_visible("6 moves, right on par.")
+  tab.click("Build a room")
+  tab.click("Play this room")
+  expect_start(tab)
+}
+
+test "kept moves that would finish a room don't open it already won" {
+  tab = open_quietly("/")
+  moves = json.encode(Map.of([levels.all[0].room], room => (room.plan.code(), moves_of("RDD"))))
+  tab.store(:session, "pretend-mirror-unfinished", `{"moves":` + moves + `}`)
+  tab.reload()
+  expect_start(tab)
 }
 
 test "no move is taken after the finish" {

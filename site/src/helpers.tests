@@ -38,6 +38,11 @@ pub fn play_to_finish(tab: BrowserTab, letters: Str) {
   wait(500ms)
 }
 
+pub fn choose_room(tab: BrowserTab, id: Str) {
+  tab.click("Rooms")
+  tab.click(css("#door-{id}"))
+}
+
 // Where the twins are drawn, and which way up, as in "1,0 hands / 3,0 hands".
 pub fn drawn_twins(tab: BrowserTab) -> Text {
   "{drawn_twin(tab, "#nora")} / {drawn_twin(tab, "#aron")}"

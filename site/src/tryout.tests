@@ -2,7 +2,8 @@ import json
 import random
 import test_tabs { BrowserTab, css }
 import ./helpers {
-  drawn_squares, drawn_twins, open_quietly, play, play_to_finish, room_of, saved_scores, text_of,
+  choose_room, drawn_squares, drawn_twins, open_quietly, play, play_to_finish, room_of,
+  saved_scores, text_of,
 }
 import ./model { Floor, Scene }
 import ./position { all_moves }
@@ -43,11 +44,6 @@ fn carry_on(tab: BrowserTab) {
 fn expect_fresh_start(tab: BrowserTab) {
   expect text_of(tab, "#moves") == "0" and text_of(tab, ".commentary") == first_words
   expect tab.is_disabled("Undo")
-}
-
-fn choose_room(tab: BrowserTab, id: Str) {
-  tab.click("Rooms")
-  tab.click(css("#door-{id}"))
 }
 
 test "a place is kept when a mat moves, with the changed room's par, hints and finish" {

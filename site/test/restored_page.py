@@ -142,7 +142,28 @@ def so_is_the_try(tab):
     tab.expect_nora(3, "back", 2, 4)
 
 
-CASES = [a_room_is_as_the_later_load_left_it, so_is_the_try]
+def a_finished_room_is_at_its_start_in_the_earlier_load(tab):
+    tab.play("RDD")
+    tab.open_address()
+    tab.go(-1, load=1)
+    tab.expect_nora(0, "feet", 1, 2)
+
+
+def so_it_is_after_a_jump_back_to_the_same_address(tab):
+    for label in ["Build a room", "Rooms", "First Steps"]:
+        tab.click(label)
+    tab.play("RDD")
+    tab.expect_text(".applause p", "3 moves, right on par.")
+    tab.go(-2, load=1)
+    tab.expect_nora(0, "feet", 1, 2)
+
+
+CASES = [
+    a_room_is_as_the_later_load_left_it,
+    so_is_the_try,
+    a_finished_room_is_at_its_start_in_the_earlier_load,
+    so_it_is_after_a_jump_back_to_the_same_address,
+]
 
 site = functools.partial(Site, directory=os.environ["SITE"])
 with (
