@@ -94,7 +94,7 @@ fn open(named: Puzzle) {
   @opened = named
   @own = Routine(named.room)
   @history.clear()
-  for move in unfinished.moves_in(named.room, named.is_homemade()) { _ = perform(move) }
+  for move in unfinished.routine_in(named.room, named.is_homemade()).moves { _ = perform(move) }
 }
 
 // Returns false if the move doesn't count.

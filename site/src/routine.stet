@@ -51,6 +51,17 @@ pub fn of_moves(room: Room, moves: [Move]) -> Routine {
   made
 }
 
+// The routine that a room opens with, if these moves were kept for it.
+pub fn resumed(room: Room, kept: [Move]) -> Routine {
+  claim result.room == room
+  claim if is_half_a_routine(room, kept) { result.moves == kept }
+
+  // No room opens already won, whatever was kept.
+  claim not result.is_finished()
+
+  of_moves(room, kept)
+}
+
 pub fn Routine.is_finished(self) -> Bool { @position.is_finish(@room) }
 
 // Returns false if the move would change nothing, or if the routine is over.

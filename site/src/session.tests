@@ -1,8 +1,10 @@
 // Plays long mixed sessions, and after every step compares all that the page shows with the model.
 import json
 import random
-import test_tabs { BrowserTab, css, wait }
-import ./helpers { drawn_squares, drawn_twins, open_quietly, play, saved_scores, text_of }
+import test_tabs { BrowserTab, css, open_blank_tab, wait }
+import ./helpers {
+  choose_room, drawn_squares, drawn_twins, open_quietly, play, saved_scores, text_of,
+}
 import ./levels
 import ./model { Floor, JackCount, Line, Scene, pose_name, twins_in }
 import ./plan { Side }
@@ -180,6 +182,11 @@ fn Session.enter(edit self, room: Stay) {
   @stay = (@latest_stays.get(room.floor) else room).resumed()
 }
 
+// The open room keeps its Undo and Redo only if a later stay would begin just where it is.
+fn Session.come_back(edit self, latest: Stay) {
+  if latest.resumed().own != @stay.own { @stay = latest.resumed() }
+}
+
 fn Session.make(edit self, move: Str) {
   play(@tab, move)
   edit stay = @stay
@@ -281,9 +288,8 @@ fn Session.pause(edit self) {
 }
 
 fn Session.choose_room(edit self, level: levels.Level) {
-  @tab.click("Rooms")
-  @tab.click(css("#door-{level.id}"))
-  if @stay.id == level.id { return }
+  choose_room(@tab, level.id)
+  if @stay.id == level.id { return @come_back(copy @stay) }
   @earlier.push(@stay)
   @enter(Stay(level.id, Floor(level.room.plan.code())))
 }
@@ -300,6 +306,41 @@ fn Session.look_in_at_workshop(edit self) {
   @stay.show = none
   @stay.hinted = none
   @stay.is_fresh = false
+  @come_back(copy @stay)
+}
+
+fn Session.slip_back_and_forward(edit self) {
+  left = copy @earlier.last() else return
+  here = copy @stay
+  @tab.back()
+  @enter(left)
+  @expect_page()
+  @tab.forward()
+  @enter(here)
+}
+
+fn copy_kept_rooms(from: BrowserTab, to: BrowserTab) {
+  for key in from.stored_keys(:session) {
+    to.store(:session, key, from.stored(:session, key), is_heard: false)
+  }
+}
+
+// The page is loaded again and played, and then Back brings this load back as it was. A test's
+// browser never does that, so a second tab stands in for the later load.
+fn Session.play_in_a_later_load(edit self, edit rng: random.Rng) {
+  tab = open_blank_tab(browser: "laptop")
+  copy_kept_rooms(@tab, tab)
+  tab.visit(@tab.address())
+  var later = Session { tab, stay: @stay.resumed(), latest_stays: @latest_stays, best: @best }
+  for _ in 0..rng.below(6) { later.take_any_step(edit rng) }
+  copy_kept_rooms(tab, @tab)
+  tab.close()
+  @tab.fire_event(css("html"), "pageshow")
+
+  @best = later.best
+  @latest_stays = later.latest_stays
+  @latest_stays[later.stay.floor] = later.stay
+  @come_back(copy @latest_stays[@stay.floor])
 }
 
 fn Session.reload(edit self) {
@@ -331,7 +372,7 @@ fn Session.expect_page(self) {
 
 // These are weighted so that a session gets to finishes and shows before it leaves their room.
 fn Session.take_any_step(edit self, edit rng: random.Rng) {
-  match rng.below(40) {
+  match rng.below(44) {
     0..=11 => @make(model.moves[rng.below(model.moves.size)])
     12..=15 => @undo()
     16..=19 => @redo()
@@ -346,6 +387,9 @@ fn Session.take_any_step(edit self, edit rng: random.Rng) {
     36 => @choose_room(levels.all[rng.below(levels.all.size)])
     37 => @go_back()
     38 => @look_in_at_workshop()
+    39 => if @stay.id is some(id) and levels.find(id) is some(level) { @choose_room(level) }
+    40 => @slip_back_and_forward()
+    41 | 42 => @play_in_a_later_load(edit rng)
     else => @reload()
   }
 }

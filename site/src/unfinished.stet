@@ -14,7 +14,11 @@ Unfinished is Json
 live saved =
   storage.slot("pretend-mirror-unfinished", Unfinished {}, area: :session, shows_notice: false)
 
-pub fn moves_in(room: Room, is_homemade: Bool) -> List<Move> {
+pub fn routine_in(room: Room, is_homemade: Bool) -> Routine {
+  routine.resumed(room, moves_in(room, is_homemade))
+}
+
+fn moves_in(room: Room, is_homemade: Bool) -> List<Move> {
   code = room.plan.code()
   if is_homemade and @saved.value.carried.get(code) is some(moves) { return moves }
   @saved.value.moves.get(code) else []
