@@ -12,7 +12,7 @@ There are twenty-four rooms, any number of surprise rooms, and a workshop that w
 It's written in Stet, whose pages are experimental. It has been tried only in Chromium.
 
 ## How to play
-Move with the arrow keys, WASD, the buttons, a swipe, or a tap beside either twin. M declares a mirror, Z undoes, Y redoes, R restarts and H gives a hint. After a finish, the twins can show you the par routine. Best scores and the workshop's room are kept in the browser. A half-played room waits where it was left, through a reload or a visit to another room, until the tab is closed. If you go back to the workshop and change a room that you're trying out, "Play this room" keeps your place wherever the rules allow.
+Move with the arrow keys, WASD, the buttons, a swipe, or a tap beside either twin. M declares a mirror, Z undoes, Y redoes, R restarts and H gives a hint. After a finish, the twins can show you the par routine. Best scores and the workshop's room are kept in the browser. A half-played room waits where it was left, however you come back to it, until the tab is closed. If you go back to the workshop and change a room that you're trying out, "Play this room" keeps your place wherever the rules allow.
 
 ## The rules
 [SPEC.md](SPEC.md) is the brief. Where it's silent, these were chosen.
@@ -31,7 +31,8 @@ Move with the arrow keys, WASD, the buttons, a swipe, or a tap beside either twi
 - **A saved score below its room's par counts as no score,** since par is the fewest moves possible. It shows no best and earns no stars, the room counts as unfinished, and its next finish replaces it. Every other room's score stands.
 - **For half a second after the twins finish, the finish's buttons and the tools do nothing,** whether a move, Redo or the Undo of a restart brought the finish. A click, a tap, Enter or Space that begins in that time is dropped, even if it's let go later. Then the onward button has the focus. The score is saved by the finishing move itself.
 - The keys Z, Y and R, the buttons at the top of the page and Back never pause, and leaving the finish ends the pause. The end of the par show starts none.
-- A half-played room goes when its tab is closed, so two tabs can't overwrite each other's moves.
+- **A half-played room is as it was last left in its tab,** with moves that can be undone, even when Back or Forward returns to an earlier load of the page. That goes for a try too. It goes when its tab is closed, so two tabs can't overwrite each other's moves.
+- **A finished room opens at its start, with nothing to undo,** from Rooms, even straight from its finish or its par show, by "Play this room", and by Back or Forward. Its best stands. Just opening and closing a dialog leaves the finish on the screen.
 - **The workshop's Undo and Redo last as long as its room does,** through a reload and after the tab is closed, so Jumble doesn't ask first. They reach back 1,000 changes, and a new change ends what could be redone.
 - **The workshop's Undo, Redo, Jumble and size buttons stay put when any of them is pressed,** on every screen. The floor has the same space whatever the room's size, so a wide room on a phone has a gap above and below it.
 - Tabs share the workshop's room, and its Undo and Redo. Undo takes back the latest change, whichever tab made it. If two tabs make a change within a few milliseconds, one change or the steps back may be lost, since a browser has no lock on its storage.

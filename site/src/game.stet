@@ -3,7 +3,7 @@ import router
 import extra/undo
 import ./address
 import ./attempt { Attempt }
-import ./levels
+import ./levels { Level }
 import ./pause
 import ./position { Move }
 import ./progress
@@ -72,6 +72,12 @@ pub fn try_out(built: Room) {
   address.go_to_homemade(built)
 }
 
+// The address doesn't change if this room is already open.
+pub fn choose(level: Level) {
+  if @current.level()?.id == level.id { come_back() }
+  address.go_to_level(level)
+}
+
 task follow_address {
   restart on router.url
 
@@ -84,9 +90,26 @@ task follow_address {
     return report(:carried_on)
   }
 
-  // Someone who only looked in at the workshop finds the twins where they were.
-  if @opened is not none and named == @current { return }
-  open(named)
+  if @opened is not none and named == @current { come_back() } else { open(named) }
+}
+
+// Back and Forward needn't change the address. They may also bring this page back just as it was,
+// after a later load of it in this tab has played on.
+task follow_history {
+  loop {
+    await Window.wait_for(["pageshow", "popstate"])
+    come_back()
+  }
+}
+
+// The open room is left alone, with its Undo and Redo, only if it's just what this tab has kept. A
+// finish never is.
+fn come_back() {
+  if @opened is none { return }
+  if @own.moves == unfinished.routine_in(@own.room, @current.is_homemade()).moves { return }
+  end_show()
+  pause.end()
+  open(@current)
 }
 
 // Moves that were kept are made again, so they have to keep to the rules, and can be undone.

@@ -139,7 +139,6 @@ test "the keys, the top of the page and Back never pause, and leaving the finish
     "Build a room" => {
       tab.click("Build a room")
       tab.back()
-      tab.click("Undo")
     }
     else => tab.back()
   }

@@ -37,7 +37,7 @@ pub view RoomsMenu(on.close) {
           <Door
             level={level}
             on.open={
-              address.go_to_level(level)
+              game.choose(level)
               on.close()
             }
           />

@@ -59,7 +59,8 @@ pub fn resumed(room: Room, kept: [Move]) -> Routine {
   // No room opens already won, whatever was kept.
   claim not result.is_finished()
 
-  of_moves(room, kept)
+  made = of_moves(room, kept)
+  if made.is_finished() { Routine(room) } else { made }
 }
 
 pub fn Routine.is_finished(self) -> Bool { @position.is_finish(@room) }

@@ -15,6 +15,8 @@ live saved =
   storage.slot("pretend-mirror-unfinished", Unfinished {}, area: :session, shows_notice: false)
 
 pub fn routine_in(room: Room, is_homemade: Bool) -> Routine {
+  // A page that Back has only just brought back may not have heard of a later load's moves.
+  @saved.read_again()
   routine.resumed(room, moves_in(room, is_homemade))
 }
 

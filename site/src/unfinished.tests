@@ -1,5 +1,5 @@
 import test_tabs { css }
-import ./helpers { drawn_twins, open_quietly, play, saved_scores, text_of }
+import ./helpers { choose_room, drawn_twins, open_quietly, play, saved_scores, text_of }
 
 with test_tabs
 
@@ -17,6 +17,30 @@ test "a room that was restarted stays so" {
   tab.click("Restart")
   tab.reload()
   expect text_of(tab, "#moves") == "0"
+}
+
+test "a look in at the workshop, or choosing the open room, keeps its moves and its Redo" {
+  tab = open_quietly("/")
+  play(tab, "R")
+  tab.set_storage_full(each(false, true))
+  play(tab, "LR")
+  tab.press("z")
+  tab.click("Build a room")
+  tab.back()
+  choose_room(tab, "first-steps")
+  expect text_of(tab, "#moves") == "2" and tab.is_enabled("Redo")
+}
+
+test "a page that's brought back takes up a later load's moves, even if there are as many" {
+  (own, later) = each(("LULM", "LULD"), ("LULD", "LULM"), ("LULD", "LULR"))
+  (tab, other) = (open_quietly("/?room=lets-pretend"), open_quietly("/?room=lets-pretend"))
+  play(tab, own)
+  play(other, later)
+  expect text_of(tab, "#moves") == "4" and text_of(other, "#moves") == "4"
+  key = "pretend-mirror-unfinished"
+  tab.store(:session, key, other.stored(:session, key), is_heard: false)
+  tab.fire_event(css("html"), "pageshow")
+  expect drawn_twins(tab) == drawn_twins(other)
 }
 
 test "two tabs in one room each keep their own moves" {

@@ -96,7 +96,7 @@ class Tab:
         self.expect("[navigation.currentEntry.index, window.loadNumber]", [index + steps, load])
 
     def click(self, label):
-        is_it = f"it => (it.ariaLabel ?? it.textContent).includes({json.dumps(label)})"
+        is_it = f"it => (it.ariaLabel ?? it.textContent).startsWith({json.dumps(label)})"
         button = f"[...document.querySelectorAll('button:enabled, .spot')].find({is_it})"
         self.expect(f"!!{button}", True)
         self.ask(f"{button}.dispatchEvent(new MouseEvent('click', {{ bubbles: true }}))")
@@ -150,7 +150,7 @@ def a_finished_room_is_at_its_start_in_the_earlier_load(tab):
 
 
 def so_it_is_after_a_jump_back_to_the_same_address(tab):
-    for label in ["Build a room", "Rooms", "First Steps"]:
+    for label in ["Build a room", "Rooms", "1. First Steps"]:
         tab.click(label)
     tab.play("RDD")
     tab.expect_text(".applause p", "3 moves, right on par.")
