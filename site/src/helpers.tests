@@ -110,8 +110,22 @@ pub fn middle_of(tab: BrowserTab, target: Str) -> Spot {
   Spot { x: box.x + box.width / 2.0, y: box.y + box.height / 2.0 }
 }
 
+// A step has to name an element, and an open dialog is the only one that can be reached.
+fn within_reach(tab: BrowserTab, spot: Spot) -> (Text, F64, F64) {
+  target = css(if tab.count(css("dialog")) > 0 { "dialog" } else { "html" })
+  box = tab.bounding_box(target)
+  (target, spot.x - box.x, spot.y - box.y)
+}
+
 pub fn tap_at(tab: BrowserTab, spot: Spot) {
-  page = tab.bounding_box(css("html"))
-  tab.finger_down(css("html"), spot.x - page.x, spot.y - page.y)
+  (target, x, y) = within_reach(tab, spot)
+  tab.finger_down(target, x, y)
   tab.finger_up()
+}
+
+pub fn click_at(tab: BrowserTab, spot: Spot) {
+  (target, x, y) = within_reach(tab, spot)
+  tab.point_at(target, x, y)
+  tab.pointer_down()
+  tab.pointer_up()
 }
