@@ -7,6 +7,7 @@ import ./levels { Level }
 import ./progress
 import ./puzzle { Puzzle }
 import ./room { Room }
+import ./second_press
 import ./surprise
 
 pub live is_building = router.query("build") is not none
@@ -28,18 +29,23 @@ pub fn fall_back() {
   router.replace("?room={progress.first_unfinished().id}")
 }
 
-pub fn go_to_level(level: Level) { router.push("?room={level.id}") }
+fn go_to_room(to: Href) {
+  second_press.ignore()
+  router.push(to)
+}
+
+pub fn go_to_level(level: Level) { go_to_room("?room={level.id}") }
 
 pub fn go_to_builder() {
   if not @is_building { router.push("?build=room") }
 }
 
 // The plan never comes last, since chat apps drop the dots from the end of a link.
-pub fn go_to_homemade(made: Room) { router.push("?plan={made.plan.code()}&from=home") }
+pub fn go_to_homemade(made: Room) { go_to_room("?plan={made.plan.code()}&from=home") }
 
 pub fn go_to_surprise() {
   made = surprise.any_room(progress.knows_jacks())
-  router.push("?plan={made.plan.code()}&from=surprise")
+  go_to_room("?plan={made.plan.code()}&from=surprise")
 }
 
 pub action copy_link() {

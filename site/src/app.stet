@@ -1,3 +1,5 @@
+import browser
+import router
 import site
 import widgets/toasts
 import ./address
@@ -11,6 +13,7 @@ import ./stage { Stage }
 import ./progress
 import ./pointing
 import ./draft
+import ./second_press
 import ./sounds
 import ./tryout
 import ./unfinished
@@ -20,6 +23,9 @@ const config = site.Config { base: "./" }
 // Only a move saves a score, and only the player's keys, gestures and buttons make moves.
 claim never uses progress.record except [game.make]
 claim never uses game.make except [keys.press, pointing.lift, panel.Pad, panel.DeclareButton]
+
+// Whatever opens a room goes by the one function that has a second press ignored.
+claim never uses router.push except [address.go_to_room, address.go_to_builder]
 
 // Only the workshop's buttons carry a place over.
 claim never uses unfinished.carry_over except [builder.Actions]
@@ -36,7 +42,13 @@ claim never uses Storage.set except [
 ]
 
 view Page() {
-  <div class="page" on.keydown={if not address.is_building { keys.press(event) }}>
+  <div
+    class="page"
+    on.mount={second_press.watch(element)}
+    on.pointerdown={second_press.press(event)}
+    on.pointerup={second_press.lift(event)}
+    on.keydown={if not address.is_building { keys.press(event) }}
+  >
     <Masthead/>
     if address.is_building { <Builder/> } else { <Game/> }
     <toasts.ToastList/>

@@ -38,9 +38,16 @@ pub fn play_to_finish(tab: BrowserTab, letters: Str) {
   wait(500ms)
 }
 
+// For a button that opens a room or closes a dialog. The page asks where a click is if it comes any
+// sooner after that, and the test then has to move to Chromium, which is slow.
+pub fn click_and_wait(tab: BrowserTab, target: Str) {
+  tab.click(target)
+  wait(500ms)
+}
+
 pub fn choose_room(tab: BrowserTab, id: Str) {
   tab.click("Rooms")
-  tab.click(css("#door-{id}"))
+  click_and_wait(tab, css("#door-{id}"))
 }
 
 // Where the twins are drawn, and which way up, as in "1,0 hands / 3,0 hands".

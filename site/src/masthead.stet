@@ -3,6 +3,7 @@ import icons { Icon }
 import ./address
 import ./help { Help }
 import ./rooms_menu { RoomsMenu }
+import ./second_press
 import ./sounds
 
 type Dialog = rooms | help
@@ -10,6 +11,11 @@ type Dialog = rooms | help
 var shown: Dialog? = none
 
 pub fn show_rooms() { @shown = :rooms }
+
+fn close() {
+  second_press.ignore()
+  @shown = none
+}
 
 pub view Masthead() {
   <header class="masthead">
@@ -35,8 +41,8 @@ pub view Masthead() {
     </nav>
   </header>
   match @shown {
-    some(:rooms) => <RoomsMenu on.close={@shown = none}/>
-    some(:help) => <Help on.close={@shown = none}/>
+    some(:rooms) => <RoomsMenu on.close={close()}/>
+    some(:help) => <Help on.close={close()}/>
     none => {}
   }
 }

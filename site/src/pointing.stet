@@ -5,6 +5,7 @@ import ./game
 import ./geometry { Direction, Square }
 import ./position { Position }
 import ./scenery
+import ./second_press
 
 // A drag of fewer pixels than this is neither a tap nor a swipe.
 const shortest_swipe = 24.0
@@ -69,7 +70,11 @@ pub fn move(event: PointerEvent) {
 
 pub fn lift(event: PointerEvent) {
   chosen = if @pointers.lift(event) {
-    direction_to(game.routine.position, square_under(event))
+    if second_press.is_latest() {
+      none
+    } else {
+      direction_to(game.routine.position, square_under(event))
+    }
   } else if @dragged is some((dx, dy)) {
     swiped(dx, dy)
   } else {

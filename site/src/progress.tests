@@ -2,7 +2,8 @@ import json
 import random
 import test_tabs { BrowserTab, css, wait }
 import ./helpers {
-  come_back_after_grand_finale, open_quietly, play, play_to_finish, saved_scores, text_of,
+  click_and_wait, come_back_after_grand_finale, open_quietly, play, play_to_finish, saved_scores,
+  text_of,
 }
 
 with test_tabs
@@ -91,7 +92,7 @@ fn jacks_in_new_rooms(tab: BrowserTab, is_jumbled: Bool, rooms: Int) -> Set<Int>
   var counts = Set<Int>()
   for _ in 0..rooms {
     if not is_jumbled { tab.click("Rooms") }
-    tab.click(if is_jumbled { "Jumble" } else { "Surprise me" })
+    click_and_wait(tab, if is_jumbled { "Jumble" } else { "Surprise me" })
     expect tab.count(css(".floor")) == 30
     counts.add(tab.count(css(".playroom .piece-jack")))
   }

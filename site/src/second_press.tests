@@ -150,6 +150,17 @@ test "a key, or a press somewhere else, counts at once" {
   expect drawn_twins(tab) == "0,2 hands / 4,2 hands"
 }
 
+test "a swipe from the same spot counts at once" {
+  tab = open_quietly("/")
+  spot = middle_of(tab, css("#round-nora .way-up"))
+  tab.click("How to play")
+  tap_at(tab, spot)
+  tab.finger_down(css("html"), spot.x, spot.y)
+  tab.finger_move(css("html"), spot.x + 100.0, spot.y)
+  tab.finger_up()
+  expect drawn_twins(tab) == "1,1 hands / 3,1 hands"
+}
+
 test "no click waits after a key has closed a dialog or opened a room" {
   tab = open_quietly("/")
   for _ in 0..2 {

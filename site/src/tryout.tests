@@ -2,8 +2,8 @@ import json
 import random
 import test_tabs { BrowserTab, css }
 import ./helpers {
-  choose_room, drawn_squares, drawn_twins, open_quietly, play, play_to_finish, room_of,
-  saved_scores, text_of,
+  choose_room, click_and_wait, drawn_squares, drawn_twins, open_quietly, play, play_to_finish,
+  room_of, saved_scores, text_of,
 }
 import ./model { Floor, Scene }
 import ./position { all_moves }
@@ -24,7 +24,7 @@ fn put(tab: BrowserTab, label: Str, column: Int, row: Int) {
 fn open_at_the_place() -> BrowserTab {
   tab = open_quietly("/")
   put(tab, "Sofa", 4, 3)
-  tab.click("Play this room")
+  click_and_wait(tab, "Play this room")
   expect text_of(tab, "#moves, #par") == "0 | 6"
   play(tab, "DDM")
   expect_the_place(tab)
@@ -37,7 +37,7 @@ fn expect_the_place(tab: BrowserTab) {
 }
 
 fn carry_on(tab: BrowserTab) {
-  tab.click("Play this room")
+  click_and_wait(tab, "Play this room")
   expect text_of(tab, ".commentary") == carrying_on
 }
 
@@ -127,12 +127,12 @@ test "no place is kept from a try that was left at its start or finished, or aft
   tab = open_at_the_place()
   tab.click("Restart")
   put(tab, "Aron's mat", 4, 1)
-  tab.click("Play this room")
+  click_and_wait(tab, "Play this room")
   expect_fresh_start(tab)
   play_to_finish(tab, "UDDDMLD")
   expect text_of(tab, ".applause p") == "7 moves, right on par."
   put(tab, "Bookshelf", 3, 1)
-  tab.click("Play this room")
+  click_and_wait(tab, "Play this room")
   expect_fresh_start(tab)
   play(tab, "D")
   for label in ["Build a room", "Jumble", "Play this room"] { tab.click(label) }
@@ -147,7 +147,7 @@ test "no place is kept after Jumble in any tab, but a later try's is" {
   for label in ["Build a room", "Jumble", "Undo"] { jumbler.click(label) }
   tab.reload()
   put(tab, "Aron's mat", 4, 1)
-  tab.click("Play this room")
+  click_and_wait(tab, "Play this room")
   expect_fresh_start(tab)
   play(tab, "DDM")
   put(tab, "Bookshelf", 3, 1)
@@ -163,12 +163,12 @@ test "a changed room that's itself half-played opens where it was left" {
   play(tab, "U")
   tab.click("Build a room")
   tab.click("Undo")
-  tab.click("Play this room")
+  click_and_wait(tab, "Play this room")
   expect_the_place(tab)
   expect text_of(tab, ".commentary") == first_words
   tab.click("Build a room")
   tab.click("Redo")
-  tab.click("Play this room")
+  click_and_wait(tab, "Play this room")
   expect text_of(tab, "#moves") == "4" and text_of(tab, ".commentary") == first_words
 }
 
@@ -176,19 +176,19 @@ test "a change that leaves the twins no way to be where they were starts the roo
   tab = open_at_the_place()
   (label, column, row) = each(("Toy chest", 2, 4), ("Toy chest", 2, 3), ("Bare floor", 4, 3))
   put(tab, label, column, row)
-  tab.click("Play this room")
+  click_and_wait(tab, "Play this room")
   expect_fresh_start(tab)
 
   // The room that was tried still waits.
   tab.click("Build a room")
   tab.click("Undo")
-  tab.click("Play this room")
+  click_and_wait(tab, "Play this room")
   expect_the_place(tab)
 }
 
 test "a toy in the twins' path keeps the place by a detour, which Undo takes back" {
   tab = open_quietly("/?build=room")
-  tab.click("Play this room")
+  click_and_wait(tab, "Play this room")
   play(tab, "LDD")
   put(tab, "Sofa", 1, 2)
   carry_on(tab)
@@ -227,7 +227,7 @@ test "a place stays in its own tab, whichever tab changes the room" {
 test "a listed or surprise room with the same plan doesn't get a kept place" {
   tab = open_quietly("/?build=room")
   tab.store(:local, "pretend-mirror-draft", `"....p-.hN.A-.ss.a-....n-kd..t"`)
-  tab.click("Play this room")
+  click_and_wait(tab, "Play this room")
   play(tab, "U")
   put(tab, "Bare floor", 5, 5)
   carry_on(tab)
@@ -237,7 +237,7 @@ test "a listed or surprise room with the same plan doesn't get a kept place" {
 
   tab.store(:local, "pretend-mirror-draft", `"tb..p-N...A-.....-dn.ak"`)
   tab.click("Build a room")
-  tab.click("Play this room")
+  click_and_wait(tab, "Play this room")
   play(tab, "R")
   put(tab, "Bare floor", 2, 1)
   carry_on(tab)
@@ -264,7 +264,7 @@ test "a place is kept in a browser that can't save" {
   tab = open_quietly("/")
   tab.set_storage_full(true)
   put(tab, "Sofa", 4, 3)
-  tab.click("Play this room")
+  click_and_wait(tab, "Play this room")
   play(tab, "DDM")
   put(tab, "Aron's mat", 4, 1)
   carry_on(tab)
@@ -276,7 +276,7 @@ test "a try that can't be read has no place to keep" {
   tab.store(:session, "pretend-mirror-try", each("[oops", `{"code":"N.A"}`))
   tab.reload()
   put(tab, "Aron's mat", 4, 1)
-  tab.click("Play this room")
+  click_and_wait(tab, "Play this room")
   expect_fresh_start(tab)
 }
 
@@ -291,7 +291,7 @@ test "a place a thousand moves into the largest room with a jack is kept by a de
   moves = json.encode(Map.of([code], it => (it, wander.moves)))
   tab.store(:session, "pretend-mirror-unfinished", `{"moves":` + moves + `}`)
   tab.reload()
-  tab.click("Play this room")
+  click_and_wait(tab, "Play this room")
   expect text_of(tab, "#moves") == "1000"
   twins = drawn_twins(tab)
   put(tab, "Sofa", 3, 3)
@@ -356,7 +356,7 @@ fn Bench.try_room(edit self, edit rng: random.Rng) {
     if is_kept { left = last }
   }
 
-  @tab.click("Play this room")
+  click_and_wait(@tab, "Play this room")
   expect (text_of(@tab, ".commentary") == carrying_on) == is_kept
   if is_kept { @places_kept += 1 }
   if rng.below(3) == 0 { @tab.reload() }
