@@ -2,8 +2,8 @@ import json
 import random
 import test_tabs { BrowserTab, css, wait }
 import ./helpers {
-  click_and_wait, come_back_after_grand_finale, open_quietly, play, play_to_finish, saved_scores,
-  text_of,
+  choose_room, click_and_wait, come_back_after_grand_finale, open_quietly, play, play_to_finish,
+  saved_scores, text_of,
 }
 
 with test_tabs
@@ -52,6 +52,38 @@ test "a saved score below par counts as none, and the next finish replaces it" {
   expect text_of(tab, "#star-total") == "6 of 72 stars"
   expect tab.texts(css(".door small"))[..4]
     == ["Par 3 · best 9", "Par 6", "Par 4 · best 4", "Par 6 · best 9"]
+}
+
+fn expect_stars(tab: BrowserTab, stars: Int, bump: Str) {
+  tab.click("Rooms")
+  expect text_of(tab, "#star-total") == "{stars} of 72 stars"
+  expect text_of(tab, "#door-bump small, #door-wallflower small") == "{bump} | Par 6 · best 6"
+  tab.press("escape")
+}
+
+test "a saved score that isn't a whole number counts as none, and the others stand" {
+  tab = open_quietly("/")
+  stored = `{"best":{"first-steps":3,"bump":` + each(`"6"`, "-4.5", "null") + `,"wallflower":6}}`
+  tab.store(:local, "pretend-mirror-scores", stored)
+  tab.visit("/")
+  expect text_of(tab, "h2") == "The Long Way Round"
+  expect_stars(tab, 6, "Par 4")
+  play(tab, "UDUDDD")
+  tab.reload()
+  expect_stars(tab, 9, "Par 4")
+  choose_room(tab, "bump")
+  play(tab, "DRRD")
+  expect_stars(tab, 12, "Par 4 · best 4")
+}
+
+test "if no score can be read, the next finish starts afresh, and sets the old text aside" {
+  tab = open_quietly("/")
+  stored = each("[oops", "[]", `{"best":7}`, `{"best":{"bump":"6"}}`)
+  tab.store(:local, "pretend-mirror-scores", stored)
+  tab.reload()
+  play(tab, "RDD")
+  expect saved_scores(tab) == `{"best":{"first-steps":3}}`
+  expect tab.stored(:local, "pretend-mirror-scores.unread") == stored
 }
 
 test "whatever is saved, a room shows its score just if that's at or above par" (seed: u32) {
