@@ -118,6 +118,55 @@ test "whatever is saved, a room shows its score just if that's at or above par" 
   }
 }
 
+const not_whole_numbers: List<Text> = [
+  `"6"`,
+  `"9007199254740993"`,
+  `"\ud800"`,
+  "30.5",
+  "-4.5",
+  "1e999",
+  "null",
+  "true",
+  "[30]",
+  `{"first-steps":3}`,
+  "[".repeat(200) + "]".repeat(200),
+]
+
+fn expect_bests(tab: BrowserTab, bests: Map<Text, Int>) {
+  tab.click("Rooms")
+  expect tab.texts(css(".door small")) == levels.all.map(level => {
+    "Par {level.par}" + (bests.get(level.id).map(moves => " · best {moves}") else "")
+  })
+
+  tab.press("escape")
+}
+
+test "whatever damage other scores have, each sound one stands, before and after a finish" {
+  set_time_limit(120s)
+  var rng = random.new(u32(each(0..20))), entries = List<Text>(), bests = Map<Text, Int>()
+  for level in levels.all {
+    // A room may have a damaged score, a sound one, both or neither.
+    if rng.below(3) == 0 {
+      entries.push("\"{level.id}\":{not_whole_numbers[rng.below(not_whole_numbers.size)]}")
+    }
+
+    if rng.below(2) == 0 {
+      bests[level.id] = level.par + rng.below(9)
+      entries.push("\"{level.id}\":{bests[level.id]}{["", "", ".0", "e0"][rng.below(4)]}")
+    }
+  }
+
+  tab = open_quietly("/?room=bump")
+  tab.store(:local, "pretend-mirror-scores", `{"best":{` + entries.join(",") + `}}`)
+  if rng.below(2) == 0 { tab.reload() }
+  expect_bests(tab, bests)
+  play(tab, "DRRD")
+  bests["bump"] = 4
+  expect_bests(tab, bests)
+  tab.reload()
+  expect_bests(tab, bests)
+}
+
 // How many jacks each of some surprise rooms has, or each of some jumbled ones.
 fn jacks_in_new_rooms(tab: BrowserTab, is_jumbled: Bool, rooms: Int) -> Set<Int> {
   if is_jumbled { tab.click("Build a room") }
