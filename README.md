@@ -29,6 +29,7 @@ Move with the arrow keys, WASD, the buttons, a swipe, or a tap beside either twi
 - Surprise rooms and Jumble have no jack until Seeing Double has a best. From then on, about half have one or two among their eight pieces of furniture.
 - Par earns three stars. Up to half as many moves again, or three more if that's greater, earns two. Any other finish earns one.
 - **A saved score below its room's par counts as no score,** since par is the fewest moves possible. It shows no best and earns no stars, the room counts as unfinished, and its next finish replaces it. Every other room's score stands.
+- **So does a saved score that isn't a whole number,** such as `"6"`, `4.5` or `null`, though `6.0` is 6. If the saved scores aren't JSON, or not one of them can be read, the page starts with none, and the next finish sets the old text aside under `pretend-mirror-scores.unread`.
 - **For half a second after the twins finish, the finish's buttons and the tools do nothing,** whether a move, Redo or the Undo of a restart brought the finish. A click, a tap, Enter or Space that begins in that time is dropped, even if it's let go later. Then the onward button has the focus. The score is saved by the finishing move itself.
 - The keys Z, Y and R, the buttons at the top of the page and Back never pause, and leaving the finish ends the pause. The end of the par show starts none.
 - **When a click or a tap opens a room or closes a dialog, a second one in the same spot within half a second does nothing.** The same spot is within 24 pixels, and it makes no difference if the second is let go later. A press somewhere else counts, and ends the wait. Keys never wait or start a wait, and swipes and all other quick presses count.

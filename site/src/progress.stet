@@ -4,7 +4,7 @@ import ./levels { Level }
 import ./routine { Routine }
 import ./scores { Scores }
 
-live saved = storage.slot("pretend-mirror-scores", Scores())
+live saved = storage.slot("pretend-mirror-scores", Scores(), from_text: scores.from_saved)
 
 pub fn best(level: Level) -> Int? { @saved.value.best_in(level) }
 

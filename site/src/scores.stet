@@ -23,15 +23,39 @@ pub proof fn fewer_moves_never_lose_a_star(fewer: Int, more: Int, par: Size) {
   claim stars(fewer, par) >= stars(more, par)
 }
 
-// The keys are levels' ids. Other files can't reach `best`, so a score gets there only by `record`,
-// and is read only by `best_in`.
+// The keys are levels' ids. Other files can't reach `best`, so a new score gets there only by
+// `record`, and is read only by `best_in`.
 pub type Scores { best: Map<Text, Int> = Map() }
-pub Scores is Json
+pub Scores is Json { is_saved = true }
 
 pub fn Scores.new() -> Scores {
   claim result.best.is_empty()
 
   Scores {}
+}
+
+// A text that has no sound score is read as a whole, which tells an empty one from a damaged one.
+pub fn from_saved(text: Str) -> Scores? {
+  if sound_scores(text) is some(best) and not best.is_empty() { return Scores { best } }
+  json.try_decode<Scores>(text)
+}
+
+// Each score is read by itself, so that a damaged one costs no other.
+fn sound_scores(text: Str) -> Map<Text, Int>? {
+  options = json.Options { allow_duplicates: true, keep_deeper_raw: true }
+  saved = json.parse_with(text, options) catch _ { return none }
+  var best = Map<Text, Int>()
+  for score in try saved.at("best").as_object() {
+    if whole_number(score.value) is some(moves) { best[score.name] = moves }
+  }
+
+  best
+}
+
+// 6.0 is one, but "6" isn't.
+fn whole_number(value: json.Node) -> Int? {
+  if value.value() is not :number(_) { return none }
+  value.decimal(Int.min_value(), Int.max_value(), 0) catch _ { return none }
 }
 
 // Par is the fewest moves possible, so a saved score below it counts as no score.
