@@ -5,7 +5,7 @@ A puzzle in a web page. Nora and Aron are pretending to be each other's reflecti
 There are twenty-four rooms, any number of surprise rooms, and a workshop that works out the par of a room as you build it. A room can be sent to a friend as a link.
 
     stet run --watch    # serves it at http://127.0.0.1:8080
-    stet test           # some of the tests need Chromium
+    stet test           # some of the tests need Chromium, and --scripts needs Python too
     stet prove
     stet release        # writes site/dist, for any static host
 
@@ -44,6 +44,10 @@ Move with the arrow keys, WASD, the buttons, a swipe, or a tap beside either twi
 - No place is kept if the changed room is itself half-played in this tab, or if Jumble has been pressed in any tab since the try was opened, even if it was then undone. Undo and Redo are changes like any other, even across an earlier Jumble. Whenever no place is kept, the room opens as it would from its link.
 - A kept place stays with the homemade room. A listed or surprise room with the very same plan doesn't get it, or the moves that follow it.
 
+## Two limits
+- A tap on a square that's beside both twins leads Nora there, even if it's on one of Aron's arrows.
+- With the browser's storage full, a change in the workshop can replace the saved room with no way back. The page says that it couldn't save, but only afterward.
+
 ## What's proved
 These hold for every room and every move. They're about the rules' code. **The page around that code is only tested:** that a key or a button asks for the right thing, that the rules' answer is what's drawn and saved, and that what's saved comes back later.
 
@@ -55,6 +59,7 @@ These hold for every room and every move. They're about the rules' code. **The p
 - **Pretend jacks stand exactly where the mirror reflects real ones onto squares without furniture,** so a room without jacks has none. **No twin is ever on a square with one,** at the start, after a somersault or after a new mirror.
 - A plan is accepted as a room exactly when it has just one starting square and one mat for each twin, and the twins line up. Each starts upright on her or his own square, facing the other across the room's first mirror.
 - A room is finished exactly when both twins are upright on their own mats. Until then, a move is counted exactly when it changes something, and the counted moves lead from the start to where the twins are.
+- **Whatever moves were kept for a room, the routine that's made from them isn't a finish.** If they all count and pass no finish, it has just those moves. That the page opens that routine, whichever way the player comes to the room, is only tested.
 
 **Hints and par**
 - From the start, or from anywhere that the twins can get to, **the search finds a shortest way to finish, and finds none only if there is none.** That holds with jacks too, where it may slide the mirror. It always ends, and never crashes.
@@ -63,7 +68,7 @@ These hold for every room and every move. They're about the rules' code. **The p
 **Stars and scores**
 - A finish earns three stars exactly when it's within par, at least two exactly when it's within half as many moves again or three more, and otherwise one.
 - **A score can be recorded only for a routine that finishes that listed room,** and is that routine's count of moves. The better of the old score and the new is kept, unless the old one is below par, when the new one is. No other room's score changes.
-- **A room's best is its saved score if that's at or above par, and otherwise it has none.**
+- **A room's best is its saved score if that's at or above par, and otherwise it has none.** Reading the saved scores, and leaving out the damaged ones, is only tested.
 - Only a move made by a key, a gesture or a move button can record a score, so the par show can't. That every finish is recorded, with the player's own moves, and that nothing else overwrites the saved scores, are only tested.
 - No code saves anything, apart from what keeps the scores, half-played rooms, the try, the sound switch, and the workshop's room, changes and count of Jumbles.
 
@@ -81,10 +86,13 @@ The proofs stop at the Stet source, and those about saving assume that a page's 
 ## What's only tested
 Many of the tests compare the game with model.tests, which has the rules and a search written again, and shares no code with it.
 
-- **What the page draws.** After every step of 31 long sessions, its twins, mirrors, pretend jacks, outlines, arrows, buttons, counts, stars and saved scores are compared with the model. The sessions mix moves, Undo, Redo, Restart, hints, the par show, changes of room, Back, the workshop and reloads. Moves alone are tried in jumbled rooms too. Of the drawing, all that's proved is that the point which a mirror is drawn through lies on it.
+- **What the page draws.** After every step of 31 long sessions, its twins, mirrors, pretend jacks, outlines, arrows, buttons, counts, stars and saved scores are compared with the model. The sessions mix moves, Undo, Redo, Restart, hints, the par show, changes of room, choosing the open room, Back, Forward, the workshop, reloads and play in a later load of the page. Moves alone are tried in jumbled rooms too. Of the drawing, all that's proved is that the point which a mirror is drawn through lies on it.
 - That a hint marks its own button and no other, for each of the five moves, and that following the hints finishes every listed room on par. Hints are also compared with the model's, from partway through rooms of every size from 3 by 3 to 7 by 7, with jacks and without.
 - The pause at a finish. Every button is pressed by a click, Enter and Space, after each way of finishing, and by a tap after a move. The sessions check it too.
-- That a half-played room is taken up where it was left. The sessions check this too.
+- That a half-played room is taken up where it was left, and a finished one at its start. The sessions check this too. The page tests can only act out a Back that doesn't load the page again, so site/test/restored_page.py does it in Chromium.
+- That a second click or tap does nothing after each room in the list, each other button that opens a room or closes a dialog, and a press outside a dialog.
+- That no button of the workshop moves, through all 25 sizes of room, Jumble, Undo and Redo, on eight screens.
+- That each sound score stands, before and after a finish, whichever others are damaged.
 - That a place is kept exactly when the model has a way to it in as many moves, after a toy, a mat or a twin is shifted in rooms of every size. The page is compared with the model too, through mixes of changes, Jumble, tries, other rooms and reloads.
 - Reading plans and links, and making surprise rooms, including when they have jacks. The workshop is compared with a model of its own, after any mix of changes, Undo, Redo, reloads and closed tabs, in two tabs at once.
 - Each key's direction, and that a held key makes one move. Taps, swipes, pinches and interrupted touches, in random mixes of up to three fingers.
@@ -101,7 +109,7 @@ It's in site/src, with the styles in site/styles.
 | solver, detour, course, levels, surprise, puzzle | The searches, the numbers that they work on, and where rooms come from |
 | proofs/solver, proofs/course | Why the search finds a shortest finish, and why its numbers follow the rules |
 | game, unfinished, tryout, draft, progress, address | The page's state |
-| keys, pointing, pause, sounds | Input and sound |
+| keys, pointing, pause, second_press, sounds | Input and sound |
 | scenery, furniture, acrobat, glass, stage, attempt | The SVG playroom, and how a move is acted out |
 | app, masthead, panel, commentary, finish, rooms_menu, help, builder | The rest of the page |
 
