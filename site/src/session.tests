@@ -175,6 +175,7 @@ data Session {
   earlier: List<Stay> = [],
   latest_stays: Map<Floor, Stay> = Map(),
   best: Map<Text, Int> = Map(),
+  has_seen_a_finish: Bool = false,
 }
 
 fn Session.enter(edit self, room: Stay) {
@@ -340,7 +341,9 @@ fn Session.play_in_a_later_load(edit self, edit rng: random.Rng) {
   @best = later.best
   @latest_stays = later.latest_stays
   @latest_stays[later.stay.floor] = later.stay
-  @come_back(copy @latest_stays[@stay.floor])
+  latest = copy @latest_stays[@stay.floor]
+  if later.has_seen_a_finish { @stay = latest.resumed() } else { @come_back(latest) }
+  @has_seen_a_finish = @has_seen_a_finish or later.has_seen_a_finish
 }
 
 fn Session.reload(edit self) {
@@ -392,6 +395,8 @@ fn Session.take_any_step(edit self, edit rng: random.Rng) {
     41 | 42 => @play_in_a_later_load(edit rng)
     else => @reload()
   }
+
+  if @stay.is_won() { @has_seen_a_finish = true }
 }
 
 fn play_session(address: Str, stay: Stay, seed: u32) {

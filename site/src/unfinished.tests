@@ -43,6 +43,19 @@ test "a page that's brought back takes up a later load's moves, even if there ar
   expect drawn_twins(tab) == drawn_twins(other)
 }
 
+test "a room that a later load finished has nothing to undo, even if this one restarted it" {
+  (tab, other) = (open_quietly("/"), open_quietly("/"))
+  play(tab, "R")
+  tab.press("r")
+  tab.fire_event(css("html"), "pageshow")
+  expect tab.is_enabled("Undo")
+  play(other, "RDD")
+  key = "pretend-mirror-unfinished"
+  tab.store(:session, key, other.stored(:session, key), is_heard: false)
+  tab.fire_event(css("html"), "pageshow")
+  expect text_of(tab, "#moves") == "0" and tab.is_disabled("Undo")
+}
+
 test "two tabs in one room each keep their own moves" {
   (first, second) = (open_quietly("/"), open_quietly("/"))
   play(first, "R")
