@@ -33,7 +33,7 @@ Move with the arrow keys, WASD, the buttons, a swipe, or a tap beside either twi
 - **For half a second after the twins finish, the finish's buttons and the tools do nothing,** whether a move, Redo or the Undo of a restart brought the finish. A click, a tap, Enter or Space that begins in that time is dropped, even if it's let go later. Then the onward button has the focus. The score is saved by the finishing move itself.
 - The keys Z, Y and R, the buttons at the top of the page and Back never pause, and leaving the finish ends the pause. The end of the par show starts none.
 - **When a click or a tap opens a room or closes a dialog, a second one in the same spot within half a second does nothing.** The same spot is within 24 pixels, and it makes no difference if the second is let go later. A press somewhere else counts, and ends the wait. Keys never wait or start a wait, and swipes and all other quick presses count.
-- **A half-played room is as it was last left in its tab,** with moves that can be undone, even when Back or Forward returns to an earlier load of the page. That goes for a try too. It goes when its tab is closed, so two tabs can't overwrite each other's moves.
+- **A half-played room is as it was last left in its tab,** with moves that can be undone, even when Back or Forward returns to an earlier load of the page. That goes for a try too. If a later load has changed that room's moves, or finished any room, Redo and the Undo of a restart are gone, as after a reload. A half-played room goes when its tab is closed, so two tabs can't overwrite each other's moves.
 - **A finished room opens at its start, with nothing to undo,** from Rooms, even straight from its finish or its par show, by "Play this room", and by Back or Forward. Its best stands. Just opening and closing a dialog leaves the finish on the screen.
 - **The workshop's Undo and Redo last as long as its room does,** through a reload and after the tab is closed, so Jumble doesn't ask first. They reach back 1,000 changes, and a new change ends what could be redone.
 - **The workshop's Undo, Redo, Jumble and size buttons stay put when any of them is pressed,** on every screen. The floor has the same space whatever the room's size, so a wide room on a phone has a gap above and below it.

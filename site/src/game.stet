@@ -102,11 +102,15 @@ task follow_history {
   }
 }
 
-// The open room is left alone, with its Undo and Redo, only if it's just what this tab has kept. A
-// finish never is.
+// What `unfinished.finishes` was when the room was opened, or last changed.
+var finishes_known = 0
+
+// The open room is left alone, with its Undo and Redo, only if it's just what this tab has kept,
+// which a finish never is, and no other load of the page has finished a room since.
 fn come_back() {
   if @opened is none { return }
-  if @own.moves == unfinished.routine_in(@own.room, @current.is_homemade()).moves { return }
+  kept = unfinished.routine_in(@own.room, @current.is_homemade())
+  if @own.moves == kept.moves and @finishes_known == unfinished.finishes { return }
   end_show()
   pause.end()
   open(@current)
@@ -118,6 +122,7 @@ fn open(named: Puzzle) {
   @own = Routine(named.room)
   @history.clear()
   for move in unfinished.routine_in(named.room, named.is_homemade()).moves { _ = perform(move) }
+  @finishes_known = unfinished.finishes
 }
 
 // Returns false if the move doesn't count.
@@ -131,6 +136,7 @@ fn perform(move: Move) -> Bool {
 // Every change that the player makes to the routine ends here.
 fn keep_and_report(take event: Event) {
   unfinished.keep(@own, @current.is_homemade())
+  @finishes_known = unfinished.finishes
   if @own.is_finished() { pause.start() } else { pause.end() }
   report(event)
 }
