@@ -1,27 +1,22 @@
 import random
 import test_tabs { BrowserTab, css, wait }
 import ./helpers {
-  Spot, drawn_squares, drawn_twins, middle_of, open_on_touch_screen, open_quietly, play, tap_at,
-  text_of,
+  Spot, drawn_squares, drawn_twins, middle_of, open_on_touch_screen, open_quietly, play, put,
+  tap_at, text_of, workshop_square,
 }
 import ./model
 import ./plan { Tile }
 
 with test_tabs
 
-fn place(tab: BrowserTab, label: Str, x: Int, y: Int) {
-  tab.click(label)
-  tab.click(css("#spot-{x}-{y}"))
-}
-
 test "a room is built, given its par, played, and found again by Back" {
   tab = open_quietly("/")
   tab.click("Build a room")
-  place(tab, "Nora's mat", 1, 4)
-  place(tab, "Aron's mat", 3, 4)
+  put(tab, "Nora's mat", 2, 5)
+  put(tab, "Aron's mat", 4, 5)
   expect text_of(tab, ".commentary") == "Par is 3, with no new mirror."
   tab.click("Play this room")
-  expect drawn_twins(tab) == "1,1 feet / 3,1 feet" and text_of(tab, "#par") == "3"
+  expect drawn_twins(tab) == "2,2 feet / 4,2 feet" and text_of(tab, "#par") == "3"
   tab.back()
   tab.reload()
   expect tab.is_visible("Column 2, row 5: Nora's mat")
@@ -36,34 +31,34 @@ test "the par of a room that needs mirrors says how many" {
 
 test "a room that can't be played says why" {
   tab = open_quietly("/?build=room")
-  place(tab, "Aron", 3, 2)
+  put(tab, "Aron", 4, 3)
   expect tab.is_visible("The twins have to start on the same row, column or diagonal.")
   expect tab.is_disabled("Play this room")
   tab.click("Undo")
   expect not tab.is_disabled("Play this room")
-  place(tab, "Sofa", 0, 3)
-  place(tab, "Sofa", 1, 4)
+  put(tab, "Sofa", 1, 4)
+  put(tab, "Sofa", 2, 5)
   expect tab.is_visible("There's no way to finish this room yet. Try moving something.")
   expect tab.is_disabled("Play this room")
-  place(tab, "Bare floor", 1, 1)
+  put(tab, "Bare floor", 2, 2)
   expect tab.is_visible("Nora needs a square.")
 }
 
 test "the same furniture put down twice is taken away, by the keyboard too" {
   tab = open_quietly("/?build=room")
-  place(tab, "Drum", 2, 2)
+  put(tab, "Drum", 3, 3)
   expect tab.is_visible("Column 3, row 3: Bare floor")
-  tab.press_in(css("#spot-2-2"), "enter")
+  tab.press_in(workshop_square(3, 3), "enter")
   expect tab.is_visible("Column 3, row 3: Drum")
 }
 
 test "Enter that's held a little too long leaves the furniture where it was put" {
   tab = open_quietly("/?build=room")
-  tab.focus(css("#spot-2-0"))
+  tab.focus(workshop_square(3, 1))
   tab.key_down("enter")
   tab.key_repeat("enter")
   tab.key_up("enter")
-  expect tab.name_of(css("#spot-2-0")) == "Column 3, row 1: Sofa"
+  expect tab.name_of(workshop_square(3, 1)) == "Column 3, row 1: Sofa"
 }
 
 test "the walls move between 3 and 7 squares apart, and Undo brings back what they cut off" {
@@ -78,7 +73,7 @@ test "the walls move between 3 and 7 squares apart, and Undo brings back what th
 
 test "one Undo too many loses nothing" {
   tab = open_quietly("/?build=room")
-  place(tab, "Sofa", 2, 0)
+  put(tab, "Sofa", 3, 1)
   tab.click("Jumble")
   tab.click("Undo")
   tab.click("Undo")
@@ -88,23 +83,23 @@ test "one Undo too many loses nothing" {
 
 test "a jack is put down and taken away like other furniture" {
   tab = open_quietly("/?build=room")
-  place(tab, "Jack-in-the-box", 2, 0)
+  put(tab, "Jack-in-the-box", 3, 1)
   tab.reload()
-  expect tab.name_of(css("#spot-2-0")) == "Column 3, row 1: Jack-in-the-box"
+  expect tab.name_of(workshop_square(3, 1)) == "Column 3, row 1: Jack-in-the-box"
   expect tab.count(css(".playroom .piece-jack")) == 1
-  place(tab, "Jack-in-the-box", 2, 0)
+  put(tab, "Jack-in-the-box", 3, 1)
   expect tab.count(css(".playroom .piece-jack")) == 0
 }
 
 test "the workshop draws the first mirror's pretend jacks, and its par allows for them" {
   tab = open_quietly("/?build=room")
-  place(tab, "Jack-in-the-box", 1, 2)
+  put(tab, "Jack-in-the-box", 2, 3)
   expect drawn_squares(tab, ".pretend-jack") == [(4, 3)]
   expect tab.is_visible("Column 4, row 3: Bare floor, with a pretend jack-in-the-box")
   expect text_of(tab, ".commentary").starts_with("Par is 6,")
-  place(tab, "Drum", 0, 3)
+  put(tab, "Drum", 1, 4)
   expect text_of(tab, ".commentary").starts_with("Par is 19,")
-  place(tab, "Jack-in-the-box", 0, 3)
+  put(tab, "Jack-in-the-box", 1, 4)
   expect drawn_squares(tab, ".pretend-jack") == [(4, 3), (5, 4)]
   expect tab.is_visible("There's no way to finish this room yet. Try moving something.")
   tab.reload()
@@ -116,9 +111,9 @@ test "the workshop draws the first mirror's pretend jacks, and its par allows fo
 
 test "a plan that has no first mirror has no pretend jacks" {
   tab = open_quietly("/?build=room")
-  place(tab, "Jack-in-the-box", 1, 2)
+  put(tab, "Jack-in-the-box", 2, 3)
   expect tab.count(css(".glass, .pretend-jack")) == 2
-  place(tab, "Aron", 3, 2)
+  put(tab, "Aron", 4, 3)
   expect tab.count(css(".glass, .pretend-jack")) == 0
 }
 
@@ -130,7 +125,7 @@ test "the largest room with a jack and no finish gets its verdict" {
     "pretend-mirror-draft",
     `"ns.....-s......-.......-..N.A..-.......-.......-......a"`,
   )
-  place(tab, "Jack-in-the-box", 3, 5)
+  put(tab, "Jack-in-the-box", 4, 6)
   expect tab.is_visible("Column 4, row 6: Jack-in-the-box")
   expect tab.is_visible("There's no way to finish this room yet. Try moving something.")
 }
@@ -151,7 +146,8 @@ test "Jumble makes a room that can be played" {
 
 // What's on each square, and the par or why there's none.
 fn drawn_room(tab: BrowserTab) -> Text {
-  squares = List.filled_by(49, i => css("#spot-{i % 7}-{i / 7}")).filter(it => tab.count(it) > 0)
+  squares =
+    List.filled_by(49, i => workshop_square(i % 7 + 1, i / 7 + 1)).filter(it => tab.count(it) > 0)
   squares.map(square => tab.name_of(square)).join("; ") + ". " + text_of(tab, ".commentary")
 }
 
@@ -170,8 +166,8 @@ test "one tap too many where Undo was loses nothing" {
   tab = open_on_touch_screen("/?build=room", width, height)
   first = drawn_room(tab)
   tab.tap("Wider")
-  place(tab, "Sofa", 5, 2)
-  place(tab, "Drum", 0, 2)
+  put(tab, "Sofa", 6, 3)
+  put(tab, "Drum", 1, 3)
   built = drawn_room(tab)
   scroll_to_the_buttons(tab)
   tap_slowly(tab, Spot { ..middle_of(tab, "Undo"), x: tab.bounding_box("Undo").x + 18.0 }, 4)
@@ -249,8 +245,8 @@ test "Undo and Redo reach across Jumble and a reload" {
   tab = open_quietly("/?build=room")
   first = drawn_room(tab)
   expect text_of(tab, ".commentary") == "Par is 6, with no new mirror."
-  place(tab, "Nora's mat", 1, 4)
-  place(tab, "Aron's mat", 3, 4)
+  put(tab, "Nora's mat", 2, 5)
+  put(tab, "Aron's mat", 4, 5)
   built = drawn_room(tab)
   tab.click("Jumble")
   jumbled = drawn_room(tab)
@@ -281,8 +277,8 @@ test "what a wall cut off comes back after the tab has been closed" {
 
 test "two tabs share one Undo and one Redo" {
   (first, second) = (open_quietly("/?build=room"), open_quietly("/?build=room"))
-  place(first, "Sofa", 2, 0)
-  place(second, "Blocks", 2, 4)
+  put(first, "Sofa", 3, 1)
+  put(second, "Blocks", 3, 5)
   expect first.is_visible("Column 3, row 5: Blocks") and second.is_visible("Column 3, row 1: Sofa")
   expect first.is_enabled("Undo")
   first.click("Undo")
@@ -296,7 +292,7 @@ test "two tabs share one Undo and one Redo" {
   }
 
   second.click("Undo")
-  place(first, "Drum", 0, 2)
+  put(first, "Drum", 1, 3)
   expect first.is_disabled("Redo") and second.is_disabled("Redo")
 }
 
@@ -330,7 +326,7 @@ test "a room and its changes that were saved before there were jacks still open"
 
 test "a room whose saved changes can't be read, or are another room's, opens without them" {
   tab = open_quietly("/?build=room")
-  place(tab, "Sofa", 2, 0)
+  put(tab, "Sofa", 3, 1)
   built = drawn_room(tab)
   changes = each(
     "[oops",
@@ -355,8 +351,8 @@ test "a tab that hasn't yet heard of another's change doesn't erase it" {
   tab.store(:local, "pretend-mirror-draft", narrowed, is_heard: false)
 
   // The second of these squares is now beyond the wall.
-  (x, sofas) = each((2, 1), (4, 0))
-  place(tab, "Sofa", x, 0)
+  (column, sofas) = each((3, 1), (5, 0))
+  put(tab, "Sofa", column, 1)
   expect tab.count(css(".playroom .piece-sofa")) == sofas
   for _ in 0..sofas { tab.click("Undo") }
   expect text_of(tab, ".sizes span") == "4 wide | 5 deep"
@@ -379,9 +375,9 @@ test "a browser that can't save says so, and its Undo and Redo still work" {
 
 test "Redo can't erase what another tab has built" {
   (first, second) = (open_quietly("/?build=room"), open_quietly("/?build=room"))
-  place(first, "Sofa", 2, 0)
+  put(first, "Sofa", 3, 1)
   first.click("Undo")
-  place(second, "Blocks", 2, 4)
+  put(second, "Blocks", 3, 5)
   expect first.is_visible("Column 3, row 5: Blocks") and first.is_disabled("Redo")
 }
 
@@ -391,7 +387,7 @@ test "a game waits during a visit to the workshop, where its keys do nothing" {
   tab.click("Build a room")
   play(tab, "DD")
   tab.back()
-  expect drawn_twins(tab) == "1,1 hands / 3,1 hands" and text_of(tab, "#moves") == "1"
+  expect drawn_twins(tab) == "2,2 hands / 4,2 hands" and text_of(tab, "#moves") == "1"
 }
 
 // A plan as rows of letters, so that what follows shares no code with the workshop.
@@ -433,7 +429,7 @@ fn change_at_random(tab: BrowserTab, take sketch: Sketch, edit rng: random.Rng) 
     }
     else => {
       (tile, x, y) = (Tile.all[rng.below(Tile.all.size)], rng.below(width), rng.below(height))
-      place(tab, tile.label, x, y)
+      put(tab, tile.label, x + 1, y + 1)
       sketch.put(x, y, tile.letter[0])
     }
   }
@@ -451,7 +447,7 @@ fn expect_sketch(tab: BrowserTab, sketch: Sketch) {
     for x, letter in row {
       tile = Tile.all.first_where(it => it.letter[0] == letter) else panic("no such tile")
       pretend = if cast.has((x + 1, y + 1)) { ", with a pretend jack-in-the-box" } else { "" }
-      expect tab.name_of(css("#spot-{x}-{y}")).ends_with(": {tile.label}{pretend}")
+      expect tab.name_of(workshop_square(x + 1, y + 1)).ends_with(": {tile.label}{pretend}")
     }
   }
 }

@@ -21,7 +21,7 @@ test "finishing on par earns three stars, and leads to the next room" {
 test "twins who reach their mats on their backs haven't finished" {
   tab = open_quietly("/?room=long-way-round")
   play(tab, "DD")
-  expect drawn_twins(tab) == "1,3 back / 3,3 back" and tab.count(css(".applause")) == 0
+  expect drawn_twins(tab) == "2,4 back / 4,4 back" and tab.count(css(".applause")) == 0
   play(tab, "UDUD")
   expect tab.count(css(".applause")) == 1
 }
@@ -71,7 +71,7 @@ test "kept moves that would finish a room don't open it already won" {
 test "no move is taken after the finish" {
   tab = open_quietly("/")
   play(tab, "RDDUM")
-  expect drawn_twins(tab) == "1,3 feet / 3,3 feet" and text_of(tab, "#moves") == "3"
+  expect drawn_twins(tab) == "2,4 feet / 4,4 feet" and text_of(tab, "#moves") == "3"
 }
 
 test "a worse finish earns fewer stars, and keeps the best" {

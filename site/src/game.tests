@@ -10,7 +10,7 @@ test "Undo takes back a mirror or a somersault, and Redo makes it again" {
   tab.click("Undo")
   expect tab.is_visible("Nora up, Aron up") and tab.count(css(".outline")) == 1
   tab.press("z")
-  expect drawn_twins(tab) == "3,0 back / 1,1 hands" and text_of(tab, "#moves") == "2"
+  expect drawn_twins(tab) == "4,1 back / 2,2 hands" and text_of(tab, "#moves") == "2"
   tab.click("Redo")
   tab.press("y")
   expect tab.is_visible("Nora up, Aron down") and text_of(tab, "#moves") == "4"
@@ -28,9 +28,9 @@ test "a restart can be undone, even if it was pressed twice" {
   play(tab, "RD")
   tab.click("Restart")
   tab.press("r")
-  expect drawn_twins(tab) == "0,1 feet / 4,1 feet" and text_of(tab, "#moves") == "0"
+  expect drawn_twins(tab) == "1,2 feet / 5,2 feet" and text_of(tab, "#moves") == "0"
   tab.click("Undo")
-  expect drawn_twins(tab) == "1,2 back / 3,2 back" and text_of(tab, "#moves") == "2"
+  expect drawn_twins(tab) == "2,3 back / 4,3 back" and text_of(tab, "#moves") == "2"
 }
 
 test "the keys go on working after the finish is undone" {
@@ -38,7 +38,7 @@ test "the keys go on working after the finish is undone" {
   play(tab, "RDD")
   tab.press("ctrl+z")
   tab.press("w")
-  expect drawn_twins(tab) == "1,1 feet / 3,1 feet" and tab.count(css(".applause")) == 0
+  expect drawn_twins(tab) == "2,2 feet / 4,2 feet" and tab.count(css(".applause")) == 0
 }
 
 test "Undo doesn't reach back into the room before" {
@@ -46,14 +46,14 @@ test "Undo doesn't reach back into the room before" {
   play_to_finish(tab, "RDD")
   tab.click("Next room")
   tab.press("z")
-  expect drawn_twins(tab) == "1,1 feet / 3,1 feet" and tab.is_disabled("Undo")
+  expect drawn_twins(tab) == "2,2 feet / 4,2 feet" and tab.is_disabled("Undo")
 }
 
 test "a half-played room outlasts a reload, and its moves can still be undone" {
   tab = open_quietly("/?room=lets-pretend")
   play(tab, "LULM")
   tab.reload()
-  expect drawn_twins(tab) == "2,0 feet / 2,1 back" and text_of(tab, "#moves") == "4"
+  expect drawn_twins(tab) == "3,1 feet / 3,2 back" and text_of(tab, "#moves") == "4"
   expect tab.is_visible("Nora up, Aron down")
   tab.click("Undo")
   expect tab.is_visible("Nora up, Aron up") and text_of(tab, "#moves") == "3"
@@ -66,7 +66,7 @@ test "a slip of Back loses no moves" {
   play(tab, "DD")
   tab.back()
   tab.forward()
-  expect drawn_twins(tab) == "1,3 back / 3,3 back" and text_of(tab, "#moves") == "2"
+  expect drawn_twins(tab) == "2,4 back / 4,4 back" and text_of(tab, "#moves") == "2"
 }
 
 test "a hint names the next move of a shortest finish, and goes once a move is made" {
@@ -115,12 +115,12 @@ test "the par routine is shown without touching the player's own routine or scor
   tab = open_quietly("/")
   play_to_finish(tab, "RLRLRLRDD")
   tab.click("Watch par")
-  expect drawn_twins(tab) == "0,1 feet / 4,1 feet"
+  expect drawn_twins(tab) == "1,2 feet / 5,2 feet"
   wait(1s)
   for key in ["up", "z", "r", "h"] { tab.press(key) }
-  expect drawn_twins(tab) == "1,1 hands / 3,1 hands" and text_of(tab, "#moves") == "1"
+  expect drawn_twins(tab) == "2,2 hands / 4,2 hands" and text_of(tab, "#moves") == "1"
   wait(2s)
-  expect drawn_twins(tab) == "1,3 feet / 3,3 feet" and text_of(tab, "#moves") == "3"
+  expect drawn_twins(tab) == "2,4 feet / 4,4 feet" and text_of(tab, "#moves") == "3"
   wait(2s)
   expect text_of(tab, ".applause p") == "9 moves, 6 over par."
 }
@@ -137,7 +137,7 @@ test "the show stops when it's told to, or when the room changes" {
   tab.click("Watch par")
   tab.back()
   wait(2s)
-  expect text_of(tab, "h2") == "First Steps" and drawn_twins(tab) == "0,1 feet / 4,1 feet"
+  expect text_of(tab, "h2") == "First Steps" and drawn_twins(tab) == "1,2 feet / 5,2 feet"
 }
 
 test "a hint says when there's no way to finish" {

@@ -25,7 +25,7 @@ test "the first mirror is drawn halfway between the twins" {
 test "a mirror is offered when the twins line up, and declaring it changes the copying" {
   tab = open_quietly("/?room=lets-pretend")
   play(tab, "LUL")
-  expect drawn_twins(tab) == "2,0 feet / 2,1 back"
+  expect drawn_twins(tab) == "3,1 feet / 3,2 back"
   expect placement(tab, ".outline") == "translate(200 50) rotate(0)"
   expect text_of(tab, ".declare > :not(svg)") == "Declare mirror! | It swaps up and down"
   expect tab.count(css(".declare [transform='rotate(0)'] > .wedge")) == 2
@@ -34,9 +34,9 @@ test "a mirror is offered when the twins line up, and declaring it changes the c
   expect placement(tab, ".glass") == "translate(200 50) rotate(0)"
   expect tab.count(css(".outline")) == 0 and text_of(tab, "#moves") == "4"
   expect text_of(tab, ".commentary") == "“The mirror's here now!” It swaps up and down."
-  expect drawn_twins(tab) == "2,0 feet / 2,1 back"
+  expect drawn_twins(tab) == "3,1 feet / 3,2 back"
   tab.click("Nora up, Aron down")
-  expect drawn_twins(tab) == "2,0 feet / 2,2 feet"
+  expect drawn_twins(tab) == "3,1 feet / 3,3 feet"
 }
 
 test "asking for a mirror that isn't on offer says why, and costs nothing" {
@@ -88,7 +88,7 @@ test "a pretend jack stops a twin, and an outline shows where a new mirror would
   play(tab, "D")
   expect text_of(tab, ".commentary")
     == "Nora bumps into the pretend jack-in-the-box. Aron tumbles down onto his back."
-  expect drawn_twins(tab).starts_with("1,1 back") and outlined(tab) == []
+  expect drawn_twins(tab).starts_with("2,2 back") and outlined(tab) == []
   play(tab, "DD")
   expect text_of(tab, "#moves") == "4"
   play(tab, "L")
@@ -108,7 +108,7 @@ test "pretend jacks follow a new mirror, Undo, Redo, a reload and Restart" {
   play(tab, "URD")
   expect text_of(tab, ".commentary")
     == "Nora bumps into her twin. Aron bumps into the pretend jack-in-the-box."
-  expect text_of(tab, "#moves") == "6" and drawn_twins(tab) == "2,0 hands / 2,1 feet"
+  expect text_of(tab, "#moves") == "6" and drawn_twins(tab) == "3,1 hands / 3,2 feet"
   expect tab.is_visible(css(".declare.offered")) and outlined(tab) == []
   play(tab, "M")
   expect pretend(tab) == []

@@ -1,3 +1,5 @@
+// What the tests share. A test names a square by its column and row, counted from 1, as the page
+// does. An x and a y are coordinates, which begin at 0.
 import json
 import test_tabs { BrowserTab, css, open_blank_tab, wait }
 import ./levels
@@ -50,20 +52,30 @@ pub fn choose_room(tab: BrowserTab, id: Str) {
   click_and_wait(tab, css("#door-{id}"))
 }
 
-// Where the twins are drawn, and which way up, as in "1,0 hands / 3,0 hands".
+pub fn workshop_square(column: Int, row: Int) -> Text { css("#spot-{column - 1}-{row - 1}") }
+
+// Picks something up in the workshop, and puts it on a square.
+pub fn put(tab: BrowserTab, label: Str, column: Int, row: Int) {
+  tab.click(label)
+  tab.click(workshop_square(column, row))
+}
+
+// Where the twins are drawn, and which way up, as in "2,1 hands / 4,1 hands".
 pub fn drawn_twins(tab: BrowserTab) -> Text {
   "{drawn_twin(tab, "#nora")} / {drawn_twin(tab, "#aron")}"
 }
 
 fn drawn_twin(tab: BrowserTab, id: Str) -> Text {
-  place = tab.attribute(css(id), "transform") else ""
-  square = place.replace("translate(", "").replace("00", "").replace(")", "").replace(" ", ",")
+  shift = (tab.attribute(css(id), "transform") else "").replace("(", " ").replace(")", " ")
+  [x, y] = shift.words().list().filter_map(word => word.to_int()) else panic("can't read {shift}")
+  expect shift.starts_with("translate ") and x % 100 == 0 and y % 100 == 0
+  square = "{x / 100 + 1},{y / 100 + 1}"
   turn = tab.attribute(css("{id} .acrobat"), "transform") else ""
   if turn.contains("rotate(0)") { return "{square} feet" }
   if turn.contains("rotate(180)") { "{square} hands" } else { "{square} back" }
 }
 
-// The columns and rows, counted from 1, of all that's drawn on a square and matches the selector.
+// The columns and rows of all that's drawn on a square and matches the selector.
 pub fn drawn_squares(tab: BrowserTab, selector: Str) -> List<(Int, Int)> {
   count = tab.count(css(selector))
   var squares = List<(Int, Int)>()

@@ -1,5 +1,5 @@
 import test_tabs { BrowserTab, css }
-import ./helpers { drawn_twins, open_quietly, text_of }
+import ./helpers { drawn_twins, open_quietly, text_of, workshop_square }
 import ./model { Floor, twins_in }
 
 with test_tabs
@@ -25,13 +25,12 @@ test "each key makes its own somersault, and just one however long it's held" {
 }
 
 test "a key on a square of the workshop makes one change, however long it's held" {
-  (spot, expected) =
-    each(("#spot-2-0", "Column 3, row 1: Drum"), ("#spot-2-2", "Column 3, row 3: Bare floor"))
+  (row, expected) = each((1, "Column 3, row 1: Drum"), (3, "Column 3, row 3: Bare floor"))
   tab = open_quietly("/?build=room")
   tab.click("Drum")
-  tab.focus(css(spot))
+  tab.focus(workshop_square(3, row))
   hold(tab, each("enter", "space"), each(0..3))
-  expect tab.name_of(css(spot)) == expected
+  expect tab.name_of(workshop_square(3, row)) == expected
   tab.click("Undo")
   expect tab.is_disabled("Undo")
 }

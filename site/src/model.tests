@@ -25,7 +25,7 @@ pub fn pose_name(twin: Tumbler) -> Text { ["feet", "hands", "back"][twin.turns] 
 
 // As `helpers.drawn_twins` reads them from the page.
 pub fn twins_in(scene: Scene) -> Text {
-  [scene.nora, scene.aron].map(twin => "{twin.x},{twin.y} {pose_name(twin)}").join(" / ")
+  [scene.nora, scene.aron].map(twin => "{twin.x + 1},{twin.y + 1} {pose_name(twin)}").join(" / ")
 }
 
 pub data Floor { rows: List<Text> }

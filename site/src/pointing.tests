@@ -8,36 +8,36 @@ with test_tabs
 const playroom = css(".stage .playroom")
 
 // This points near a corner of the square, where a slip in the scale would give another square.
-fn point_at_square(tab: BrowserTab, x: Int, y: Int) {
-  tab.point_at(playroom, F64(x * 100 - 46), F64(y * 100 + 46))
+fn point_at_square(tab: BrowserTab, column: Int, row: Int) {
+  tab.point_at(playroom, F64((column - 1) * 100 - 46), F64((row - 1) * 100 + 46))
 }
 
-fn click_square(tab: BrowserTab, x: Int, y: Int) {
-  point_at_square(tab, x, y)
+fn click_square(tab: BrowserTab, column: Int, row: Int) {
+  point_at_square(tab, column, row)
   tab.pointer_down()
   tab.pointer_up()
 }
 
 test "a click beside either twin sends that twin there, and one elsewhere does nothing" {
   tab = open_quietly("/")
-  click_square(tab, 2, 3)
+  click_square(tab, 3, 4)
   expect text_of(tab, "#moves") == "0"
-  click_square(tab, 0, 2)
-  expect drawn_twins(tab) == "0,2 hands / 4,2 hands"
-  click_square(tab, 3, 2)
-  expect drawn_twins(tab) == "1,2 back / 3,2 back"
+  click_square(tab, 1, 3)
+  expect drawn_twins(tab) == "1,3 hands / 5,3 hands"
+  click_square(tab, 4, 3)
+  expect drawn_twins(tab) == "2,3 back / 4,3 back"
 }
 
 test "a right click makes no move" {
   tab = open_quietly("/")
-  point_at_square(tab, 0, 2)
+  point_at_square(tab, 1, 3)
   tab.right_click(playroom)
   expect text_of(tab, "#moves") == "0"
 }
 
 test "pointing beside a twin shows where each would land" {
   tab = open_quietly("/?room=on-the-slant")
-  point_at_square(tab, 2, 3)
+  point_at_square(tab, 3, 4)
   expect tab.count(css(".preview")) == 1
   expect tab.attribute(css("#ghost-aron"), "transform") == "translate(200 300)"
   expect tab.count(css("#ghost-aron [transform*='rotate(180)']")) == 1
@@ -50,11 +50,11 @@ test "a swipe makes one somersault, however long it is" {
   tab.finger_down(playroom, 100.0, 100.0)
   tab.finger_move(playroom, 300.0, 140.0)
   tab.finger_up()
-  expect drawn_twins(tab) == "1,1 hands / 3,1 hands"
+  expect drawn_twins(tab) == "2,2 hands / 4,2 hands"
   tab.finger_down(playroom, 100.0, 200.0)
   tab.finger_move(playroom, 90.0, 150.0)
   tab.finger_up()
-  expect drawn_twins(tab) == "1,0 back / 3,0 back"
+  expect drawn_twins(tab) == "2,1 back / 4,1 back"
 }
 
 test "a swipe that's drawn back, or a pinch, makes no move" {
@@ -93,7 +93,7 @@ test "swipes still work after the playroom has gone from under a finger" {
   tab.finger_down(playroom, 100.0, 100.0, finger: 2)
   tab.finger_move(playroom, 300.0, 100.0, finger: 2)
   tab.finger_up(finger: 2)
-  expect drawn_twins(tab) == "1,1 hands / 3,1 hands"
+  expect drawn_twins(tab) == "2,2 hands / 4,2 hands"
 }
 
 // Both twins can go all four ways from the start, and no square is beside them both.
@@ -103,13 +103,15 @@ const open_floor = "......-.N..A.-......-n....a"
 data Finger { number: Int, from: (Int, Int), at: (Int, Int), has_slid: Bool = false }
 
 // The rows are touched a little above their middles, so that no swipe is exactly diagonal.
-fn point_in(square: (Int, Int)) -> (F64, F64) { (F64(square.0 * 100), F64(square.1 * 90)) }
+fn point_in(square: (Int, Int)) -> (F64, F64) {
+  (F64((square.0 - 1) * 100), F64((square.1 - 1) * 90))
+}
 
 table tapped_move(square: (Int, Int)) -> Str {
-  (1, 0) or (4, 0) => "U"
-  (2, 1) or (3, 1) => "R"
-  (1, 2) or (4, 2) => "D"
-  (0, 1) or (5, 1) => "L"
+  (2, 1) or (5, 1) => "U"
+  (3, 2) or (4, 2) => "R"
+  (2, 3) or (5, 3) => "D"
+  (1, 2) or (6, 2) => "L"
   else             => ""
 }
 
@@ -127,7 +129,7 @@ fn Finger.asked_move(self) -> Text {
 fn touch_at_random(tab: BrowserTab, edit rng: random.Rng) -> Text {
   var fingers = List<Finger>(), used = 0
   loop {
-    square = (rng.below(6), rng.below(4))
+    square = (1 + rng.below(6), 1 + rng.below(4))
     (x, y) = point_in(square)
     match if fingers.is_empty() { 0 } else { rng.below(18) } {
       0..=2 => if used < 3 {

@@ -10,24 +10,26 @@ fn played(code: Str, letters: Str) -> Position? {
 
 fn twins_after(code: Str, letters: Str) -> Text {
   position = played(code, letters) else return "refused"
-  [position.nora, position.aron].map(it => "{it.square.x},{it.square.y} {it.pose.name}").join(" / ")
+  [position.nora, position.aron]
+    .map(it => "{it.square.x + 1},{it.square.y + 1} {it.pose.name}")
+    .join(" / ")
 }
 
 test "Aron copies Nora, and both go from feet to hands to back to feet" {
   code = "N...A-.....-n...a"
-  expect twins_after(code, "R") == "1,0 hands / 3,0 hands"
-  expect twins_after(code, "RD") == "1,1 back / 3,1 back"
-  expect twins_after(code, "RDL") == "0,1 feet / 4,1 feet"
+  expect twins_after(code, "R") == "2,1 hands / 4,1 hands"
+  expect twins_after(code, "RD") == "2,2 back / 4,2 back"
+  expect twins_after(code, "RDL") == "1,2 feet / 5,2 feet"
 }
 
 test "furniture stops either twin alone, who stays the same way up" {
-  expect twins_after("N...A-t....-n...a", "D") == "0,0 feet / 4,1 hands"
-  expect twins_after("N...A-....t-n...a", "D") == "0,1 hands / 4,0 feet"
+  expect twins_after("N...A-t....-n...a", "D") == "1,1 feet / 5,2 hands"
+  expect twins_after("N...A-....t-n...a", "D") == "1,2 hands / 5,1 feet"
 }
 
 test "a pretend jack stops either twin alone, even on a mat" {
-  expect twins_after("N..tA-.....-.n.j.-a....", "RDD") == "1,1 back / 4,2 back"
-  expect twins_after("Nt..A-.....-.j.a.-n....", "RDD") == "0,2 back / 3,1 back"
+  expect twins_after("N..tA-.....-.n.j.-a....", "RDD") == "2,2 back / 5,3 back"
+  expect twins_after("Nt..A-.....-.j.a.-n....", "RDD") == "1,3 back / 4,2 back"
 }
 
 test "a move that neither twin can make is refused" {
@@ -58,8 +60,8 @@ test "a mirror is offered only when the twins line up in a new way" {
 
 test "a new mirror changes how Aron copies" {
   code = "N.A.-t...-....-n..a"
-  expect twins_after(code, "DDR") == "1,0 hands / 1,2 feet"
-  expect twins_after(code, "DDMR") == "1,0 hands / 2,1 feet"
+  expect twins_after(code, "DDR") == "2,1 hands / 2,3 feet"
+  expect twins_after(code, "DDMR") == "2,1 hands / 3,2 feet"
 }
 
 test "the same row offers a new mirror once its middle has shifted" {

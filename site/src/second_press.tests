@@ -1,7 +1,7 @@
 import test_tabs { BrowserTab, css, wait }
 import ./helpers {
   Spot, choose_room, click_at, drawn_twins, middle_of, open_quietly, play, play_to_finish, tap_at,
-  text_of,
+  text_of, workshop_square,
 }
 import ./levels
 
@@ -15,7 +15,7 @@ test "a double click on a room, or outside the help, makes no move" {
   click_at(tab, door)
   wait(gap)
   click_at(tab, door)
-  expect text_of(tab, "h2, #moves") == "Bump! | 0" and drawn_twins(tab) == "0,0 feet / 2,0 feet"
+  expect text_of(tab, "h2, #moves") == "Bump! | 0" and drawn_twins(tab) == "1,1 feet / 3,1 feet"
 
   tab.click("How to play")
   outside = Spot { x: 190.0, y: 380.0 }
@@ -32,8 +32,8 @@ test "quick clicks on a move button and on Undo all count" {
   choose_room(tab, "long-way-round")
   wait(1s)
   for (button, moves, twins) in [
-    (css(".pad .way-down"), "2", "1,3 back / 3,3 back"),
-    (css(".tools button", text: "Undo"), "0", "1,1 feet / 3,1 feet"),
+    (css(".pad .way-down"), "2", "2,4 back / 4,4 back"),
+    (css(".tools button", text: "Undo"), "0", "2,2 feet / 4,2 feet"),
   ] {
     tab.click(button)
     wait(100ms)
@@ -106,7 +106,7 @@ test "a press outside a dialog spares whatever is behind it, for just half a sec
     ("/", "Nora right, Aron left"),
     ("/", "Hint"),
     ("/", css("#round-nora .way-up")),
-    ("/?build=room", css("#spot-0-1")),
+    ("/?build=room", workshop_square(1, 2)),
     ("/?build=room", "Deeper"),
     ("/?build=room", "Jumble"),
   )
@@ -147,7 +147,7 @@ test "a key, or a press somewhere else, counts at once" {
     key => tab.press_in(css(".pad .way-down"), key)
   }
 
-  expect drawn_twins(tab) == "0,2 hands / 4,2 hands"
+  expect drawn_twins(tab) == "1,3 hands / 5,3 hands"
 }
 
 test "a swipe from the same spot counts at once" {
@@ -158,7 +158,7 @@ test "a swipe from the same spot counts at once" {
   tab.finger_down(css("html"), spot.x, spot.y)
   tab.finger_move(css("html"), spot.x + 100.0, spot.y)
   tab.finger_up()
-  expect drawn_twins(tab) == "1,1 hands / 3,1 hands"
+  expect drawn_twins(tab) == "2,2 hands / 4,2 hands"
 }
 
 test "no click waits after a key has closed a dialog or opened a room" {

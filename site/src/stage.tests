@@ -8,23 +8,23 @@ test "the room is drawn from its plan" {
   expect tab.count(css(".floor")) == 49 and tab.count(css(".piece-sofa")) == 5
   expect tab.count(css("[transform='translate(100 200)'] > .piece-nora_mat")) == 1
   expect tab.count(css("[transform='translate(200 200)'] > .piece-aron_mat")) == 1
-  expect drawn_twins(tab) == "6,1 feet / 4,1 feet"
+  expect drawn_twins(tab) == "7,2 feet / 5,2 feet"
   expect text_of(tab, "#par") == "22"
 }
 
 test "a key or a button somersaults Nora, and Aron mirrors her" {
   tab = open_quietly("/")
   tab.press("right")
-  expect drawn_twins(tab) == "1,1 hands / 3,1 hands"
+  expect drawn_twins(tab) == "2,2 hands / 4,2 hands"
   tab.click("Nora down, Aron down")
-  expect drawn_twins(tab) == "1,2 back / 3,2 back"
+  expect drawn_twins(tab) == "2,3 back / 4,3 back"
   expect text_of(tab, "#moves") == "2"
 }
 
 test "a twin who bumps into furniture stays put, and the same way up" {
   tab = open_quietly("/?room=bump")
   play(tab, "D")
-  expect drawn_twins(tab) == "0,1 hands / 2,0 feet"
+  expect drawn_twins(tab) == "1,2 hands / 3,1 feet"
   expect tab.count(css("#nora .tumbling")) == 1 and tab.count(css("#aron .bumping")) == 1
   expect text_of(tab, ".commentary")
     == "Nora tumbles down onto her hands. Aron bumps into the teddy bear."
@@ -40,7 +40,7 @@ test "a move that neither twin completes isn't counted" {
   expect text_of(tab, ".commentary") == "Nora bumps into the wall. Aron bumps into the wall."
   play(tab, "R")
   expect text_of(tab, ".commentary") == "Nora bumps into her twin. Aron bumps into his twin."
-  expect text_of(tab, "#moves") == "0" and drawn_twins(tab) == "0,0 feet / 2,0 feet"
+  expect text_of(tab, "#moves") == "0" and drawn_twins(tab) == "1,1 feet / 3,1 feet"
 }
 
 test "a screen reader is told where everything is" {

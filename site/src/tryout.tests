@@ -2,7 +2,7 @@ import json
 import random
 import test_tabs { BrowserTab, css }
 import ./helpers {
-  choose_room, click_and_wait, drawn_squares, drawn_twins, open_quietly, play, play_to_finish,
+  choose_room, click_and_wait, drawn_squares, drawn_twins, open_quietly, play, play_to_finish, put,
   room_of, saved_scores, text_of,
 }
 import ./model { Floor, Scene }
@@ -13,17 +13,16 @@ with test_tabs
 const carrying_on = "Carrying on from where you left off."
 const first_words = "Lead Nora with the arrows, a swipe, or a tap beside her."
 
-// Goes to the workshop, and puts something on a square that's counted from 1.
-fn put(tab: BrowserTab, label: Str, column: Int, row: Int) {
+// This begins in a room, and ends in the workshop.
+fn go_and_put(tab: BrowserTab, label: Str, column: Int, row: Int) {
   tab.click("Build a room")
-  tab.click(label)
-  tab.click(css("#spot-{column - 1}-{row - 1}"))
+  put(tab, label, column, row)
 }
 
 // Each of the ticket's cases begins like this.
 fn open_at_the_place() -> BrowserTab {
   tab = open_quietly("/")
-  put(tab, "Sofa", 4, 3)
+  go_and_put(tab, "Sofa", 4, 3)
   click_and_wait(tab, "Play this room")
   expect text_of(tab, "#moves, #par") == "0 | 6"
   play(tab, "DDM")
@@ -32,7 +31,7 @@ fn open_at_the_place() -> BrowserTab {
 }
 
 fn expect_the_place(tab: BrowserTab) {
-  expect text_of(tab, "#moves") == "3" and drawn_twins(tab) == "1,3 back / 3,1 feet"
+  expect text_of(tab, "#moves") == "3" and drawn_twins(tab) == "2,4 back / 4,2 feet"
   expect tab.is_visible("Nora up, Aron left") and tab.is_visible("Nora down, Aron right")
 }
 
@@ -48,7 +47,7 @@ fn expect_fresh_start(tab: BrowserTab) {
 
 test "a place is kept when a mat moves, with the changed room's par, hints and finish" {
   tab = open_at_the_place()
-  put(tab, "Aron's mat", 4, 1)
+  go_and_put(tab, "Aron's mat", 4, 1)
   carry_on(tab)
   expect_the_place(tab)
   expect text_of(tab, "#par") == "7"
@@ -60,7 +59,7 @@ test "a place is kept when a mat moves, with the changed room's par, hints and f
 
 test "a kept place lasts through a reload, and has Undo, Redo and Restart" {
   tab = open_at_the_place()
-  put(tab, "Aron's mat", 4, 1)
+  go_and_put(tab, "Aron's mat", 4, 1)
   carry_on(tab)
   if each(true, false) {
     tab.reload()
@@ -74,14 +73,14 @@ test "a kept place lasts through a reload, and has Undo, Redo and Restart" {
   tab.click("Redo")
   expect_the_place(tab)
   tab.click("Restart")
-  expect text_of(tab, "#moves") == "0" and drawn_twins(tab) == "1,1 feet / 3,1 feet"
+  expect text_of(tab, "#moves") == "0" and drawn_twins(tab) == "2,2 feet / 4,2 feet"
   tab.reload()
   expect_fresh_start(tab)
 }
 
 test "a kept place has the changed room's pretend jacks" {
   tab = open_at_the_place()
-  put(tab, "Jack-in-the-box", 1, 4)
+  go_and_put(tab, "Jack-in-the-box", 1, 4)
   carry_on(tab)
   expect_the_place(tab)
   expect text_of(tab, "#par") == "9" and drawn_squares(tab, ".pretend-jack") == [(4, 1)]
@@ -94,16 +93,16 @@ test "a kept place has the changed room's pretend jacks" {
 
 test "a place is kept across several changes and a reload, and then kept again" {
   tab = open_at_the_place()
-  put(tab, "Bookshelf", 1, 2)
+  go_and_put(tab, "Bookshelf", 1, 2)
   tab.click("Deeper")
   tab.reload()
   carry_on(tab)
   expect_the_place(tab)
   expect text_of(tab, "#par") == "7"
   play(tab, "U")
-  put(tab, "Toy chest", 3, 5)
+  go_and_put(tab, "Toy chest", 3, 5)
   carry_on(tab)
-  expect text_of(tab, "#moves") == "4" and drawn_twins(tab) == "1,2 feet / 2,1 hands"
+  expect text_of(tab, "#moves") == "4" and drawn_twins(tab) == "2,3 feet / 3,2 hands"
   play(tab, "DDRRRML")
   expect text_of(tab, ".applause p") == "11 moves, 4 over par."
 }
@@ -112,7 +111,7 @@ test "a place is kept across a visit to another room, and isn't in the link" {
   tab = open_at_the_place()
   choose_room(tab, "first-steps")
   play(tab, "R")
-  put(tab, "Aron's mat", 4, 1)
+  go_and_put(tab, "Aron's mat", 4, 1)
   carry_on(tab)
   expect_the_place(tab)
   tab.click("Share")
@@ -120,18 +119,18 @@ test "a place is kept across a visit to another room, and isn't in the link" {
   expect query == "plan=t..ap-.N.A.-..ds.-.....-n....&from=home"
   expect_fresh_start(open_quietly("/?{query else ""}"))
   choose_room(tab, "first-steps")
-  expect text_of(tab, "#moves") == "1" and drawn_twins(tab) == "1,1 hands / 3,1 hands"
+  expect text_of(tab, "#moves") == "1" and drawn_twins(tab) == "2,2 hands / 4,2 hands"
 }
 
 test "no place is kept from a try that was left at its start or finished, or after Jumble" {
   tab = open_at_the_place()
   tab.click("Restart")
-  put(tab, "Aron's mat", 4, 1)
+  go_and_put(tab, "Aron's mat", 4, 1)
   click_and_wait(tab, "Play this room")
   expect_fresh_start(tab)
   play_to_finish(tab, "UDDDMLD")
   expect text_of(tab, ".applause p") == "7 moves, right on par."
-  put(tab, "Bookshelf", 3, 1)
+  go_and_put(tab, "Bookshelf", 3, 1)
   click_and_wait(tab, "Play this room")
   expect_fresh_start(tab)
   play(tab, "D")
@@ -146,18 +145,18 @@ test "no place is kept after Jumble in any tab, but a later try's is" {
   jumbler = if each(true, false) { tab } else { open_quietly("/") }
   for label in ["Build a room", "Jumble", "Undo"] { jumbler.click(label) }
   tab.reload()
-  put(tab, "Aron's mat", 4, 1)
+  go_and_put(tab, "Aron's mat", 4, 1)
   click_and_wait(tab, "Play this room")
   expect_fresh_start(tab)
   play(tab, "DDM")
-  put(tab, "Bookshelf", 3, 1)
+  go_and_put(tab, "Bookshelf", 3, 1)
   carry_on(tab)
   expect_the_place(tab)
 }
 
 test "a changed room that's itself half-played opens where it was left" {
   tab = open_at_the_place()
-  put(tab, "Bookshelf", 3, 1)
+  go_and_put(tab, "Bookshelf", 3, 1)
   carry_on(tab)
   expect_the_place(tab)
   play(tab, "U")
@@ -175,7 +174,7 @@ test "a changed room that's itself half-played opens where it was left" {
 test "a change that leaves the twins no way to be where they were starts the room afresh" {
   tab = open_at_the_place()
   (label, column, row) = each(("Toy chest", 2, 4), ("Toy chest", 2, 3), ("Bare floor", 4, 3))
-  put(tab, label, column, row)
+  go_and_put(tab, label, column, row)
   click_and_wait(tab, "Play this room")
   expect_fresh_start(tab)
 
@@ -190,11 +189,11 @@ test "a toy in the twins' path keeps the place by a detour, which Undo takes bac
   tab = open_quietly("/?build=room")
   click_and_wait(tab, "Play this room")
   play(tab, "LDD")
-  put(tab, "Sofa", 1, 2)
+  go_and_put(tab, "Sofa", 1, 2)
   carry_on(tab)
   tab.reload()
-  expect text_of(tab, "#moves") == "3" and drawn_twins(tab) == "0,3 feet / 4,3 feet"
-  for twins in ["0,2 back / 4,2 back", "1,2 hands / 3,2 hands", "1,1 feet / 3,1 feet"] {
+  expect text_of(tab, "#moves") == "3" and drawn_twins(tab) == "1,4 feet / 5,4 feet"
+  for twins in ["1,3 back / 5,3 back", "2,3 hands / 4,3 hands", "2,2 feet / 4,2 feet"] {
     tab.click("Undo")
     expect drawn_twins(tab) == twins
   }
@@ -206,14 +205,14 @@ test "a link carries no place over, but Play this room then does, though its roo
   tab = open_at_the_place()
   tab.visit("/?plan=t..ap-.N.A.-..ds.-.....-n....&from=home")
   expect_fresh_start(tab)
-  put(tab, "Aron's mat", 4, 1)
+  go_and_put(tab, "Aron's mat", 4, 1)
   carry_on(tab)
   expect_the_place(tab)
 }
 
 test "a place stays in its own tab, whichever tab changes the room" {
   (tab, other) = (open_at_the_place(), open_quietly("/"))
-  put(other, "Aron's mat", 4, 1)
+  go_and_put(other, "Aron's mat", 4, 1)
   other.click("Play this room")
   expect_fresh_start(other)
   play(other, "U")
@@ -229,7 +228,7 @@ test "a listed or surprise room with the same plan doesn't get a kept place" {
   tab.store(:local, "pretend-mirror-draft", `"....p-.hN.A-.ss.a-....n-kd..t"`)
   click_and_wait(tab, "Play this room")
   play(tab, "U")
-  put(tab, "Bare floor", 5, 5)
+  go_and_put(tab, "Bare floor", 5, 5)
   carry_on(tab)
   tab.visit("/?plan=....p-.hN.A-.ss.a-....n-kd...&from=surprise")
   expect text_of(tab, "h2") == "Surprise!"
@@ -239,21 +238,21 @@ test "a listed or surprise room with the same plan doesn't get a kept place" {
   tab.click("Build a room")
   click_and_wait(tab, "Play this room")
   play(tab, "R")
-  put(tab, "Bare floor", 2, 1)
+  go_and_put(tab, "Bare floor", 2, 1)
   carry_on(tab)
   play(tab, "D")
   choose_room(tab, "first-steps")
   expect_fresh_start(tab)
   play(tab, "D")
   tab.back()
-  expect text_of(tab, "h2") == "Homemade" and drawn_twins(tab) == "1,2 back / 3,2 back"
+  expect text_of(tab, "h2") == "Homemade" and drawn_twins(tab) == "2,3 back / 4,3 back"
   play(tab, "D")
   expect text_of(tab, ".applause p") == "3 moves, right on par." and saved_scores(tab) is none
 }
 
 test "keeping a place changes nothing that the workshop has saved" {
   tab = open_at_the_place()
-  put(tab, "Aron's mat", 4, 1)
+  go_and_put(tab, "Aron's mat", 4, 1)
   keys = ["pretend-mirror-draft", "pretend-mirror-draft-history"]
   before = keys.map(name => tab.stored(:local, name))
   carry_on(tab)
@@ -263,10 +262,10 @@ test "keeping a place changes nothing that the workshop has saved" {
 test "a place is kept in a browser that can't save" {
   tab = open_quietly("/")
   tab.set_storage_full(true)
-  put(tab, "Sofa", 4, 3)
+  go_and_put(tab, "Sofa", 4, 3)
   click_and_wait(tab, "Play this room")
   play(tab, "DDM")
-  put(tab, "Aron's mat", 4, 1)
+  go_and_put(tab, "Aron's mat", 4, 1)
   carry_on(tab)
   expect_the_place(tab)
 }
@@ -275,7 +274,7 @@ test "a try that can't be read has no place to keep" {
   tab = open_at_the_place()
   tab.store(:session, "pretend-mirror-try", each("[oops", `{"code":"N.A"}`))
   tab.reload()
-  put(tab, "Aron's mat", 4, 1)
+  go_and_put(tab, "Aron's mat", 4, 1)
   click_and_wait(tab, "Play this room")
   expect_fresh_start(tab)
 }
@@ -294,7 +293,7 @@ test "a place a thousand moves into the largest room with a jack is kept by a de
   click_and_wait(tab, "Play this room")
   expect text_of(tab, "#moves") == "1000"
   twins = drawn_twins(tab)
-  put(tab, "Sofa", 3, 3)
+  go_and_put(tab, "Sofa", 3, 3)
   carry_on(tab)
   expect text_of(tab, "#moves") == "1000" and drawn_twins(tab) == twins
 }
@@ -334,7 +333,7 @@ fn Bench.change_room(edit self, edit rng: random.Rng) {
       @tried = none
     }
     1 | 2 => if @tab.is_enabled("Undo") { @tab.click("Undo") }
-    else => put(
+    else => go_and_put(
       @tab,
       ["Sofa", "Jack-in-the-box", "Aron's mat"][rng.below(3)],
       1 + rng.below(5),

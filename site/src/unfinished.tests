@@ -62,14 +62,14 @@ test "two tabs in one room each keep their own moves" {
   play(second, "D")
   first.reload()
   second.reload()
-  expect drawn_twins(first) == "1,1 hands / 3,1 hands"
-  expect drawn_twins(second) == "0,2 hands / 4,2 hands"
+  expect drawn_twins(first) == "2,2 hands / 4,2 hands"
+  expect drawn_twins(second) == "1,3 hands / 5,3 hands"
 }
 
 test "kept moves that the rules refuse, or that can't be read, are left out" {
   (moves, twins, count) = each(
-    (`["declare",{"tumble":"up"},{"tumble":"right"}]`, "1,1 hands / 3,1 hands", "1"),
-    (`["leap"]`, "0,1 feet / 4,1 feet", "0"),
+    (`["declare",{"tumble":"up"},{"tumble":"right"}]`, "2,2 hands / 4,2 hands", "1"),
+    (`["leap"]`, "1,2 feet / 5,2 feet", "0"),
   )
   tab = open_quietly("/")
   tab.store(
