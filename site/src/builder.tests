@@ -1,8 +1,8 @@
 import random
 import test_tabs { BrowserTab, css, wait }
 import ./helpers {
-  Spot, drawn_squares, drawn_twins, middle_of, open_on_touch_screen, open_quietly, play, put,
-  tap_at, text_of, workshop_square,
+  Spot, drawn_squares, drawn_twins, middle_of, open_quietly, play, put, tap_at, text_of,
+  workshop_square,
 }
 import ./model
 import ./plan { Tile }
@@ -163,7 +163,7 @@ fn tap_slowly(tab: BrowserTab, spot: Spot, times: Int) {
 test "one tap too many where Undo was loses nothing" {
   set_time_limit(120s)
   (width, height) = each((390, 844), (412, 915), (768, 1024), (390, 664), (1280, 800))
-  tab = open_on_touch_screen("/?build=room", width, height)
+  tab = open_quietly("/?build=room", touch_screen: (width, height))
   first = drawn_room(tab)
   tab.tap("Wider")
   put(tab, "Sofa", 6, 3)
@@ -178,7 +178,7 @@ test "one tap too many where Undo was loses nothing" {
 
 test "a second tap where Wider, Shallower or Jumble was presses it again" {
   set_time_limit(120s)
-  tab = open_on_touch_screen("/?build=room", 412, 915)
+  tab = open_quietly("/?build=room", touch_screen: (412, 915))
   scroll_to_the_buttons(tab)
   for label in ["Wider", "Shallower"] { tap_slowly(tab, middle_of(tab, label), 2) }
   expect text_of(tab, ".sizes span") == "7 wide | 3 deep"
@@ -222,7 +222,7 @@ test "no button of the workshop moves when one is pressed, on any screen" {
     (820, 560),
     (1280, 800),
   )
-  tab = open_on_touch_screen("/?build=room", width, height)
+  tab = open_quietly("/?build=room", touch_screen: (width, height))
 
   // At its foot, a page that gets shorter has to scroll, which moves the buttons too.
   tab.scroll_by(css(".heading"), 0.0, 2000.0)

@@ -1,8 +1,8 @@
 import json
-import test_tabs { BrowserTab, css, wait }
+import test_tabs { css, wait }
 import ./helpers {
-  choose_room, moves_of, come_back_after_grand_finale, drawn_twins, open_quietly, play,
-  play_to_finish, saved_scores, text_of,
+  choose_room, click_here, come_back_after_grand_finale, drawn_twins, expect_start, moves_of,
+  open_quietly, play, play_to_finish, saved_scores, text_of,
 }
 import ./levels
 
@@ -24,11 +24,6 @@ test "twins who reach their mats on their backs haven't finished" {
   expect drawn_twins(tab) == "2,4 back / 4,4 back" and tab.count(css(".applause")) == 0
   play(tab, "UDUD")
   expect tab.count(css(".applause")) == 1
-}
-
-fn expect_start(tab: BrowserTab) {
-  expect text_of(tab, "#moves") == "0" and tab.is_disabled("Undo") and tab.is_disabled("Redo")
-  expect text_of(tab, ".commentary") == "Lead Nora with the arrows, a swipe, or a tap beside her."
 }
 
 test "a finished room opens at its start from Rooms or by Back, and its best stands" {
@@ -144,11 +139,6 @@ test "scores that can't be read don't stop the game" {
   tab.reload()
   play(tab, "RDD")
   expect text_of(tab, ".applause p") == "3 moves, right on par."
-}
-
-fn click_here(tab: BrowserTab) {
-  tab.pointer_down()
-  tab.pointer_up()
 }
 
 test "one click too many doesn't take back a finish, whether a move or Redo made it" {

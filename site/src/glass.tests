@@ -1,14 +1,12 @@
 import test_tabs { BrowserTab, css, wait }
-import ./helpers { drawn_squares, drawn_twins, open_quietly, play, play_to_finish, text_of }
+import ./helpers {
+  drawn_squares, drawn_twins, open_quietly, play, play_to_finish, text_of, transform_of,
+}
 
 with test_tabs
 
-fn placement(tab: BrowserTab, selector: Str) -> Text {
-  tab.attribute(css(selector), "transform") else ""
-}
-
 fn signpost(tab: BrowserTab, who: Str, color: Str) -> Text {
-  tab.attribute(css("#round-{who} g:has(.way-{color})"), "transform") else ""
+  transform_of(tab, "#round-{who} g:has(.way-{color})")
 }
 
 test "the first mirror is drawn halfway between the twins" {
@@ -19,19 +17,19 @@ test "the first mirror is drawn halfway between the twins" {
     ("narrow-door", "translate(100 300) rotate(45)"),
   )
   tab = open_quietly("/?room={id}")
-  expect placement(tab, ".glass") == expected and tab.count(css(".outline")) == 0
+  expect transform_of(tab, ".glass") == expected and tab.count(css(".outline")) == 0
 }
 
 test "a mirror is offered when the twins line up, and declaring it changes the copying" {
   tab = open_quietly("/?room=lets-pretend")
   play(tab, "LUL")
   expect drawn_twins(tab) == "3,1 feet / 3,2 back"
-  expect placement(tab, ".outline") == "translate(200 50) rotate(0)"
+  expect transform_of(tab, ".outline") == "translate(200 50) rotate(0)"
   expect text_of(tab, ".declare > :not(svg)") == "Declare mirror! | It swaps up and down"
   expect tab.count(css(".declare [transform='rotate(0)'] > .wedge")) == 2
 
   tab.click(css(".declare"))
-  expect placement(tab, ".glass") == "translate(200 50) rotate(0)"
+  expect transform_of(tab, ".glass") == "translate(200 50) rotate(0)"
   expect tab.count(css(".outline")) == 0 and text_of(tab, "#moves") == "4"
   expect text_of(tab, ".commentary") == "“The mirror's here now!” It swaps up and down."
   expect drawn_twins(tab) == "3,1 feet / 3,2 back"
@@ -54,7 +52,7 @@ test "a mirror of the same slant is offered as a slide" {
   play(tab, "R")
   expect text_of(tab, ".declare > :not(svg)") == "Slide the mirror | It copies the same way"
   play(tab, "M")
-  expect placement(tab, ".glass") == "translate(100 150) rotate(90)"
+  expect transform_of(tab, ".glass") == "translate(100 150) rotate(90)"
 }
 
 test "arrows of one color point the two ways that one button sends the twins" {

@@ -60,17 +60,26 @@ pub fn put(tab: BrowserTab, label: Str, column: Int, row: Int) {
   tab.click(workshop_square(column, row))
 }
 
+pub fn transform_of(tab: BrowserTab, selector: Str) -> Text {
+  tab.attribute(css(selector), "transform") else panic("{selector} has no transform")
+}
+
+pub fn numbers_in(transform: Str) -> List<Int> {
+  spaced = transform.replace("(", " ").replace(")", " ")
+  spaced.words().list().filter_map(word => word.to_int())
+}
+
 // Where the twins are drawn, and which way up, as in "2,1 hands / 4,1 hands".
 pub fn drawn_twins(tab: BrowserTab) -> Text {
   "{drawn_twin(tab, "#nora")} / {drawn_twin(tab, "#aron")}"
 }
 
 fn drawn_twin(tab: BrowserTab, id: Str) -> Text {
-  shift = (tab.attribute(css(id), "transform") else "").replace("(", " ").replace(")", " ")
-  [x, y] = shift.words().list().filter_map(word => word.to_int()) else panic("can't read {shift}")
-  expect shift.starts_with("translate ") and x % 100 == 0 and y % 100 == 0
+  shift = transform_of(tab, id)
+  [x, y] = numbers_in(shift) else panic("can't read {shift}")
+  expect shift == "translate({x} {y})" and x % 100 == 0 and y % 100 == 0
   square = "{x / 100 + 1},{y / 100 + 1}"
-  turn = tab.attribute(css("{id} .acrobat"), "transform") else ""
+  turn = transform_of(tab, "{id} .acrobat")
   if turn.contains("rotate(0)") { return "{square} feet" }
   if turn.contains("rotate(180)") { "{square} hands" } else { "{square} back" }
 }
@@ -93,6 +102,14 @@ pub fn drawn_squares(tab: BrowserTab, selector: Str) -> List<(Int, Int)> {
 
 pub fn text_of(tab: BrowserTab, selector: Str) -> Text { tab.texts(css(selector)).join(" | ") }
 
+pub const first_words = "Lead Nora with the arrows, a swipe, or a tap beside her."
+
+// The room has only just opened, at its start.
+pub fn expect_start(tab: BrowserTab) {
+  expect text_of(tab, "#moves") == "0" and text_of(tab, ".commentary") == first_words
+  expect tab.is_disabled("Undo") and tab.is_disabled("Redo")
+}
+
 pub fn saved_scores(tab: BrowserTab) -> Text? { tab.stored(:local, "pretend-mirror-scores") }
 
 // Saves a best of par for each room up to Grand Finale, and opens the page again.
@@ -103,22 +120,36 @@ pub fn come_back_after_grand_finale(tab: BrowserTab) {
 }
 
 // Opens the page with its sound off, since a test that plays any has to move to Chromium, which is
-// slow.
-pub fn open_quietly(address: Str, browser: Str = "laptop") -> BrowserTab {
+// slow. To give the window a touch screen, pass its width and height.
+pub fn open_quietly(
+  address: Str,
+  browser: Str = "laptop",
+  touch_screen: (Int, Int)? = none,
+) -> BrowserTab {
   tab = open_blank_tab(browser: browser)
+  if touch_screen is some((width, height)) {
+    tab.add_touch_screen()
+    tab.resize(width, height)
+  }
+
   tab.store(:local, "pretend-mirror-muted", "true")
   tab.visit(address)
   tab
 }
 
-// Opens the page quietly in a window of this size, which has a touch screen.
-pub fn open_on_touch_screen(address: Str, width: Int, height: Int) -> BrowserTab {
-  tab = open_blank_tab()
-  tab.add_touch_screen()
-  tab.resize(width, height)
-  tab.store(:local, "pretend-mirror-muted", "true")
-  tab.visit(address)
-  tab
+// Gives one tab all that another has kept, without telling its page.
+pub fn copy_kept_rooms(from: BrowserTab, to: BrowserTab) {
+  for key in from.stored_keys(:session) {
+    to.store(:session, key, from.stored(:session, key), is_heard: false)
+  }
+}
+
+// Acts out a Back that brings this tab's page back as it was, after a later load of the page has
+// been played. A test's browser never does that, so a second tab stands in for the later load.
+pub fn come_back_from(tab: BrowserTab, later: BrowserTab) {
+  copy_kept_rooms(later, tab)
+  later.close()
+  tab.fire_event(css("html"), "pageshow")
 }
 
 // A point of the screen, which stays where it is whatever the page draws there.
@@ -142,9 +173,14 @@ pub fn tap_at(tab: BrowserTab, spot: Spot) {
   tab.finger_up()
 }
 
+// Clicks wherever the pointer was left.
+pub fn click_here(tab: BrowserTab) {
+  tab.pointer_down()
+  tab.pointer_up()
+}
+
 pub fn click_at(tab: BrowserTab, spot: Spot) {
   (target, x, y) = within_reach(tab, spot)
   tab.point_at(target, x, y)
-  tab.pointer_down()
-  tab.pointer_up()
+  click_here(tab)
 }

@@ -1,6 +1,6 @@
 import random
 import test_tabs { BrowserTab, css }
-import ./helpers { drawn_twins, open_quietly, text_of }
+import ./helpers { click_here, drawn_twins, open_quietly, text_of }
 import ./model { Floor, twins_in }
 
 with test_tabs
@@ -14,8 +14,7 @@ fn point_at_square(tab: BrowserTab, column: Int, row: Int) {
 
 fn click_square(tab: BrowserTab, column: Int, row: Int) {
   point_at_square(tab, column, row)
-  tab.pointer_down()
-  tab.pointer_up()
+  click_here(tab)
 }
 
 test "a click beside either twin sends that twin there, and one elsewhere does nothing" {

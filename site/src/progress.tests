@@ -54,10 +54,14 @@ test "a saved score below par counts as none, and the next finish replaces it" {
     == ["Par 3 · best 9", "Par 6", "Par 4 · best 4", "Par 6 · best 9"]
 }
 
-fn expect_stars(tab: BrowserTab, stars: Int, bump: Str) {
+// The list of rooms shows these bests and no others, and this total of stars if one is given.
+fn expect_bests(tab: BrowserTab, bests: Map<Text, Int>, stars: Int? = none) {
   tab.click("Rooms")
-  expect text_of(tab, "#star-total") == "{stars} of 72 stars"
-  expect text_of(tab, "#door-bump small, #door-wallflower small") == "{bump} | Par 6 · best 6"
+  expect tab.texts(css(".door small")) == levels.all.map(level => {
+    "Par {level.par}" + (bests.get(level.id).map(moves => " · best {moves}") else "")
+  })
+
+  if stars is some(total) { expect text_of(tab, "#star-total") == "{total} of 72 stars" }
   tab.press("escape")
 }
 
@@ -67,13 +71,18 @@ test "a saved score that isn't a whole number counts as none, and the others sta
   tab.store(:local, "pretend-mirror-scores", stored)
   tab.visit("/")
   expect text_of(tab, "h2") == "The Long Way Round"
-  expect_stars(tab, 6, "Par 4")
+  var bests = Map<Text, Int>()
+  bests["first-steps"] = 3
+  bests["wallflower"] = 6
+  expect_bests(tab, bests, stars: 6)
   play(tab, "UDUDDD")
   tab.reload()
-  expect_stars(tab, 9, "Par 4")
+  bests["long-way-round"] = 6
+  expect_bests(tab, bests, stars: 9)
   choose_room(tab, "bump")
   play(tab, "DRRD")
-  expect_stars(tab, 12, "Par 4 · best 4")
+  bests["bump"] = 4
+  expect_bests(tab, bests, stars: 12)
 }
 
 test "if no score can be read, the next finish starts afresh, and sets the old text aside" {
@@ -131,15 +140,6 @@ const not_whole_numbers: List<Text> = [
   `{"first-steps":3}`,
   "[".repeat(200) + "]".repeat(200),
 ]
-
-fn expect_bests(tab: BrowserTab, bests: Map<Text, Int>) {
-  tab.click("Rooms")
-  expect tab.texts(css(".door small")) == levels.all.map(level => {
-    "Par {level.par}" + (bests.get(level.id).map(moves => " · best {moves}") else "")
-  })
-
-  tab.press("escape")
-}
 
 test "whatever damage other scores have, each sound one stands, before and after a finish" {
   set_time_limit(120s)

@@ -3,7 +3,8 @@ import json
 import random
 import test_tabs { BrowserTab, css, open_blank_tab, wait }
 import ./helpers {
-  choose_room, drawn_squares, drawn_twins, open_quietly, play, saved_scores, text_of,
+  choose_room, come_back_from, copy_kept_rooms, drawn_squares, drawn_twins, numbers_in,
+  open_quietly, play, saved_scores, text_of, transform_of,
 }
 import ./levels
 import ./model { Floor, JackCount, Line, Scene, pose_name, twins_in }
@@ -27,16 +28,10 @@ table degrees(way: Str) -> Int {
   else    => 270
 }
 
-fn transform(tab: BrowserTab, selector: Str) -> Text {
-  tab.attribute(css(selector), "transform") else panic("{selector} has no transform")
-}
-
 // The line that a mirror is drawn along, if it's drawn.
 fn drawn_line(tab: BrowserTab, selector: Str) -> Line? {
   if tab.count(css(selector)) == 0 { return none }
-  words = transform(tab, selector).replace("(", " ").replace(")", " ")
-  [x, y, turn] =
-    words.words().list().filter_map(word => word.to_int()) else panic("can't read {words}")
+  [x, y, turn] = numbers_in(transform_of(tab, selector)) else panic("{selector} isn't a mirror")
   (a, b) = match turn {
     0 => (0, 1)
     45 => (-1, 1)
@@ -320,23 +315,14 @@ fn Session.slip_back_and_forward(edit self) {
   @enter(here)
 }
 
-fn copy_kept_rooms(from: BrowserTab, to: BrowserTab) {
-  for key in from.stored_keys(:session) {
-    to.store(:session, key, from.stored(:session, key), is_heard: false)
-  }
-}
-
-// The page is loaded again and played, and then Back brings this load back as it was. A test's
-// browser never does that, so a second tab stands in for the later load.
+// The page is loaded again and played, and then Back brings this load back as it was.
 fn Session.play_in_a_later_load(edit self, edit rng: random.Rng) {
   tab = open_blank_tab(browser: "laptop")
   copy_kept_rooms(@tab, tab)
   tab.visit(@tab.address())
   var later = Session { tab, stay: @stay.resumed(), latest_stays: @latest_stays, best: @best }
   for _ in 0..rng.below(6) { later.take_any_step(edit rng) }
-  copy_kept_rooms(tab, @tab)
-  tab.close()
-  @tab.fire_event(css("html"), "pageshow")
+  come_back_from(@tab, tab)
 
   @best = later.best
   @latest_stays = later.latest_stays

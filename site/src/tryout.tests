@@ -2,8 +2,8 @@ import json
 import random
 import test_tabs { BrowserTab, css }
 import ./helpers {
-  choose_room, click_and_wait, drawn_squares, drawn_twins, open_quietly, play, play_to_finish, put,
-  room_of, saved_scores, text_of,
+  choose_room, click_and_wait, drawn_squares, drawn_twins, expect_start, first_words, open_quietly,
+  play, play_to_finish, put, room_of, saved_scores, text_of,
 }
 import ./model { Floor, Scene }
 import ./position { all_moves }
@@ -11,7 +11,6 @@ import ./position { all_moves }
 with test_tabs
 
 const carrying_on = "Carrying on from where you left off."
-const first_words = "Lead Nora with the arrows, a swipe, or a tap beside her."
 
 // This begins in a room, and ends in the workshop.
 fn go_and_put(tab: BrowserTab, label: Str, column: Int, row: Int) {
@@ -19,7 +18,7 @@ fn go_and_put(tab: BrowserTab, label: Str, column: Int, row: Int) {
   put(tab, label, column, row)
 }
 
-// Each of the ticket's cases begins like this.
+// Tries out a room with a sofa, and leaves it half-played at the place that most tests here keep.
 fn open_at_the_place() -> BrowserTab {
   tab = open_quietly("/")
   go_and_put(tab, "Sofa", 4, 3)
@@ -38,11 +37,6 @@ fn expect_the_place(tab: BrowserTab) {
 fn carry_on(tab: BrowserTab) {
   click_and_wait(tab, "Play this room")
   expect text_of(tab, ".commentary") == carrying_on
-}
-
-fn expect_fresh_start(tab: BrowserTab) {
-  expect text_of(tab, "#moves") == "0" and text_of(tab, ".commentary") == first_words
-  expect tab.is_disabled("Undo")
 }
 
 test "a place is kept when a mat moves, with the changed room's par, hints and finish" {
@@ -75,7 +69,7 @@ test "a kept place lasts through a reload, and has Undo, Redo and Restart" {
   tab.click("Restart")
   expect text_of(tab, "#moves") == "0" and drawn_twins(tab) == "2,2 feet / 4,2 feet"
   tab.reload()
-  expect_fresh_start(tab)
+  expect_start(tab)
 }
 
 test "a kept place has the changed room's pretend jacks" {
@@ -117,7 +111,7 @@ test "a place is kept across a visit to another room, and isn't in the link" {
   tab.click("Share")
   (_, query) = (tab.copied() else "").cut('?')
   expect query == "plan=t..ap-.N.A.-..ds.-.....-n....&from=home"
-  expect_fresh_start(open_quietly("/?{query else ""}"))
+  expect_start(open_quietly("/?{query else ""}"))
   choose_room(tab, "first-steps")
   expect text_of(tab, "#moves") == "1" and drawn_twins(tab) == "2,2 hands / 4,2 hands"
 }
@@ -127,15 +121,15 @@ test "no place is kept from a try that was left at its start or finished, or aft
   tab.click("Restart")
   go_and_put(tab, "Aron's mat", 4, 1)
   click_and_wait(tab, "Play this room")
-  expect_fresh_start(tab)
+  expect_start(tab)
   play_to_finish(tab, "UDDDMLD")
   expect text_of(tab, ".applause p") == "7 moves, right on par."
   go_and_put(tab, "Bookshelf", 3, 1)
   click_and_wait(tab, "Play this room")
-  expect_fresh_start(tab)
+  expect_start(tab)
   play(tab, "D")
   for label in ["Build a room", "Jumble", "Play this room"] { tab.click(label) }
-  expect_fresh_start(tab)
+  expect_start(tab)
 }
 
 // A jumbled room seldom has a way to the place anyway, so this undoes it, and makes a harmless
@@ -147,7 +141,7 @@ test "no place is kept after Jumble in any tab, but a later try's is" {
   tab.reload()
   go_and_put(tab, "Aron's mat", 4, 1)
   click_and_wait(tab, "Play this room")
-  expect_fresh_start(tab)
+  expect_start(tab)
   play(tab, "DDM")
   go_and_put(tab, "Bookshelf", 3, 1)
   carry_on(tab)
@@ -176,7 +170,7 @@ test "a change that leaves the twins no way to be where they were starts the roo
   (label, column, row) = each(("Toy chest", 2, 4), ("Toy chest", 2, 3), ("Bare floor", 4, 3))
   go_and_put(tab, label, column, row)
   click_and_wait(tab, "Play this room")
-  expect_fresh_start(tab)
+  expect_start(tab)
 
   // The room that was tried still waits.
   tab.click("Build a room")
@@ -204,7 +198,7 @@ test "a toy in the twins' path keeps the place by a detour, which Undo takes bac
 test "a link carries no place over, but Play this room then does, though its room is open" {
   tab = open_at_the_place()
   tab.visit("/?plan=t..ap-.N.A.-..ds.-.....-n....&from=home")
-  expect_fresh_start(tab)
+  expect_start(tab)
   go_and_put(tab, "Aron's mat", 4, 1)
   carry_on(tab)
   expect_the_place(tab)
@@ -214,7 +208,7 @@ test "a place stays in its own tab, whichever tab changes the room" {
   (tab, other) = (open_at_the_place(), open_quietly("/"))
   go_and_put(other, "Aron's mat", 4, 1)
   other.click("Play this room")
-  expect_fresh_start(other)
+  expect_start(other)
   play(other, "U")
   tab.click("Build a room")
   carry_on(tab)
@@ -232,7 +226,7 @@ test "a listed or surprise room with the same plan doesn't get a kept place" {
   carry_on(tab)
   tab.visit("/?plan=....p-.hN.A-.ss.a-....n-kd...&from=surprise")
   expect text_of(tab, "h2") == "Surprise!"
-  expect_fresh_start(tab)
+  expect_start(tab)
 
   tab.store(:local, "pretend-mirror-draft", `"tb..p-N...A-.....-dn.ak"`)
   tab.click("Build a room")
@@ -242,7 +236,7 @@ test "a listed or surprise room with the same plan doesn't get a kept place" {
   carry_on(tab)
   play(tab, "D")
   choose_room(tab, "first-steps")
-  expect_fresh_start(tab)
+  expect_start(tab)
   play(tab, "D")
   tab.back()
   expect text_of(tab, "h2") == "Homemade" and drawn_twins(tab) == "2,3 back / 4,3 back"
@@ -276,7 +270,7 @@ test "a try that can't be read has no place to keep" {
   tab.reload()
   go_and_put(tab, "Aron's mat", 4, 1)
   click_and_wait(tab, "Play this room")
-  expect_fresh_start(tab)
+  expect_start(tab)
 }
 
 test "a place a thousand moves into the largest room with a jack is kept by a detour" {

@@ -1,5 +1,7 @@
 import test_tabs { css }
-import ./helpers { choose_room, drawn_twins, open_quietly, play, saved_scores, text_of }
+import ./helpers {
+  choose_room, come_back_from, drawn_twins, open_quietly, play, saved_scores, text_of,
+}
 
 with test_tabs
 
@@ -37,10 +39,9 @@ test "a page that's brought back takes up a later load's moves, even if there ar
   play(tab, own)
   play(other, later)
   expect text_of(tab, "#moves") == "4" and text_of(other, "#moves") == "4"
-  key = "pretend-mirror-unfinished"
-  tab.store(:session, key, other.stored(:session, key), is_heard: false)
-  tab.fire_event(css("html"), "pageshow")
-  expect drawn_twins(tab) == drawn_twins(other)
+  twins = drawn_twins(other)
+  come_back_from(tab, other)
+  expect drawn_twins(tab) == twins
 }
 
 test "a room that a later load finished has nothing to undo, even if this one restarted it" {
@@ -50,9 +51,7 @@ test "a room that a later load finished has nothing to undo, even if this one re
   tab.fire_event(css("html"), "pageshow")
   expect tab.is_enabled("Undo")
   play(other, "RDD")
-  key = "pretend-mirror-unfinished"
-  tab.store(:session, key, other.stored(:session, key), is_heard: false)
-  tab.fire_event(css("html"), "pageshow")
+  come_back_from(tab, other)
   expect text_of(tab, "#moves") == "0" and tab.is_disabled("Undo")
 }
 
