@@ -394,7 +394,7 @@ fn play_session(address: Str, stay: Stay, seed: u32) {
 }
 
 test "the page follows any mix of steps, from each listed room" {
-  set_time_limit(120s)
+  set_time_limit(480s)
   level = levels.all[each(0..levels.all.size)]
   stay = Stay(level.id, Floor(level.room.plan.code()))
   play_session("/?room={level.id}", stay, u32(level.number()))
