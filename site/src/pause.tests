@@ -1,5 +1,5 @@
 import test_tabs { BrowserTab, css, wait }
-import ./helpers { open_quietly, play, text_of }
+import ./helpers { click_here, open_quietly, play, saved_scores, text_of }
 
 with test_tabs
 
@@ -163,4 +163,46 @@ test "the end of the par show starts no pause" {
   expect tab.is_focused("Next room")
   tab.click("Next room")
   expect text_of(tab, "h2") == "The Long Way Round"
+}
+
+test "one click too many doesn't take back a finish, whether a move or Redo made it" {
+  tab = open_quietly("/?room=the-fort")
+  tab.resize(1280, 800)
+  play(tab, "UURMRDLMUMLUU")
+  tab.hover(css(".pad .way-left"))
+  click_here(tab)
+  wait(150ms)
+  click_here(tab)
+  wait(1s)
+  expect text_of(tab, "#moves") == "14" and tab.is_visible("14 moves, right on par.")
+  expect tab.is_focused("Next room")
+  tab.click("Undo")
+  expect text_of(tab, "#moves") == "13"
+  tab.click("Redo")
+  wait(150ms)
+  tab.click("Restart")
+  wait(1s)
+  expect text_of(tab, "#moves") == "14" and tab.is_visible("14 moves, right on par.")
+}
+
+test "one Enter too many doesn't open the next room" {
+  tab = open_quietly("/")
+  play(tab, "RD")
+  tab.press_in(css(".pad .way-down"), "enter")
+  expect saved_scores(tab) == `{"best":{"first-steps":3}}`
+  wait(150ms)
+  tab.press("enter")
+  wait(1s)
+  expect text_of(tab, "h2") == "First Steps" and tab.is_visible("3 moves, right on par.")
+  tab.press("enter")
+  expect text_of(tab, "h2") == "The Long Way Round"
+}
+
+test "Z takes back a finish at once, and the tools then work at once" {
+  tab = open_quietly("/")
+  play(tab, "RDD")
+  tab.press("z")
+  expect text_of(tab, "#moves") == "2" and saved_scores(tab) == `{"best":{"first-steps":3}}`
+  tab.click("Restart")
+  expect text_of(tab, "#moves") == "0"
 }

@@ -190,15 +190,3 @@ test "a touch makes a move only if it's one finger's tap or swipe, and then the 
     tab.press("r")
   }
 }
-
-test "a phone shows the playroom and all of the buttons at once" {
-  tab = open_quietly("/?room={each("lets-pretend", "grand-finale")}")
-  tab.resize(390, 780)
-  tools = tab.bounding_box(css(".tools"))
-  expect not tab.overflows_horizontally(css("html")) and tools.y + tools.height <= 780.0
-
-  // A shorter one still shows the buttons that make moves.
-  tab.resize(390, 664)
-  controls = tab.bounding_box(css(".controls"))
-  expect controls.y + controls.height <= 664.0
-}

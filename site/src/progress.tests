@@ -34,6 +34,29 @@ test "a homemade copy of a listed room earns no score" {
   expect tab.is_visible("3 moves, right on par.") and saved_scores(tab) is none
 }
 
+test "someone who comes back starts at the first room that they haven't finished" {
+  play(open_quietly("/"), "RDD")
+  expect text_of(open_quietly("/"), "h2") == "The Long Way Round"
+  expect text_of(open_quietly("/?room=attic"), "h2") == "The Long Way Round"
+}
+
+test "two tabs that are played at once keep each other's scores" {
+  (first, second) = (open_quietly("/?room=first-steps"), open_quietly("/?room=long-way-round"))
+  play(first, "RD")
+  play(second, "DDUDU")
+  play(first, "D")
+  play(second, "D")
+  expect text_of(open_quietly("/"), "h2") == "Bump!"
+}
+
+test "scores that can't be read don't stop the game" {
+  tab = open_quietly("/")
+  tab.store(:local, "pretend-mirror-scores", "[oops")
+  tab.reload()
+  play(tab, "RDD")
+  expect text_of(tab, ".applause p") == "3 moves, right on par."
+}
+
 test "a saved score below par counts as none, and the next finish replaces it" {
   tab = open_quietly("/")
   stored = `{"best":{"first-steps":-4,"long-way-round":5,"bump":4,"wallflower":9}}`

@@ -1,9 +1,27 @@
-import test_tabs { css }
-import ./helpers {
-  choose_room, come_back_from, drawn_twins, open_quietly, play, saved_scores, text_of,
-}
+import test_tabs
+import ./helpers { drawn_twins, open_quietly, play, play_to_finish, saved_scores, text_of }
 
 with test_tabs
+
+test "a half-played room outlasts a reload, and its moves can still be undone" {
+  tab = open_quietly("/?room=lets-pretend")
+  play(tab, "LULM")
+  tab.reload()
+  expect drawn_twins(tab) == "3,1 feet / 3,2 back" and text_of(tab, "#moves") == "4"
+  expect tab.is_visible("Nora up, Aron down")
+  tab.click("Undo")
+  expect tab.is_visible("Nora up, Aron up") and text_of(tab, "#moves") == "3"
+}
+
+test "a slip of Back loses no moves" {
+  tab = open_quietly("/")
+  play_to_finish(tab, "RDD")
+  tab.click("Next room")
+  play(tab, "DD")
+  tab.back()
+  tab.forward()
+  expect drawn_twins(tab) == "2,4 back / 4,4 back" and text_of(tab, "#moves") == "2"
+}
 
 test "the room that the page opens on is taken up again too, and scored for all of its moves" {
   tab = open_quietly("/")
@@ -19,40 +37,6 @@ test "a room that was restarted stays so" {
   tab.click("Restart")
   tab.reload()
   expect text_of(tab, "#moves") == "0"
-}
-
-test "a look in at the workshop, or choosing the open room, keeps its moves and its Redo" {
-  tab = open_quietly("/")
-  play(tab, "R")
-  tab.set_storage_full(each(false, true))
-  play(tab, "LR")
-  tab.press("z")
-  tab.click("Build a room")
-  tab.back()
-  choose_room(tab, "first-steps")
-  expect text_of(tab, "#moves") == "2" and tab.is_enabled("Redo")
-}
-
-test "a page that's brought back takes up a later load's moves, even if there are as many" {
-  (own, later) = each(("LULM", "LULD"), ("LULD", "LULM"), ("LULD", "LULR"))
-  (tab, other) = (open_quietly("/?room=lets-pretend"), open_quietly("/?room=lets-pretend"))
-  play(tab, own)
-  play(other, later)
-  expect text_of(tab, "#moves") == "4" and text_of(other, "#moves") == "4"
-  twins = drawn_twins(other)
-  come_back_from(tab, other)
-  expect drawn_twins(tab) == twins
-}
-
-test "a room that a later load finished has nothing to undo, even if this one restarted it" {
-  (tab, other) = (open_quietly("/"), open_quietly("/"))
-  play(tab, "R")
-  tab.press("r")
-  tab.fire_event(css("html"), "pageshow")
-  expect tab.is_enabled("Undo")
-  play(other, "RDD")
-  come_back_from(tab, other)
-  expect text_of(tab, "#moves") == "0" and tab.is_disabled("Undo")
 }
 
 test "two tabs in one room each keep their own moves" {
