@@ -102,6 +102,13 @@ pub fn drawn_squares(tab: BrowserTab, selector: Str) -> List<(Int, Int)> {
 
 pub fn text_of(tab: BrowserTab, selector: Str) -> Text { tab.texts(css(selector)).join(" | ") }
 
+// What's on each square of the workshop, and the par or why there's none.
+pub fn drawn_workshop(tab: BrowserTab) -> Text {
+  squares =
+    List.filled_by(49, i => workshop_square(i % 7 + 1, i / 7 + 1)).filter(it => tab.count(it) > 0)
+  squares.map(square => tab.name_of(square)).join("; ") + ". " + text_of(tab, ".commentary")
+}
+
 pub const first_words = "Lead Nora with the arrows, a swipe, or a tap beside her."
 
 // The room has only just opened, at its start.

@@ -34,3 +34,12 @@ test "a key on a square of the workshop makes one change, however long it's held
   tab.click("Undo")
   expect tab.is_disabled("Undo")
 }
+
+test "Enter that's held a little too long leaves the furniture where it was put" {
+  tab = open_quietly("/?build=room")
+  tab.focus(workshop_square(3, 1))
+  tab.key_down("enter")
+  tab.key_repeat("enter")
+  tab.key_up("enter")
+  expect tab.name_of(workshop_square(3, 1)) == "Column 3, row 1: Sofa"
+}

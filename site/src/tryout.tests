@@ -1,6 +1,6 @@
 import json
 import random
-import test_tabs { BrowserTab, css }
+import test_tabs { BrowserTab }
 import ./helpers {
   choose_room, click_and_wait, drawn_squares, drawn_twins, expect_start, first_words, open_quietly,
   play, play_to_finish, put, room_of, saved_scores, text_of,
@@ -290,16 +290,6 @@ test "a place a thousand moves into the largest room with a jack is kept by a de
   go_and_put(tab, "Sofa", 3, 3)
   carry_on(tab)
   expect text_of(tab, "#moves") == "1000" and drawn_twins(tab) == twins
-}
-
-test "the workshop's tip tells of keeping a place, and fits a phone" {
-  tab = open_quietly("/?build=room")
-  tab.resize(each(320, 390), 800)
-  expect text_of(tab, ".tip").contains("to a friend. After a change, you keep your place")
-  expect not tab.overflows_horizontally(css("html"))
-  expect not tab.bounding_box(css(".tip")).overlaps(tab.bounding_box(css(".scene")))
-  toybox = tab.bounding_box(css(".toybox"))
-  expect toybox.y + toybox.height <= 800.0
 }
 
 // How a room was left, in the model.

@@ -72,3 +72,12 @@ test "a browser that can't save says so when a score is at stake, and not at eve
   play(tab, "D")
   expect tab.screen().contains("couldn't be saved")
 }
+
+test "a game waits during a visit to the workshop, where its keys do nothing" {
+  tab = open_quietly("/")
+  play(tab, "R")
+  tab.click("Build a room")
+  play(tab, "DD")
+  tab.back()
+  expect drawn_twins(tab) == "2,2 hands / 4,2 hands" and text_of(tab, "#moves") == "1"
+}
