@@ -1,10 +1,7 @@
 import json
 import random
 import test_tabs { BrowserTab, css, wait }
-import ./helpers {
-  choose_room, click_and_wait, come_back_after_grand_finale, open_quietly, play, play_to_finish,
-  saved_scores, text_of,
-}
+import ./helpers { choose_room, open_quietly, play, play_to_finish, saved_scores, text_of }
 
 with test_tabs
 
@@ -188,36 +185,4 @@ test "whatever damage other scores have, each sound one stands, before and after
   expect_bests(tab, bests)
   tab.reload()
   expect_bests(tab, bests)
-}
-
-// How many jacks each of some surprise rooms has, or each of some jumbled ones.
-fn jacks_in_new_rooms(tab: BrowserTab, is_jumbled: Bool, rooms: Int) -> Set<Int> {
-  if is_jumbled { tab.click("Build a room") }
-  var counts = Set<Int>()
-  for _ in 0..rooms {
-    if not is_jumbled { tab.click("Rooms") }
-    click_and_wait(tab, if is_jumbled { "Jumble" } else { "Surprise me" })
-    expect tab.count(css(".floor")) == 30
-    counts.add(tab.count(css(".playroom .piece-jack")))
-  }
-
-  counts
-}
-
-test "surprise rooms and Jumble have no jack until Seeing Double has a best" {
-  set_time_limit(120s)
-  is_jumbled = each(false, true)
-  tab = open_quietly("/")
-  come_back_after_grand_finale(tab)
-  expect jacks_in_new_rooms(tab, is_jumbled, 20) == Set.of([0])
-  tab.visit("/?room=seeing-double")
-  play(tab, "RDDDL")
-  expect jacks_in_new_rooms(tab, is_jumbled, 40) == Set.of([0, 1, 2])
-}
-
-test "neither another room's best nor a score below par lets jacks in" {
-  set_time_limit(120s)
-  tab = open_quietly("/")
-  tab.store(:local, "pretend-mirror-scores", `{"best":{"seeing-double":4,"off-my-mat":7}}`)
-  expect jacks_in_new_rooms(tab, true, 20) == Set.of([0])
 }

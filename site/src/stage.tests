@@ -1,5 +1,5 @@
-import test_tabs { css }
-import ./helpers { drawn_twins, open_quietly, play, text_of }
+import test_tabs { BrowserTab, css, wait }
+import ./helpers { drawn_twins, open_quietly, play, text_of, transform_of }
 
 with test_tabs
 
@@ -59,4 +59,36 @@ test "a screen reader is told of jacks, pretend jacks and outlines" {
   play(tab, "R")
   expect tab.name_of(css(".stage .playroom"))
     == words + " The new mirror would put a pretend jack-in-the-box at column 3, row 3."
+}
+
+fn signpost(tab: BrowserTab, who: Str, color: Str) -> Text {
+  transform_of(tab, "#round-{who} g:has(.way-{color})")
+}
+
+test "arrows of one color point the two ways that one button sends the twins" {
+  tab = open_quietly("/?room=on-the-slant")
+  expect signpost(tab, "nora", "up").starts_with("rotate(0)")
+  expect signpost(tab, "aron", "up").starts_with("rotate(90)")
+  expect signpost(tab, "nora", "left").starts_with("rotate(270)")
+  expect signpost(tab, "aron", "left").starts_with("rotate(180)")
+  expect tab.count(css("#round-nora .blocked.way-left")) == 1
+  expect tab.count(css("#round-aron .blocked.way-left")) == 0
+}
+
+test "no two arrows touch, even between twins who are neighbors" {
+  (address, moves) = each(("/?room=grand-finale", "DDLLMDLDDL"), ("/?room=wallflower", ""))
+  tab = open_quietly(address)
+  play(tab, moves)
+  wait(1s)
+  boxes = ["nora", "aron"].flat_map(who => {
+    ["up", "right", "down", "left"].map(way => tab.bounding_box(css("#round-{who} .way-{way}")))
+  })
+
+  for i, one in boxes {
+    for other in boxes[..i] {
+      across = max(one.x - other.x - other.width, other.x - one.x - one.width)
+      down = max(one.y - other.y - other.height, other.y - one.y - one.height)
+      expect max(across, down) > 4.0
+    }
+  }
 }
