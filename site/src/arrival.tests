@@ -1,7 +1,8 @@
 import json
 import test_tabs { css }
 import ./helpers {
-  choose_room, come_back_from, drawn_twins, expect_start, moves_of, open_quietly, play, text_of,
+  carrying_on, choose_room, click_and_wait, come_back_from, copy_kept_rooms, drawn_twins,
+  expect_start, first_words, moves_of, open_quietly, play, put, text_of,
 }
 import ./levels
 
@@ -76,4 +77,60 @@ test "a room that a later load finished has nothing to undo, even if this one re
   play(other, "RDD")
   come_back_from(tab, other)
   expect text_of(tab, "#moves") == "0" and tab.is_disabled("Undo")
+}
+
+test "a hint outlasts choosing the open room, but not a look in at the workshop" {
+  tab = open_quietly("/?room=bump")
+  play(tab, "DR")
+  for key in ["z", "h"] { tab.press(key) }
+  hint = "Send Nora right. From here you can finish in 3 moves."
+  expect text_of(tab, ".commentary") == hint
+  choose_room(tab, "bump")
+  expect text_of(tab, ".commentary") == hint and tab.count(css(".way-right.suggested")) == 1
+  tab.click("Build a room")
+  tab.back()
+  expect text_of(tab, ".commentary") == first_words and tab.count(css(".suggested")) == 0
+  expect text_of(tab, "#moves") == "1"
+  tab.press("ctrl+shift+z")
+  expect text_of(tab, "#moves") == "2"
+}
+
+test "coming to the open room by another address ends a hint, and keeps Redo" {
+  tab = open_quietly("/?room=bump&from=a-friend")
+  play(tab, "DR")
+  for key in ["z", "h"] { tab.press(key) }
+  expect tab.count(css(".suggested")) == 1
+  choose_room(tab, "bump")
+  expect text_of(tab, ".commentary") == first_words and tab.count(css(".suggested")) == 0
+  expect text_of(tab, "#moves") == "1" and tab.is_enabled("Redo")
+}
+
+test "the page says that it's carrying on just once, however the player comes back" {
+  tab = open_quietly("/?build=room")
+  put(tab, "Sofa", 4, 3)
+  click_and_wait(tab, "Play this room")
+  play(tab, "DDM")
+  tab.click("Build a room")
+  put(tab, "Aron's mat", 4, 1)
+  click_and_wait(tab, "Play this room")
+  expect text_of(tab, ".commentary") == carrying_on
+  tab.click("Build a room")
+  tab.back()
+  expect text_of(tab, "#moves") == "3" and text_of(tab, ".commentary") == first_words
+  tab.click("Build a room")
+  click_and_wait(tab, "Play this room")
+  expect text_of(tab, "#moves") == "3" and text_of(tab, ".commentary") == first_words
+}
+
+test "a page that's brought back keeps its Redo, unless a later load has finished a room" {
+  (moves, can_redo) = each(("DRR", true), ("DRRD", false))
+  (tab, later) = (open_quietly("/"), open_quietly("/"))
+  play(tab, "RD")
+  tab.press("z")
+  copy_kept_rooms(tab, later)
+  later.visit("/?room=bump")
+  play(later, moves)
+  come_back_from(tab, later)
+  expect text_of(tab, "h2, #moves") == "First Steps | 1" and tab.is_enabled("Undo")
+  expect tab.is_enabled("Redo") == can_redo
 }

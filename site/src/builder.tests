@@ -1,5 +1,7 @@
 import test_tabs { css }
-import ./helpers { drawn_squares, drawn_twins, open_quietly, put, text_of, workshop_square }
+import ./helpers {
+  drawn_squares, drawn_twins, open_quietly, open_workshop_with, put, text_of, workshop_square,
+}
 
 with test_tabs
 
@@ -36,6 +38,15 @@ test "a room that can't be played says why" {
   expect tab.is_disabled("Play this room")
   put(tab, "Bare floor", 2, 2)
   expect tab.is_visible("Nora needs a square.")
+}
+
+test "a saved plan with two Noras has no mirror until she's put on one square" {
+  tab = open_workshop_with("ssn.p-AN..N-..a..-.....")
+  expect text_of(tab, ".commentary") == "Nora is on more than one square."
+  expect tab.count(css(".glass")) == 0 and tab.is_disabled("Play this room")
+  put(tab, "Nora", 5, 2)
+  expect tab.is_visible("Column 2, row 2: Bare floor") and tab.count(css(".glass")) == 1
+  expect text_of(tab, ".commentary") == "Par is 5, with 1 new mirror."
 }
 
 test "the same furniture put down twice is taken away, by the keyboard too" {

@@ -102,6 +102,14 @@ pub fn drawn_squares(tab: BrowserTab, selector: Str) -> List<(Int, Int)> {
 
 pub fn text_of(tab: BrowserTab, selector: Str) -> Text { tab.texts(css(selector)).join(" | ") }
 
+// Opens the workshop with this plan as its saved room.
+pub fn open_workshop_with(code: Str) -> BrowserTab {
+  tab = open_quietly("/?build=room")
+  tab.store(:local, "pretend-mirror-draft", json.encode(code))
+  tab.reload()
+  tab
+}
+
 // What's on each square of the workshop, and the par or why there's none.
 pub fn drawn_workshop(tab: BrowserTab) -> Text {
   squares =
@@ -110,6 +118,7 @@ pub fn drawn_workshop(tab: BrowserTab) -> Text {
 }
 
 pub const first_words = "Lead Nora with the arrows, a swipe, or a tap beside her."
+pub const carrying_on = "Carrying on from where you left off."
 
 // The room has only just opened, at its start.
 pub fn expect_start(tab: BrowserTab) {

@@ -150,6 +150,18 @@ test "a key, or a press somewhere else, counts at once" {
   expect drawn_twins(tab) == "1,3 hands / 5,3 hands"
 }
 
+test "a second click 20 pixels from the first is in the same spot, and one 30 away isn't" {
+  (drift, moves) = each((20.0, "0"), (30.0, "1"))
+  tab = open_quietly("/")
+  button = css(".pad .way-right")
+  spot = Spot { ..middle_of(tab, button), x: tab.bounding_box(button).x + 10.0 }
+  tab.click("How to play")
+  click_at(tab, spot)
+  wait(200ms)
+  click_at(tab, Spot { ..spot, x: spot.x + drift })
+  expect tab.count(css("dialog")) == 0 and text_of(tab, "#moves") == moves
+}
+
 test "a swipe from the same spot counts at once" {
   tab = open_quietly("/")
   spot = middle_of(tab, css("#round-nora .way-up"))

@@ -2,15 +2,13 @@ import json
 import random
 import test_tabs { BrowserTab }
 import ./helpers {
-  choose_room, click_and_wait, drawn_squares, drawn_twins, expect_start, first_words, open_quietly,
-  play, play_to_finish, put, room_of, saved_scores, text_of,
+  carrying_on, choose_room, click_and_wait, drawn_squares, drawn_twins, expect_start, first_words,
+  open_quietly, open_workshop_with, play, play_to_finish, put, room_of, saved_scores, text_of,
 }
 import ./model { Floor, Scene }
 import ./position { all_moves }
 
 with test_tabs
-
-const carrying_on = "Carrying on from where you left off."
 
 // This begins in a room, and ends in the workshop.
 fn go_and_put(tab: BrowserTab, label: Str, column: Int, row: Int) {
@@ -193,6 +191,19 @@ test "a toy in the twins' path keeps the place by a detour, which Undo takes bac
   }
 
   expect text_of(tab, "#moves") == "0" and tab.is_disabled("Undo")
+}
+
+test "so does a toy in just one twin's path" {
+  tab = open_workshop_with("N.....A-.......-.......-n.....a")
+  click_and_wait(tab, "Play this room")
+  play(tab, "RDL")
+  go_and_put(tab, "Sofa", 2, 1)
+  carry_on(tab)
+  expect text_of(tab, "#moves") == "3" and drawn_twins(tab) == "1,2 feet / 7,2 feet"
+  for twins in ["2,2 back / 6,2 back", "1,2 hands / 7,2 hands"] {
+    tab.click("Undo")
+    expect drawn_twins(tab) == twins
+  }
 }
 
 test "a link carries no place over, but Play this room then does, though its room is open" {

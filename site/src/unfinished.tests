@@ -1,7 +1,12 @@
 import test_tabs
-import ./helpers { drawn_twins, open_quietly, play, play_to_finish, saved_scores, text_of }
+import ./helpers {
+  carrying_on, choose_room, click_and_wait, drawn_twins, open_quietly, open_workshop_with, play,
+  play_to_finish, put, saved_scores, text_of,
+}
 
 with test_tabs
+
+const first_steps = "t...p-N...A-.....-dn.ak"
 
 test "a half-played room outlasts a reload, and its moves can still be undone" {
   tab = open_quietly("/?room=lets-pretend")
@@ -58,7 +63,7 @@ test "kept moves that the rules refuse, or that can't be read, are left out" {
   tab.store(
     :session,
     "pretend-mirror-unfinished",
-    `{"moves":{"t...p-N...A-.....-dn.ak":` + moves + `}}`,
+    `{"moves":{"` + first_steps + `":` + moves + `}}`,
   )
   tab.reload()
   expect drawn_twins(tab) == twins and text_of(tab, "#moves") == count
@@ -80,4 +85,36 @@ test "a game waits during a visit to the workshop, where its keys do nothing" {
   play(tab, "DD")
   tab.back()
   expect drawn_twins(tab) == "2,2 hands / 4,2 hands" and text_of(tab, "#moves") == "1"
+}
+
+test "a kept place that was restarted still doesn't share a listed room's moves" {
+  tab = open_workshop_with("tb..p-N...A-.....-dn.ak")
+  click_and_wait(tab, "Play this room")
+  play(tab, "R")
+  tab.click("Build a room")
+  put(tab, "Bare floor", 2, 1)
+  click_and_wait(tab, "Play this room")
+  expect text_of(tab, ".commentary") == carrying_on and text_of(tab, "#moves") == "1"
+  tab.click("Restart")
+  choose_room(tab, "first-steps")
+  play(tab, "D")
+  tab.back()
+  expect text_of(tab, "h2, #moves") == "Homemade | 0"
+  play(tab, "RD")
+  tab.forward()
+  expect text_of(tab, "h2, #moves") == "First Steps | 1" and drawn_twins(tab).starts_with("1,3 ")
+}
+
+test "a homemade room has the moves that were carried to it, or else those of its plan" {
+  (carried, moves, nora) = each(
+    (`"carried":{"` + first_steps + `":[{"tumble":"right"},{"tumble":"down"}]},`, "2", "2,3 "),
+    ("", "1", "1,3 "),
+  )
+  tab = open_quietly("/")
+  kept = `{"moves":{"` + first_steps + `":[{"tumble":"down"}]},` + carried + `"finishes":2}`
+  tab.store(:session, "pretend-mirror-unfinished", kept)
+  tab.reload()
+  expect text_of(tab, "h2, #moves") == "First Steps | 1" and drawn_twins(tab).starts_with("1,3 ")
+  tab.visit("/?plan={first_steps}&from=home")
+  expect text_of(tab, "#moves") == moves and drawn_twins(tab).starts_with(nora)
 }

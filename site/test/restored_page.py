@@ -82,8 +82,8 @@ class Tab:
         self.loads += 1
         self.ask(f"window.loadNumber = {self.loads}")
 
-    def open_address(self):
-        self.call("Page.navigate", url=self.address)
+    def open_address(self, query=""):
+        self.call("Page.navigate", url=self.address + query)
         self.number_the_load()
 
     def reload(self):
@@ -158,11 +158,28 @@ def so_it_is_after_a_jump_back_to_the_same_address(tab):
     tab.expect_nora(0, "feet", 1, 2)
 
 
+def redo_lasts_until_a_later_load_finishes_a_room(tab):
+    tab.play("RD")
+    tab.click("Undo")
+    tab.open_address("?room=bump")
+    tab.play("DRR")
+    tab.go(-1, load=1)
+    tab.expect_nora(1, "hands", 2, 2)
+    tab.expect_text(".tools button:enabled", "Undo | Redo | Restart | Hint")
+    tab.go(1, load=2)
+    tab.play("D")
+    tab.expect_text(".applause p", "4 moves, right on par.")
+    tab.go(-1, load=1)
+    tab.expect_nora(1, "hands", 2, 2)
+    tab.expect_text(".tools button:enabled", "Undo | Restart | Hint")
+
+
 CASES = [
     a_room_is_as_the_later_load_left_it,
     so_is_the_try,
     a_finished_room_is_at_its_start_in_the_earlier_load,
     so_it_is_after_a_jump_back_to_the_same_address,
+    redo_lasts_until_a_later_load_finishes_a_room,
 ]
 
 site = functools.partial(Site, directory=os.environ["SITE"])
