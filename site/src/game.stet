@@ -109,7 +109,7 @@ var finishes_known = 0
 // which a finish never is, and no other load of the page has finished a room since.
 fn come_back() {
   if @opened is none { return }
-  kept = unfinished.routine_in(@own.room, @current.is_homemade())
+  kept = unfinished.routine_in(@current)
   if @own.moves == kept.moves and @finishes_known == unfinished.finishes { return }
   end_show()
   pause.end()
@@ -121,7 +121,7 @@ fn open(named: Puzzle) {
   @opened = named
   @own = Routine(named.room)
   @history.clear()
-  for move in unfinished.routine_in(named.room, named.is_homemade()).moves { _ = perform(move) }
+  for move in unfinished.routine_in(named).moves { _ = perform(move) }
   @finishes_known = unfinished.finishes
 }
 
@@ -135,7 +135,7 @@ fn perform(move: Move) -> Bool {
 
 // Every change that the player makes to the routine ends here.
 fn keep_and_report(take event: Event) {
-  unfinished.keep(@own, @current.is_homemade())
+  unfinished.keep(@current, @own)
   @finishes_known = unfinished.finishes
   if @own.is_finished() { pause.start() } else { pause.end() }
   report(event)

@@ -31,8 +31,6 @@ pub fn Puzzle.level(self) -> Level? {
   if @origin is :listed(level) { level } else { none }
 }
 
-pub fn Puzzle.is_homemade(self) -> Bool { @origin is :homemade }
-
 // The level for which a routine has earned a score, if it has earned one.
 pub fn Puzzle.level_won_by(self, routine: Routine) -> Level? {
   claim if @origin is :listed(level) and levels.is_finished_by(level, routine) {

@@ -28,7 +28,7 @@ pub fn begin(built: Room) -> Bool {
 // An unchanged room needs no case of its own, since it's half-played exactly when the try is.
 fn place_in(built: Room) -> Routine? {
   if @saved.value.jumbles != draft.jumbles { return none }
-  if not unfinished.routine_in(built, is_homemade: true).moves.is_empty() { return none }
+  if not unfinished.routine_in_homemade(built).moves.is_empty() { return none }
   tried = try room.from_code(@saved.value.code)
-  place.kept(unfinished.routine_in(tried, is_homemade: true), built)
+  place.kept(unfinished.routine_in_homemade(tried), built)
 }

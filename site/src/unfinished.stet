@@ -2,11 +2,12 @@
 import json { Json }
 import storage
 import ./position { Move }
+import ./puzzle { Origin, Puzzle }
 import ./room { Room }
 import ./routine { Routine }
 
-// The keys are plans' codes. Once a place has been carried over to a homemade room, its moves go in
-// `carried`, so that a listed or surprise room with the same plan doesn't get them.
+// The keys are plans' codes. A finished room is kept just as a restarted one is, so only the count
+// of finishes shows that there was one.
 data Unfinished {
   moves: Map<Text, List<Move>> = Map(),
   carried: Map<Text, List<Move>> = Map(),
@@ -15,24 +16,28 @@ data Unfinished {
 
 Unfinished is Json
 
+// The map that has a room's moves. Rooms with the same plan share theirs, until a place is carried
+// over to the homemade one. That place wasn't earned in a listed or surprise room, so from then on
+// the homemade room's moves are kept apart.
+fn Unfinished.map_for(self, code: Str, origin: Origin) -> edit Map<Text, List<Move>> {
+  if origin is :homemade and @carried.has(code) { @carried } else { @moves }
+}
+
 // A browser that can't save would otherwise bring up a notice at every move.
 live saved =
   storage.slot("pretend-mirror-unfinished", Unfinished {}, area: :session, shows_notice: false)
 
-// A finished room is kept just as a restarted one is, so only this count shows that there was a
-// finish.
 pub live finishes = @saved.value.finishes
 
-pub fn routine_in(room: Room, is_homemade: Bool) -> Routine {
+pub fn routine_in(puzzle: Puzzle) -> Routine { resumed(puzzle.room, puzzle.origin) }
+
+pub fn routine_in_homemade(room: Room) -> Routine { resumed(room, :homemade) }
+
+fn resumed(room: Room, origin: Origin) -> Routine {
   // A page that Back has only just brought back may not have heard of a later load's moves.
   @saved.read_again()
-  routine.resumed(room, moves_in(room, is_homemade))
-}
-
-fn moves_in(room: Room, is_homemade: Bool) -> List<Move> {
   code = room.plan.code()
-  if is_homemade and @saved.value.carried.get(code) is some(moves) { return moves }
-  @saved.value.moves.get(code) else []
+  routine.resumed(room, @saved.value.map_for(code, origin).get(code) else [])
 }
 
 pub fn carry_over(routine: Routine) {
@@ -40,17 +45,15 @@ pub fn carry_over(routine: Routine) {
 }
 
 // A room that's left finished starts afresh the next time.
-pub fn keep(routine: Routine, is_homemade: Bool) {
+pub fn keep(puzzle: Puzzle, routine: Routine) {
   code = routine.room.plan.code()
   moves: List<Move> = if routine.is_finished() { [] } else { routine.moves }
   @saved.change(it => {
     if routine.is_finished() { it.finishes += 1 }
-    if is_homemade and it.carried.has(code) {
-      it.carried[code] = moves
-    } else if moves.is_empty() {
-      _ = it.moves.swap_remove(code)
-    } else {
-      it.moves[code] = moves
-    }
+    it.map_for(code, puzzle.origin)[code] = moves
+
+    // An empty list in `moves` says no more than a missing one. One in `carried` has to stay, or
+    // its room would go back to sharing.
+    if it.moves.get(code) is some([]) { _ = it.moves.swap_remove(code) }
   })
 }
