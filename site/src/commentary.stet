@@ -1,4 +1,5 @@
 // The line under the playroom, which says what just happened. Screen readers read it out.
+import ./events
 import ./game
 import ./glass
 import ./position { Move }
@@ -9,9 +10,9 @@ fn comment() -> Text {
   routine = game.routine
   if routine.is_finished() { return "Both twins are upright on their own mats!" }
 
-  match game.latest {
-    :opened if game.is_showing => "Watch closely…"
-    :opened => "Lead Nora with the arrows, a swipe, or a tap beside her."
+  match events.latest {
+    :show_began => "Watch closely…"
+    :arrived | :show_ended => "Lead Nora with the arrows, a swipe, or a tap beside her."
     :carried_on => "Carrying on from where you left off."
     :tried(attempt) => attempt.description(routine.room.plan)
     :declared => "“The mirror's here now!” It {glass.effect(routine.position.mirror.slant)}."

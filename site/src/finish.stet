@@ -4,6 +4,7 @@ import ./address
 import ./furniture { Star }
 import ./game
 import ./masthead
+import ./par_show
 import ./pause { PausingButton }
 import ./progress
 import ./scenery { onto }
@@ -31,7 +32,9 @@ pub view Applause() {
       }
     </p>
     <div class="row">
-      <PausingButton on.press={game.show_par()}><Icon name={icons.play}/>"Watch par"</PausingButton>
+      <PausingButton on.press={par_show.start(game.current.room)}>
+        <Icon name={icons.play}/>"Watch par"
+      </PausingButton>
       <Onward/>
     </div>
   </section>

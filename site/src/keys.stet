@@ -1,6 +1,7 @@
 // The keyboard.
 import widgets/shortcuts { Command }
 import ./game
+import ./hints
 import ./position { Move }
 
 pub type Action = make(Move) | undo | redo | start_over | hint
@@ -37,6 +38,6 @@ pub fn press(event: KeyEvent) {
     :undo => game.take_back()
     :redo => game.redo()
     :start_over => game.start_over()
-    :hint => if not event.repeat { game.ask_for_hint() }
+    :hint => if not event.repeat { hints.ask() }
   }
 }

@@ -7,6 +7,8 @@ import ./finish { Applause }
 import ./game
 import ./geometry { Direction }
 import ./glass
+import ./hints
+import ./par_show
 import ./pause { PausingButton }
 import ./position { Move, Pose }
 
@@ -26,9 +28,9 @@ pub view Heading() {
 
 pub view Panel() {
   <div class="panel">
-    if game.is_showing {
+    if par_show.is_on {
       <Twins/>
-      <button autofocus on.click={game.end_show()}>
+      <button autofocus on.click={par_show.stop()}>
         <Icon name={icons.square}/>"Stop watching"
       </button>
     } else if game.routine.is_finished() {
@@ -37,7 +39,7 @@ pub view Panel() {
       <Twins/>
       <div class="controls"><Pad/><DeclareButton/></div>
     }
-    if not game.is_showing { <Tools/> }
+    if not par_show.is_on { <Tools/> }
   </div>
 }
 
@@ -52,7 +54,7 @@ view Tools() {
     <PausingButton disabled={game.routine.moves.is_empty()} on.press={game.start_over()}>
       <Icon name={icons.rotate_ccw}/>"Restart"
     </PausingButton>
-    <PausingButton disabled={game.routine.is_finished()} on.press={game.ask_for_hint()}>
+    <PausingButton disabled={game.routine.is_finished()} on.press={hints.ask()}>
       <Icon name={icons.lightbulb}/>"Hint"
     </PausingButton>
     if game.current.level() is none {
@@ -90,7 +92,7 @@ view Pad() {
       copied = game.routine.position.copied(direction)
       <button
         class="plain way-{direction.name}"
-        class.suggested={game.suggestion is some(:tumble(way)) and way == direction}
+        class.suggested={hints.suggestion is some(:tumble(way)) and way == direction}
         aria-label="Nora {direction.name}, Aron {copied.name}"
         on.click={game.make(:tumble(direction))}
       >
@@ -111,7 +113,7 @@ view DeclareButton() {
 
   <button
     class="plain declare"
-    class.suggested={game.suggestion is some(:declare)}
+    class.suggested={hints.suggestion is some(:declare)}
     class.offered={game.offer is not none}
     class.same-slant={game.is_offer_same_slant}
     aria-disabled={game.offer is none}

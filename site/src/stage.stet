@@ -1,6 +1,7 @@
 // The playroom with the twins in it.
 import ./acrobat { Acrobat, Who }
 import ./attempt { Attempt }
+import ./events
 import ./finish { Confetti }
 import ./game
 import ./geometry { Direction, Square }
@@ -30,7 +31,7 @@ pub view Stage() {
         <Confetti square={game.routine.room.nora_mat}/>
         <Confetti square={game.routine.room.aron_mat}/>
       } else {
-        for who in Who.all { <Signposts key={game.beat} who={who}/> }
+        for who in Who.all { <Signposts key={events.beat} who={who}/> }
       }
     </Playroom>
   </div>
@@ -118,9 +119,9 @@ view Performer(who: Who) {
   live twin = who.twin(game.routine.position)
 
   <g id={who.name} class.cheering={game.routine.is_finished()} transform={onto(@twin.square)}>
-    if game.latest is :tried(attempt) {
+    if events.latest is :tried(attempt) {
       <g
-        key={game.beat}
+        key={events.beat}
         class={if attempt.is_completed(who) { "tumbling" } else { "bumping" }}
         style.--dx="{attempt.way(who).dx * unit}px"
         style.--dy="{attempt.way(who).dy * unit}px"
