@@ -3,6 +3,7 @@ import router
 import site
 import widgets/toasts
 import ./address
+import ./arrival
 import ./builder { Builder }
 import ./commentary { Commentary }
 import ./game
@@ -26,6 +27,9 @@ claim never uses game.make except [keys.press, pointing.lift, panel.Pad, panel.D
 
 // Whatever opens a room goes by the one function that has a second press ignored.
 claim never uses router.push except [address.go_to_room, address.go_to_builder]
+
+// A room opens in just one way.
+claim never uses game.open except [arrival.arrive]
 
 // Only the workshop's buttons carry a place over.
 claim never uses unfinished.carry_over except [builder.Actions]

@@ -1,9 +1,9 @@
 // The screen on which someone builds a room of their own.
 import icons { Icon }
 import ./acrobat { Acrobat }
+import ./arrival
 import ./draft { Verdict }
 import ./furniture { Piece }
-import ./game
 import ./geometry { Square }
 import ./glass { Glass, OnFloor, PretendJacks }
 import ./jacks { has_pretend_jack }
@@ -161,7 +161,7 @@ view Actions() {
   <button
     class="primary"
     disabled={draft.verdict is not :playable(_, _)}
-    on.click={if draft.checked_room is some(room) { game.try_out(room) }}
+    on.click={if draft.checked_room is some(room) { arrival.try_out(room) }}
   >
     <Icon name={icons.play}/>"Play this room"
   </button>

@@ -1,17 +1,13 @@
-// The game that's being played.
-import router
+// The room that's open, and the player's routine in it. arrival.stet decides when one opens.
 import extra/undo
-import ./address
 import ./events
-import ./levels { Level }
+import ./levels
 import ./par_show
 import ./pause
 import ./position { Move }
 import ./progress
 import ./puzzle { Puzzle }
-import ./room { Room }
 import ./routine { Routine }
-import ./tryout
 import ./unfinished
 
 // This is none until the address has named a puzzle.
@@ -28,70 +24,18 @@ pub var history = undo.History<Routine>.new()
 pub live offer = if @routine.is_finished() { none } else { @routine.position.offer() }
 pub live is_offer_same_slant = @offer?.slant == some(@routine.position.mirror.slant)
 
-// The room that's about to open has just been given the player's place.
-var is_carrying_on = false
+pub fn is_open(named: Puzzle) -> Bool { @opened is not none and @current == named }
 
-pub fn try_out(built: Room) {
-  @is_carrying_on = tryout.begin(built)
-  address.go_to_homemade(built)
-}
-
-// The address doesn't change if this room is already open.
-pub fn choose(level: Level) {
-  if @current.level()?.id == level.id { come_back() }
-  address.go_to_level(level)
-}
-
-task follow_address {
-  restart on router.url
-
-  clear_the_stage()
-  if address.is_building { return }
-  named = address.named_puzzle() else return address.fall_back()
-  if replace(edit @is_carrying_on, false) {
-    open(named)
-    return events.report(:carried_on)
-  }
-
-  if @opened is not none and named == @current { come_back() } else { open(named) }
-}
-
-// Back and Forward needn't change the address. They may also bring this page back just as it was,
-// after a later load of it in this tab has played on.
-task follow_history {
-  loop {
-    await Window.wait_for(["pageshow", "popstate"])
-    come_back()
-  }
-}
-
-// What `unfinished.finishes` was when the room was opened, or last changed.
-var finishes_known = 0
-
-// The open room is left alone, with its Undo and Redo, only if it's just what this tab has kept,
-// which a finish never is, and no other load of the page has finished a room since.
-fn come_back() {
-  if @opened is none { return }
-  kept = unfinished.routine_in(@current)
-  if @own.moves == kept.moves and @finishes_known == unfinished.finishes { return }
-  clear_the_stage()
-  open(@current)
-}
-
-// Ends the par show and the pause. The new event replaces the commentary, and any hint.
-fn clear_the_stage() {
-  par_show.stop()
-  pause.end()
-  events.report(:arrived)
+pub fn is_out_of_date() -> Bool {
+  @opened is not none and not unfinished.is_up_to_date(@current, @own)
 }
 
 // Moves that were kept are made again, so they have to keep to the rules, and can be undone.
-fn open(named: Puzzle) {
+pub fn open(named: Puzzle) {
   @opened = named
   @own = Routine(named.room)
   @history.clear()
-  for move in unfinished.routine_in(named).moves { _ = perform(move) }
-  @finishes_known = unfinished.finishes
+  for move in unfinished.take_up(named).moves { _ = perform(move) }
 }
 
 // Returns false if the move doesn't count.
@@ -105,7 +49,6 @@ fn perform(move: Move) -> Bool {
 // Every change that the player makes to the routine ends here.
 fn keep() {
   unfinished.keep(@current, @own)
-  @finishes_known = unfinished.finishes
   if @own.is_finished() { pause.start() } else { pause.end() }
 }
 

@@ -2,6 +2,7 @@
 import icons { Icon }
 import widgets/dialog
 import ./address
+import ./arrival
 import ./finish { Stars }
 import ./game
 import ./levels { Act, Level }
@@ -37,7 +38,7 @@ pub view RoomsMenu(on.close) {
           <Door
             level={level}
             on.open={
-              game.choose(level)
+              arrival.choose(level)
               on.close()
             }
           />

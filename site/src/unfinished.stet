@@ -27,9 +27,23 @@ fn Unfinished.map_for(self, code: Str, origin: Origin) -> edit Map<Text, List<Mo
 live saved =
   storage.slot("pretend-mirror-unfinished", Unfinished {}, area: :session, shows_notice: false)
 
-pub live finishes = @saved.value.finishes
+// The count of finishes when this load of the page last took up a room or kept one. Any finish
+// since then was another load's.
+var finishes_seen = 0
 
-pub fn routine_in(puzzle: Puzzle) -> Routine { resumed(puzzle.room, puzzle.origin) }
+// The routine that a room opens with.
+pub fn take_up(puzzle: Puzzle) -> Routine {
+  kept = resumed(puzzle.room, puzzle.origin)
+  @finishes_seen = @saved.value.finishes
+  kept
+}
+
+// Whether the open room's routine is just what this tab has kept, which a finish never is, and no
+// other load of the page has finished a room since.
+pub fn is_up_to_date(puzzle: Puzzle, routine: Routine) -> Bool {
+  kept = resumed(puzzle.room, puzzle.origin)
+  routine.moves == kept.moves and @finishes_seen == @saved.value.finishes
+}
 
 pub fn routine_in_homemade(room: Room) -> Routine { resumed(room, :homemade) }
 
@@ -56,4 +70,6 @@ pub fn keep(puzzle: Puzzle, routine: Routine) {
     // its room would go back to sharing.
     if it.moves.get(code) is some([]) { _ = it.moves.swap_remove(code) }
   })
+
+  @finishes_seen = @saved.value.finishes
 }
