@@ -30,7 +30,7 @@ pub fn fall_back() {
 }
 
 fn go_to_room(to: Href) {
-  second_press.ignore()
+  second_press.start_waiting()
   router.push(to)
 }
 

@@ -98,10 +98,10 @@ test "no button of the workshop moves when one is pressed, on any screen" {
 
   // At its foot, a page that gets shorter has to scroll, which moves the buttons too.
   tab.scroll_by(css(".heading"), 0.0, 2000.0)
-  places = middles_of_buttons(tab)
+  middles = middles_of_buttons(tab)
   for label in tour_of_sizes() {
     tap_at(tab, middle_of(tab, label))
-    expect middles_of_buttons(tab) == places
+    expect middles_of_buttons(tab) == middles
 
     // Nor is that done by letting one part run over another.
     [floor, verdict, panel] = tab.bounding_boxes(css(".playroom, .commentary, .panel"))

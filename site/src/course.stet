@@ -12,8 +12,8 @@ const direction_count = 4
 const pose_count = 3
 const slant_count = 4
 
-// How many places a mirror of one slant can stand in.
-const place_count = 2 * longest_side - 1
+// How many lines a mirror of one slant can stand on.
+const line_count = 2 * longest_side - 1
 const cell_count = longest_side * longest_side
 const twin_count = cell_count * pose_count
 const pair_count = twin_count * twin_count
@@ -21,8 +21,8 @@ const pair_count = twin_count * twin_count
 // These number the squares, a twin's square and pose, the mirrors, and whole positions.
 type Cell = Int where 0 <= it < cell_count
 type TwinNumber = Int where 0 <= it < twin_count
-type MirrorNumber = Int where 0 <= it < slant_count * place_count
-pub type Number = u32 where it < slant_count * place_count * pair_count
+type MirrorNumber = Int where 0 <= it < slant_count * line_count
+pub type Number = u32 where it < slant_count * line_count * pair_count
 
 pub type Course { pub readonly room: Room, has_all_mirrors: Bool, goal: Number, landings: List<u8> }
   claim if @room.plan.has_jacks() { @has_all_mirrors }
@@ -133,26 +133,26 @@ fn mat_number(mat: Square) -> TwinNumber { twin_number(Twin { square: mat }) }
 
 // With no jacks, mirrors of one slant can share a number, since where they stand changes no move.
 fn mirror_count(has_all_mirrors: Bool) -> Int {
-  if has_all_mirrors { slant_count * place_count } else { slant_count }
+  if has_all_mirrors { slant_count * line_count } else { slant_count }
 }
 
 fn Course.mirror_number(self, mirror: Mirror) -> MirrorNumber {
   if not @has_all_mirrors { return Int(mirror.slant) }
-  place = match mirror.slant {
+  line = match mirror.slant {
     :vertical | :horizontal => mirror.offset
     :rising => mirror.offset / 2
     :falling => mirror.offset / 2 + longest_side - 1
   }
 
-  place * slant_count + Int(mirror.slant)
+  line * slant_count + Int(mirror.slant)
 }
 
 fn mirror_at(number: MirrorNumber) -> Mirror {
-  (slant, place) = (Slant.all[number % slant_count], number / slant_count)
+  (slant, line) = (Slant.all[number % slant_count], number / slant_count)
   offset = match slant {
-    :vertical | :horizontal => place
-    :rising => 2 * place
-    :falling => 2 * (place - longest_side + 1)
+    :vertical | :horizontal => line
+    :rising => 2 * line
+    :falling => 2 * (line - longest_side + 1)
   }
 
   Mirror { slant, offset }
@@ -166,8 +166,8 @@ pub fn is_inside(plan: Plan, position: Position) -> Bool {
     and 0 <= aron.x < plan.width
     and 0 <= aron.y < plan.height
     and match position.mirror.slant {
-      :vertical | :horizontal => 0 <= offset < place_count
-      :rising => offset % 2 == 0 and 0 <= offset < 2 * place_count
-      :falling => offset % 2 == 0 and -place_count < offset < place_count
+      :vertical | :horizontal => 0 <= offset < line_count
+      :rising => offset % 2 == 0 and 0 <= offset < 2 * line_count
+      :falling => offset % 2 == 0 and -line_count < offset < line_count
     }
 }

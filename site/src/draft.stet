@@ -2,18 +2,18 @@
 // and Redo. Every tab shares them.
 import storage
 import ./geometry { Square }
-import ./history { History }
 import ./plan { Plan, Side, Tile }
 import ./progress
+import ./revisions { Revisions }
 import ./room { Flaw, Room }
 import ./solver
 import ./surprise
 
 const first_plan = plan.parse("t...p-.N.A.-..d..-.....-n...a") else panic("this isn't a plan")
 
-// The room is saved by itself too, so that it opens even if its history can't be read.
+// The room is saved by itself too, so that it opens even if its revisions can't be read.
 live saved_room = storage.slot("pretend-mirror-draft", "")
-live saved_history = storage.slot("pretend-mirror-draft-history", History(first_plan))
+live saved_revisions = storage.slot("pretend-mirror-draft-history", Revisions(first_plan))
 
 // How often Jumble has been pressed, so that a tab can tell if it has been since some earlier time.
 live saved_jumbles = storage.slot("pretend-mirror-jumbles", 0, shows_notice: false)
@@ -21,11 +21,11 @@ pub live jumbles = @saved_jumbles.value
 
 pub live current = plan.parse(@saved_room.value) else first_plan
 
-// A history that leads to some other room, as after a save by an older page, isn't this one's.
-pub live changes = if @saved_history.value.current == @current {
-  @saved_history.value
+// Revisions that lead to some other room, as after a save by an older page, aren't this one's.
+pub live changes = if @saved_revisions.value.current == @current {
+  @saved_revisions.value
 } else {
-  History(@current)
+  Revisions(@current)
 }
 
 pub type Verdict = flawed(Flaw) | impossible | playable(par: Int, mirrors: Int)
@@ -64,14 +64,14 @@ pub fn take_back() { save(it => it.undo()) }
 
 pub fn redo() { save(it => it.redo()) }
 
-fn save(take_step: fn(edit History)) {
+fn save(take_step: fn(edit Revisions)) {
   // A tab that hadn't yet heard of another's changes would erase them.
   @saved_room.read_again()
-  @saved_history.read_again()
+  @saved_revisions.read_again()
 
   var stepped = copy @changes
   take_step(edit stepped)
   if stepped == @changes { return }
-  @saved_history.set(stepped)
+  @saved_revisions.set(stepped)
   @saved_room.set(stepped.current.code())
 }

@@ -72,8 +72,8 @@ table cheer(stars: Int) -> Str {
 
 pub view Stars(count: Int) {
   <span class="stars" role="img" aria-label="{count} of {scores.most_stars} stars">
-    for place in 0..scores.most_stars {
-      <svg viewBox="-24 -25 48 48" class.earned={place < count}><Star/></svg>
+    for star in 0..scores.most_stars {
+      <svg viewBox="-24 -25 48 48" class.earned={star < count}><Star/></svg>
     }
   </span>
 }

@@ -19,7 +19,9 @@ var own = Routine(levels.all[0].room)
 pub live routine = par_show.shown else @own
 pub live takes_moves = not @own.is_finished() and not par_show.is_on
 
-pub var history = undo.History<Routine>.new()
+var undo_steps = undo.History<Routine>.new()
+pub live can_undo = @undo_steps.can_undo()
+pub live can_redo = @undo_steps.can_redo()
 
 pub live offer = if @routine.is_finished() { none } else { @routine.position.offer() }
 pub live is_offer_same_slant = @offer?.slant == some(@routine.position.mirror.slant)
@@ -34,7 +36,7 @@ pub fn is_out_of_date() -> Bool {
 pub fn open(named: Puzzle) {
   @opened = named
   @own = Routine(named.room)
-  @history.clear()
+  @undo_steps.clear()
   for move in unfinished.take_up(named).moves { _ = perform(move) }
 }
 
@@ -42,7 +44,7 @@ pub fn open(named: Puzzle) {
 fn perform(move: Move) -> Bool {
   before = copy @own
   is_made = @own.perform(move)
-  if is_made { @history.record(before) }
+  if is_made { @undo_steps.record(before) }
   is_made
 }
 
@@ -62,13 +64,13 @@ pub fn make(move: Move) {
 }
 
 pub fn take_back() {
-  if par_show.is_on or not @history.undo(edit @own) { return }
+  if par_show.is_on or not @undo_steps.undo(edit @own) { return }
   keep()
   events.report(:undone)
 }
 
 pub fn redo() {
-  if par_show.is_on or not @history.redo(edit @own) { return }
+  if par_show.is_on or not @undo_steps.redo(edit @own) { return }
   keep()
   events.report(:redone)
 }
@@ -76,7 +78,7 @@ pub fn redo() {
 // This can be undone too, so a slip of the finger loses nothing.
 pub fn start_over() {
   if @own.moves.is_empty() or par_show.is_on { return }
-  @history.record(@own)
+  @undo_steps.record(@own)
   @own = Routine(@own.room)
   keep()
   events.report(:restarted)

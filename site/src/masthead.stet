@@ -13,7 +13,7 @@ var shown: Dialog? = none
 pub fn show_rooms() { @shown = :rooms }
 
 fn close() {
-  second_press.ignore()
+  second_press.start_waiting()
   @shown = none
 }
 

@@ -45,10 +45,10 @@ pub view Panel() {
 
 view Tools() {
   <div class="tools">
-    <PausingButton disabled={not game.history.can_undo()} on.press={game.take_back()}>
+    <PausingButton disabled={not game.can_undo} on.press={game.take_back()}>
       <Icon name={icons.undo_2}/>"Undo"
     </PausingButton>
-    <PausingButton disabled={not game.history.can_redo()} on.press={game.redo()}>
+    <PausingButton disabled={not game.can_redo} on.press={game.redo()}>
       <Icon name={icons.redo_2}/>"Redo"
     </PausingButton>
     <PausingButton disabled={game.routine.moves.is_empty()} on.press={game.start_over()}>

@@ -10,19 +10,19 @@ table Stage | address: Str                                   | moves: Str {
   homemade  | "/?plan=N.A-...-...-n.a&from=home"             | "DDD"
 }
 
-type Arrival = move | redo_key | redo_button | undone_restart
+type Ending = move | redo_key | redo_button | undone_restart
 type Press = click | tap | enter | space
 
 // Returns a new tab, in which the twins have only just finished.
-fn arrive(stage: Stage, arrival: Arrival) -> BrowserTab {
+fn just_finished(stage: Stage, ending: Ending) -> BrowserTab {
   tab = open_quietly(stage.address)
   play(tab, stage.moves)
-  if arrival == :move { return tab }
+  if ending == :move { return tab }
 
   // What's left of the first finish's pause mustn't count toward the second's.
   wait(300ms)
-  tab.press(if arrival == :undone_restart { "r" } else { "z" })
-  match arrival {
+  tab.press(if ending == :undone_restart { "r" } else { "z" })
+  match ending {
     :redo_key => tab.press("y")
     :redo_button => tab.click("Redo")
     else => tab.click("Undo")
@@ -32,8 +32,8 @@ fn arrive(stage: Stage, arrival: Arrival) -> BrowserTab {
 }
 
 // These are read from the page, so that a button that's added later is tried too.
-fn buttons(stage: Stage, arrival: Arrival) -> List<Text> {
-  tab = arrive(stage, arrival)
+fn buttons(stage: Stage, ending: Ending) -> List<Text> {
+  tab = just_finished(stage, ending)
   labels = tab.texts(css(".panel button")).filter(label => tab.is_enabled(label))
   expect labels.size >= 4
   tab.close()
@@ -67,9 +67,9 @@ fn press_once(tab: BrowserTab, press: Press, button: Str) {
   let_go(tab, press)
 }
 
-fn expect_pause(stage: Stage, arrival: Arrival, press: Press) {
-  for button in buttons(stage, arrival) {
-    tab = arrive(stage, arrival)
+fn expect_pause(stage: Stage, ending: Ending, press: Press) {
+  for button in buttons(stage, ending) {
+    tab = just_finished(stage, ending)
     finish = tab.screen()
     for delay in [0ms, 150ms, 349ms] {
       wait(delay)
@@ -87,7 +87,7 @@ fn expect_pause(stage: Stage, arrival: Arrival, press: Press) {
 
 test "every button of a finish, and every tool, ignores just the first half second" {
   set_time_limit(120s)
-  expect_pause(each(Stage.all), each(Arrival.all), each(Press.click, :enter, :space))
+  expect_pause(each(Stage.all), each(Ending.all), each(Press.click, :enter, :space))
 }
 
 test "a finger's taps are ignored for just as long" {
@@ -99,7 +99,7 @@ test "a press that begins in the pause is dropped, even if it ends afterward" {
   set_time_limit(120s)
   press = each(Press.all)
   for button in buttons(:homemade, :move) {
-    tab = arrive(:homemade, :move)
+    tab = just_finished(:homemade, :move)
     finish = tab.screen()
     wait(450ms)
     hold_down(tab, press, button)
@@ -114,7 +114,7 @@ test "a press that begins in the pause is dropped, even if it ends afterward" {
 
 test "after the pause, a key that's held presses a tool just once" {
   key = each("enter", "space")
-  tab = arrive(:first, :move)
+  tab = just_finished(:first, :move)
   wait(500ms)
   tab.focus("Undo")
   tab.key_down(key)
@@ -149,14 +149,14 @@ test "the keys, the top of the page and Back never pause, and leaving the finish
 }
 
 test "a dialog that's opened in the pause keeps the focus" {
-  tab = arrive(:first, :move)
+  tab = just_finished(:first, :move)
   tab.click("Rooms")
   wait(1s)
   expect tab.is_focused(css("#door-first-steps"))
 }
 
 test "the end of the par show starts no pause" {
-  tab = arrive(:first, :move)
+  tab = just_finished(:first, :move)
   wait(500ms)
   tab.click("Watch par")
   if each(true, false) { tab.click("Stop watching") } else { wait(4700ms) }

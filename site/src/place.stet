@@ -1,4 +1,4 @@
-// Keeps the player's place when a room is changed.
+// Keeps the player's place when a room is changed. A place is a position and a count of moves.
 import ./detour
 import ./position { Move, is_standing_free }
 import ./room { Room }

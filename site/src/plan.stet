@@ -82,7 +82,7 @@ pub fn Plan.squares(self) -> List<Square> {
   squares
 }
 
-// Each mark belongs in one place, so putting it down takes it from where it was.
+// Each mark belongs on one square, so putting it down takes it from where it was.
 pub fn Plan.put(edit self, square: Square, tile: Tile) {
   require @tile(square) is not none
   claim @tile(square) == some(tile)

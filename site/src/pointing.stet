@@ -70,7 +70,7 @@ pub fn move(event: PointerEvent) {
 
 pub fn lift(event: PointerEvent) {
   chosen = if @pointers.lift(event) {
-    if second_press.is_latest() {
+    if second_press.is_second_press() {
       none
     } else {
       direction_to(game.routine.position, square_under(event))

@@ -1,4 +1,4 @@
-// A routine is one try at a room: the moves so far, and where they've left the twins.
+// A routine is the moves that have been made in a room, and where they've left the twins.
 import ./plan { Plan }
 import ./position { Move, Position, is_standing_free }
 import ./room { Room }

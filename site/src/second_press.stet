@@ -13,12 +13,12 @@ var latest_start: PointerEvent? = none
 var latest_end: PointerEvent? = none
 var first: PointerEvent? = none
 
-// Call this when a press has opened a room or closed a dialog.
-pub fn ignore() { @first = @latest_end }
+// Call this when a press has opened a room or closed a dialog, which makes it a first press.
+pub fn start_waiting() { @first = @latest_end }
 
 // Whether the latest press is a second one. A room can take longer than the gap to open, so this
 // goes by when the presses were made, and not by when they're heard.
-pub fn is_latest() -> Bool {
+pub fn is_second_press() -> Bool {
   (some(end), some(start)) = (@first, @latest_start) else return false
   start.time_stamp - end.time_stamp < longest_gap
     and (start.client_x - end.client_x).hypot(start.client_y - end.client_y) <= farthest_drift
@@ -26,7 +26,7 @@ pub fn is_latest() -> Bool {
 
 pub fn press(event: PointerEvent) {
   @latest_start = event
-  if not is_latest() { @first = none }
+  if not is_second_press() { @first = none }
 }
 
 pub fn lift(event: PointerEvent) { @latest_end = event }
@@ -37,10 +37,10 @@ pub fn watch(page: HTMLElement) {
   page.on_click(stop_if_second, capture: true)
 
   // This keeps the focus where it is, and selects no text.
-  page.on_mousedown(down => if is_latest() { down.prevent_default() }, capture: true)
+  page.on_mousedown(down => if is_second_press() { down.prevent_default() }, capture: true)
 }
 
 fn stop_if_second(click: browser.PointerEvent) {
   is_by_pointer = click.detail > 0
-  if is_by_pointer and is_latest() { click.stop_propagation() }
+  if is_by_pointer and is_second_press() { click.stop_propagation() }
 }

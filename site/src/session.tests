@@ -268,7 +268,7 @@ fn Session.start_or_stop_show(edit self) {
 }
 
 // Only the show moves on by itself. It has to keep to the rules, and finish on par.
-fn Session.pause(edit self) {
+fn Session.let_time_pass(edit self) {
   floor = @stay.floor
   @stay.is_fresh = false
   shown = @stay.show.take() else return wait(3s)
@@ -370,7 +370,7 @@ fn Session.take_any_step(edit self, edit rng: random.Rng) {
     24..=26 => @follow_hints()
     27..=32 => @start_or_stop_show()
     33..=35 => for _ in 0..=rng.below(if @stay.show is none { 1 } else { 2 * @stay.par }) {
-      @pause()
+      @let_time_pass()
       @expect_page()
     }
     36 => @choose_room(levels.all[rng.below(levels.all.size)])

@@ -42,23 +42,23 @@ fn in_words(plan: Plan) -> Text {
   var words = "A playroom of {plan.width} columns and {plan.height} rows."
   for square in plan.squares() {
     if plan.tile(square) is some(tile) and tile is not :floor | :nora | :aron {
-      words.add(" {tile.label} at {place(square)}.")
+      words.add(" {tile.label} at {column_and_row(square)}.")
     }
   }
 
   for square in pretend_jacks(plan, game.routine.position.mirror) {
-    words.add(" Pretend jack-in-the-box at {place(square)}.")
+    words.add(" Pretend jack-in-the-box at {column_and_row(square)}.")
   }
 
   offer = game.offer else return words
   for square in pretend_jacks(plan, offer) {
-    words.add(" The new mirror would put a pretend jack-in-the-box at {place(square)}.")
+    words.add(" The new mirror would put a pretend jack-in-the-box at {column_and_row(square)}.")
   }
 
   words
 }
 
-fn place(square: Square) -> Text { "column {square.x + 1}, row {square.y + 1}" }
+fn column_and_row(square: Square) -> Text { "column {square.x + 1}, row {square.y + 1}" }
 
 view Mirrors() {
   plan = game.routine.room.plan

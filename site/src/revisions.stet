@@ -1,5 +1,5 @@
-// The workshop's plan, with the plans that Undo and Redo lead to. Unlike extra/undo's History, it
-// can be saved.
+// The workshop's plan, with the plans that Undo and Redo lead to. extra/undo isn't used, since
+// what it keeps can't be saved.
 import json { Json }
 import ./plan { Plan }
 
@@ -7,22 +7,22 @@ import ./plan { Plan }
 const most_changes = 1000
 
 // Both lists go from the oldest plan to the newest.
-pub type History { earlier: List<Plan>, pub readonly current: Plan, later: List<Plan> }
-pub History is Json
+pub type Revisions { earlier: List<Plan>, pub readonly current: Plan, later: List<Plan> }
+pub Revisions is Json
 
-pub fn History.new(take current: Plan) -> History {
+pub fn Revisions.new(take current: Plan) -> Revisions {
   claim result.current == current and result.plans() == [current]
 
-  History { earlier: [], current, later: [] }
+  Revisions { earlier: [], current, later: [] }
 }
 
-pub fn History.can_undo(self) -> Bool { not @earlier.is_empty() }
+pub fn Revisions.can_undo(self) -> Bool { not @earlier.is_empty() }
 
-pub fn History.can_redo(self) -> Bool { not @later.is_empty() }
+pub fn Revisions.can_redo(self) -> Bool { not @later.is_empty() }
 
-spec fn History.plans(self) -> [Plan] { @earlier + [@current] + @later }
+spec fn Revisions.plans(self) -> [Plan] { @earlier + [@current] + @later }
 
-pub fn History.change_to(edit self, take changed: Plan) {
+pub fn Revisions.change_to(edit self, take changed: Plan) {
   claim @current == changed
   claim if changed == old @current { identical(self, old self) } else { @later.is_empty() }
 
@@ -40,7 +40,7 @@ pub fn History.change_to(edit self, take changed: Plan) {
 }
 
 // Undo and Redo take one step along the plans, and neither loses or alters any of them.
-pub fn History.undo(edit self) {
+pub fn Revisions.undo(edit self) {
   claim @plans() == old @plans()
   claim @earlier.size == max(old @earlier.size - 1, 0)
 
@@ -48,7 +48,7 @@ pub fn History.undo(edit self) {
   @later.insert(0, replace(edit @current, previous))
 }
 
-pub fn History.redo(edit self) {
+pub fn Revisions.redo(edit self) {
   claim @plans() == old @plans()
   claim @later.size == max(old @later.size - 1, 0)
 
