@@ -24,20 +24,27 @@ type TwinNumber = Int where 0 <= it < twin_count
 type MirrorNumber = Int where 0 <= it < slant_count * line_count
 pub type Number = u32 where it < slant_count * line_count * pair_count
 
-pub type Course { pub readonly room: Room, has_all_mirrors: Bool, goal: Number, landings: List<u8> }
-  claim if @room.plan.has_jacks() { @has_all_mirrors }
+// Unless a course tells mirrors apart, those of one slant share a number, which makes a search far
+// smaller. That's sound only without jacks, when the line that a mirror stands on changes no move.
+pub type Course {
+  pub readonly room: Room,
+  tells_mirrors_apart: Bool,
+  goal: Number,
+  landings: List<u8>,
+}
+  claim if @room.plan.has_jacks() { @tells_mirrors_apart }
   claim @goal == joined(0, mat_number(@room.nora_mat), mat_number(@room.aron_mat))
-  claim @landings.size == mirror_count(@has_all_mirrors) * cell_count * direction_count
+  claim @landings.size == mirror_count(@tells_mirrors_apart) * cell_count * direction_count
   claim every i in 0..@landings.size { @landings[i] == landing(@room, i) }
 
-pub fn Course.new(take room: Room, tells_mirrors_apart: Bool = false) -> Course {
+pub fn Course.new(take room: Room, tells_mirrors_apart: Bool) -> Course {
+  proved require tells_mirrors_apart or not room.plan.has_jacks()
   claim result.room == room
 
-  has_all_mirrors = tells_mirrors_apart or room.plan.has_jacks()
-  size = mirror_count(has_all_mirrors) * cell_count * direction_count
+  size = mirror_count(tells_mirrors_apart) * cell_count * direction_count
   landings = List.filled_by(size, i => u8(landing(room, i)))
   goal = joined(0, mat_number(room.nora_mat), mat_number(room.aron_mat))
-  Course { room, has_all_mirrors, goal, landings }
+  Course { room, tells_mirrors_apart, goal, landings }
 }
 
 // The cell that a somersault ends on, but for the other twin. `entry` numbers the mirror, the cell
@@ -50,7 +57,7 @@ fn landing(room: Room, entry: Int) -> Cell {
 }
 
 // Every position's number is below this.
-pub fn Course.size(self) -> Int { mirror_count(@has_all_mirrors) * pair_count }
+pub fn Course.size(self) -> Int { mirror_count(@tells_mirrors_apart) * pair_count }
 
 pub fn Course.number(self, position: Position) -> Number {
   proved require is_inside(@room.plan, position)
@@ -66,9 +73,7 @@ pub fn Course.after(self, number: Number, move: Move) -> Number {
   proved require number < @size()
   claim result < @size()
 
-  mirror: MirrorNumber = number / pair_count
-  nora: TwinNumber = number / twin_count % twin_count
-  aron: TwinNumber = number % twin_count
+  (mirror, nora, aron) = taken_apart(number)
   (nora_cell, aron_cell) = (nora / pose_count, aron / pose_count)
   :tumble(direction) = move else {
     declared = mirror_between(square_at(nora_cell), square_at(aron_cell)) else return number
@@ -86,9 +91,7 @@ pub fn Course.after(self, number: Number, move: Move) -> Number {
 pub fn Course.ways_into(self, number: Number) -> List<(Number, Move)> {
   require number < @size()
 
-  mirror: MirrorNumber = number / pair_count
-  nora: TwinNumber = number / twin_count % twin_count
-  aron: TwinNumber = number % twin_count
+  (mirror, nora, aron) = taken_apart(number)
   var guesses = List<(Number, Move)>()
   for way in Direction.all {
     for nora_was in twins_before(nora, way) {
@@ -98,14 +101,16 @@ pub fn Course.ways_into(self, number: Number) -> List<(Number, Move)> {
     }
   }
 
-  for other in 0..mirror_count(@has_all_mirrors) {
+  for other in 0..mirror_count(@tells_mirrors_apart) {
     guesses.push((joined(other, nora, aron), :declare))
   }
 
   guesses.filter(((earlier, move)) => earlier != number and @after(earlier, move) == number)
 }
 
-// A twin who has tried to go this way either was stopped, or came from one square back.
+// A twin who has tried to go this way either was stopped, or came from one square back. At a row's
+// end, "one square back" wraps round to another row. That's safe because these are only guesses:
+// `ways_into` makes each move forward, and drops any that doesn't lead where it should.
 fn twins_before(twin: TwinNumber, way: Direction) -> List<TwinNumber> {
   cell = Cell.of(twin / pose_count - way.dy * longest_side - way.dx) else return [twin]
   [twin, cell * pose_count + (twin + pose_count - 1) % pose_count]
@@ -123,6 +128,11 @@ fn joined(mirror: MirrorNumber, nora: TwinNumber, aron: TwinNumber) -> Number {
   u32(mirror * pair_count + nora * twin_count + aron)
 }
 
+// The mirror, Nora and Aron that were joined to make this number.
+fn taken_apart(number: Number) -> (MirrorNumber, TwinNumber, TwinNumber) {
+  (number / pair_count, number / twin_count % twin_count, number % twin_count)
+}
+
 fn cell_of(square: Square) -> Cell { square.y * longest_side + square.x }
 
 fn square_at(cell: Cell) -> Square { Square { x: cell % longest_side, y: cell / longest_side } }
@@ -131,13 +141,12 @@ fn twin_number(twin: Twin) -> TwinNumber { cell_of(twin.square) * pose_count + I
 
 fn mat_number(mat: Square) -> TwinNumber { twin_number(Twin { square: mat }) }
 
-// With no jacks, mirrors of one slant can share a number, since where they stand changes no move.
-fn mirror_count(has_all_mirrors: Bool) -> Int {
-  if has_all_mirrors { slant_count * line_count } else { slant_count }
+fn mirror_count(tells_mirrors_apart: Bool) -> Int {
+  if tells_mirrors_apart { slant_count * line_count } else { slant_count }
 }
 
 fn Course.mirror_number(self, mirror: Mirror) -> MirrorNumber {
-  if not @has_all_mirrors { return Int(mirror.slant) }
+  if not @tells_mirrors_apart { return Int(mirror.slant) }
   line = match mirror.slant {
     :vertical | :horizontal => mirror.offset
     :rising => mirror.offset / 2

@@ -11,6 +11,8 @@ pub fn moves_to(room: Room, goal: Position, own: [Move]) -> List<Move>? {
   require not own.is_empty()
 
   if not is_inside(room.plan, goal) { return none }
+
+  // Even without jacks, the way has to end with the very same mirror, and a slide counts as a move.
   course = Course(room, tells_mirrors_apart: true)
   start = course.number(position.start(room))
   distances = distances_from(course, start, own.size)

@@ -47,7 +47,7 @@ fn shortest_finish(room: Room, from: Position) -> List<Move>? {
   claim never panics
   claim terminates
 
-  course = Course(room)
+  course = Course(room, tells_mirrors_apart: room.plan.has_jacks())
 
   // A browser keeps bytes far more cheaply than Bools.
   var seen = List.filled(course.size(), u8(0))
