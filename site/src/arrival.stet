@@ -10,11 +10,14 @@ import ./puzzle { Puzzle }
 import ./room { Room }
 import ./tryout
 
-// A link, a reload, and any button that changes the address.
+// The address at the latest arrival.
+var last_address: Text? = none
+
+// A link, a reload, and any button that changes the address but doesn't arrive by itself.
 task follow_address {
   restart on router.url
 
-  arrive()
+  if router.url != @last_address { arrive() }
 }
 
 // Back and Forward needn't change the address. They may also bring this page back just as it was,
@@ -40,10 +43,8 @@ pub fn try_out(built: Room) {
   if is_place_kept { events.report(:carried_on) }
 }
 
-var last_address: Text? = none
-
-// Brings the game in line with the address, and with what this tab has kept. One arrival may be
-// heard of in two of the ways above, and the second call then finds nothing to do.
+// Brings the game in line with the address, and with what this tab has kept. A second call finds
+// nothing to do, so it doesn't matter which of the ways above comes first.
 fn arrive() {
   if replace(edit @last_address, router.url) != router.url {
     clear_the_stage()
