@@ -5,10 +5,10 @@ import ./arrival
 import ./draft { Verdict }
 import ./furniture { Piece }
 import ./geometry { Square }
-import ./glass { Glass, OnFloor, PretendJacks }
 import ./jacks { has_pretend_jack }
 import ./plan { Side, Tile, longest_side, shortest_side }
-import ./scenery { Playroom, Starters, onto }
+import ./scenery { onto }
+import ./start_picture { StartPicture }
 
 var brush = Tile.sofa
 
@@ -35,22 +35,22 @@ fn explain(verdict: Verdict) -> Text {
     :flawed(:missing(mark)) => "{mark.label} needs a square."
     :flawed(:repeated(mark)) => "{mark.label} is on more than one square."
     :flawed(:not_lined_up) => "The twins have to start on the same row, column or diagonal."
-    :impossible => "There's no way to finish this room yet. Try moving something."
-    :playable(par, 0) => "Par is {par}, with no new mirror."
-    :playable(par, mirrors) =>
+    :impossible(_) => "There's no way to finish this room yet. Try moving something."
+    :playable(_, par, 0) => "Par is {par}, with no new mirror."
+    :playable(_, par, mirrors) =>
       "Par is {par}, with {mirrors.with_noun("new mirror", "new mirrors")}."
   }
 }
 
 view Floor() {
-  <Playroom plan={draft.current} role="group" aria-label="The floor">
-    if draft.checked_room is some(room) {
-      <PretendJacks mirror={room.first_mirror} plan={room.plan}/>
-      <OnFloor plan={room.plan}><Glass mirror={room.first_mirror} plan={room.plan}/></OnFloor>
-    }
-    <Starters plan={draft.current}/>
+  <StartPicture
+    plan={draft.current}
+    mirror={draft.first_mirror}
+    role="group"
+    aria-label="The floor"
+  >
     for square in draft.current.squares() key (square.x, square.y) { <Spot square={square}/> }
-  </Playroom>
+  </StartPicture>
 }
 
 view Spot(square: Square) {
@@ -61,7 +61,7 @@ view Spot(square: Square) {
 
   tile = draft.current.tile(square) else return
   is_cast_on =
-    draft.checked_room is some(room) and has_pretend_jack(room.plan, room.first_mirror, square)
+    draft.first_mirror is some(mirror) and has_pretend_jack(draft.current, mirror, square)
   pretend = if is_cast_on { ", with a pretend jack-in-the-box" } else { "" }
 
   <rect
@@ -160,8 +160,8 @@ view Actions() {
   </div>
   <button
     class="primary"
-    disabled={draft.verdict is not :playable(_, _)}
-    on.click={if draft.checked_room is some(room) { arrival.try_out(room) }}
+    disabled={draft.verdict is not :playable(_, _, _)}
+    on.click={if draft.verdict is :playable(room, _, _) { arrival.try_out(room) }}
   >
     <Icon name={icons.play}/>"Play this room"
   </button>

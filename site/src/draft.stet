@@ -1,7 +1,7 @@
 // The room that's being built, which this browser keeps from one visit to the next, with its Undo
 // and Redo. Every tab shares them.
 import storage
-import ./geometry { Square }
+import ./geometry { Mirror, Square }
 import ./plan { Plan, Side, Tile }
 import ./progress
 import ./revisions { Revisions }
@@ -28,15 +28,20 @@ pub live changes = if @saved_revisions.value.current == @current {
   Revisions(@current)
 }
 
-pub type Verdict = flawed(Flaw) | impossible | playable(par: Int, mirrors: Int)
+pub type Verdict = flawed(Flaw) | impossible(Room) | playable(room: Room, par: Int, mirrors: Int)
 
-pub live checked_room = room.from_code(@current.code())
 pub live verdict = judge(@current)
+
+// A plan has a first mirror unless it's flawed, even if it has no finish.
+pub live first_mirror: Mirror? = match @verdict {
+  :flawed(_) => none
+  :impossible(built) | :playable(built, _, _) => built.first_mirror
+}
 
 fn judge(candidate: Plan) -> Verdict {
   built = Room(candidate) catch flaw { return :flawed(flaw) }
-  moves = solver.par_routine(built) else return :impossible
-  :playable(moves.size, moves.count(move => move is :declare))
+  moves = solver.par_routine(built) else return :impossible(built)
+  :playable(built, moves.size, moves.count(move => move is :declare))
 }
 
 // Putting furniture where the same kind already stands takes it away.

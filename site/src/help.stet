@@ -3,11 +3,11 @@ import icons { Icon }
 import widgets/dialog
 import widgets/shortcuts
 import ./acrobat { Portrait }
-import ./glass { Glass, OnFloor, PretendJacks }
+import ./glass
 import ./keys
 import ./position { Pose }
 import ./room { Room }
-import ./scenery { Playroom, Starters }
+import ./start_picture { StartPicture }
 
 // The twins in a row, in a column and on each diagonal.
 const line_ups: List<Room> = ["n.a-N.A-...", "nN.-...-aA.", "Nn.-..a-..A", ".aA-n..-N.."].map(
@@ -45,7 +45,7 @@ pub view Help(on.close) {
     <div class="line-ups">
       for i, line_up in line_ups key i {
         <figure>
-          <Picture room={line_up}/>
+          <StartPicture plan={line_up.plan} mirror={line_up.first_mirror} aria-hidden="true"/>
           <figcaption>"This {glass.effect(line_up.first_mirror.slant)}."</figcaption>
         </figure>
       }
@@ -56,7 +56,9 @@ pub view Help(on.close) {
       "stops either twin just as furniture does, even on a mat. There's none if its square would be "
       "beyond a wall, or has furniture."
     </p>
-    <div class="with-jack"><Picture room={with_jack}/></div>
+    <div class="with-jack">
+      <StartPicture plan={with_jack.plan} mirror={with_jack.first_mirror} aria-hidden="true"/>
+    </div>
     <p>
       "Every new mirror moves the pretend jacks, even one that only slides. While a mirror is offered, "
       "a dashed outline marks each square that would have one."
@@ -69,12 +71,4 @@ pub view Help(on.close) {
     <h3>"Keys"</h3>
     <shortcuts.Sheet commands={keys.commands}/>
   </dialog.Dialog>
-}
-
-view Picture(room: Room) {
-  <Playroom plan={room.plan} aria-hidden="true">
-    <PretendJacks mirror={room.first_mirror} plan={room.plan}/>
-    <OnFloor plan={room.plan}><Glass mirror={room.first_mirror} plan={room.plan}/></OnFloor>
-    <Starters plan={room.plan}/>
-  </Playroom>
 }

@@ -7,8 +7,8 @@ import ./finish { Stars }
 import ./game
 import ./levels { Act, Level }
 import ./progress
-import ./scenery { Playroom, Starters }
 import ./scores
+import ./start_picture { StartPicture }
 
 pub view RoomsMenu(on.close) {
   earned = levels.all.sum(level => progress.stars(level))
@@ -59,9 +59,7 @@ view Door(level: Level, on.open) {
     on.click={on.open()}
   >
     <span class="thumbnail">
-      <Playroom plan={level.room.plan} aria-hidden="true">
-        <Starters plan={level.room.plan}/>
-      </Playroom>
+      <StartPicture plan={level.room.plan} mirror={none} aria-hidden="true"/>
     </span>
     <strong>"{level.number()}. {level.title}"</strong>
     <small>

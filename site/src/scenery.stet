@@ -1,6 +1,5 @@
 // The playroom itself. A square is 100 units wide, and the origin is the middle of the top left
 // one.
-import ./acrobat { Acrobat, Who }
 import ./furniture { Piece }
 import ./geometry { Square }
 import ./plan { Plan, longest_side }
@@ -53,19 +52,6 @@ pub view Playroom(plan: Plan, children: view(), ...svg) {
     <Furnishings plan={plan}/>
     children()
   </svg>
-}
-
-// The twins where they start, for a room that isn't being played.
-pub view Starters(plan: Plan) {
-  for square in plan.squares() key (square.x, square.y) {
-    who = match plan.tile(square) {
-      some(:nora) => Who.nora
-      some(:aron) => Who.aron
-      else => continue
-    }
-
-    <g transform={onto(square)}><Acrobat who={who} pose={:feet}/></g>
-  }
 }
 
 view Furnishings(plan: Plan) {
