@@ -1,7 +1,11 @@
 /* The workshop. */
 
+/* The verdict is a .commentary, which panel.css gives two lines and a margin above them. That's
+   2.8 × 0.98rem + 0.7rem, rounded up. */
+.builder { --verdict-height: 3.45rem }
+
 /* The floor and its verdict have one height whatever they show, so that no change moves a button. */
-.builder .scene { display: flex; flex-direction: column; height: calc(var(--stage-height) + 3.45rem) }
+.builder .scene { display: flex; flex-direction: column; height: calc(var(--stage-height) + var(--verdict-height)) }
 .builder .playroom { min-height: 0 }
 .builder .commentary { flex: none }
 
@@ -31,7 +35,9 @@
 
 @media (max-width: 50rem) {
   .builder { --stage-height: clamp(16rem, 100dvh - 29rem, min(110vw, 40rem)) }
-  .builder .scene { justify-content: center; height: calc(var(--stage-height) + 2.65rem) }
+  /* The commentary is smaller here: 2.6 × 0.86rem + 0.4rem, rounded up. */
+  .builder { --verdict-height: 2.65rem }
+  .builder .scene { justify-content: center }
   .toybox { gap: 0.2rem }
   .toybox button { padding: 0 }
   .toybox svg { height: 2.4rem }
