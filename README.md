@@ -44,9 +44,12 @@ Move with the arrow keys, WASD, the buttons, a swipe, or a tap beside either twi
 - No place is kept if the changed room is itself half-played in this tab, or if Jumble has been pressed in any tab since the try was opened, even if it was then undone. Undo and Redo are changes like any other, even across an earlier Jumble. Whenever no place is kept, the room opens as it would from its link.
 - A kept place stays with the homemade room. A listed or surprise room with the very same plan doesn't get it, or the moves that follow it.
 
-## Two limits
+## Limits
 - A tap on a square that's beside both twins leads Nora there, even if it's on one of Aron's arrows.
 - With the browser's storage full, a change in the workshop can replace the saved room with no way back. The page says that it couldn't save, but only afterward.
+- A homemade room shares its moves with a listed room of the same plan until a place is carried to it, so finishing the listed one also ends a half-played try.
+- The letter keys do nothing on a Russian keyboard, though the arrows and the buttons still work.
+- On a slow device, one tap in the workshop can hold the page for seconds: a 7 by 7 room with jacks took 2.5 with the processor slowed four times.
 
 ## What's proved
 These hold for every room and every move. They're about the rules' code. **The page around that code is only tested:** that a key or a button asks for the right thing, that the rules' answer is what's drawn and saved, and that what's saved comes back later.
