@@ -12,6 +12,13 @@ test "a room in a link is played with its own par, and earns no listed room's st
   expect text_of(tab, "#star-total") == "0 of 72 stars"
 }
 
+test "a link to the largest room with a jack has a par that can be played" {
+  tab = open_quietly("/?plan=.s.....-.......-.......-..N.A..-.......-n..j...-......a&from=home")
+  expect text_of(tab, "#par") == "15"
+  play_to_finish(tab, "UUULRDDDDDLDRLL")
+  expect text_of(tab, ".applause p") == "15 moves, right on par."
+}
+
 test "a link that's damaged, or whose room has no finish, says so and opens a listed room" {
   tab = open_quietly("/?plan={each("", "N.A-..", "N.A-sss-n.a", "N..-..A-n.a", "NNA-...-n.a")}")
   expect tab.is_visible("That link doesn't hold a room that can be finished.")

@@ -116,6 +116,24 @@ test "the largest room with a jack and no finish gets its verdict" {
   expect tab.is_visible("There's no way to finish this room yet. Try moving something.")
 }
 
+test "that verdict stands however often the jack is put down and taken away" {
+  set_time_limit(240s)
+  tab = open_workshop_with("ns.....-s......-.......-..N.A..-.......-.......-......a")
+  tab.click("Jack-in-the-box")
+  for click in 1..=16 {
+    tab.click(workshop_square(4, 6))
+    expect tab.is_visible("Column 4, row 6: Jack-in-the-box") == (click % 2 == 1)
+    expect tab.is_visible("There's no way to finish this room yet. Try moving something.")
+  }
+}
+
+test "a jack can lower the largest room's par" {
+  tab = open_workshop_with(".s.....-.......-.......-..N.A..-.......-n......-......a")
+  expect text_of(tab, ".commentary") == "Par is 25, with no new mirror."
+  put(tab, "Jack-in-the-box", 4, 6)
+  expect text_of(tab, ".commentary") == "Par is 15, with no new mirror."
+}
+
 test "Jumble makes a room that can be played" {
   tab = open_quietly("/?build=room")
   tab.click("Jumble")

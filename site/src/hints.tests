@@ -33,6 +33,14 @@ test "a hint marks its own button and no other, for each of the five moves" {
   expect tab.count(css(".suggested")) == 1 and tab.count(css("{button}.suggested")) == 1
 }
 
+test "a hint counts the moves that are left in a room with jacks" {
+  tab = open_quietly("/?room=curtain-call")
+  play(tab, "LMULL")
+  tab.press("h")
+  expect text_of(tab, ".commentary")
+    == "Declare the new mirror. From here you can finish in 13 moves."
+}
+
 test "a hint says when there's no way to finish" {
   tab = open_quietly("/?room=second-thoughts")
   play(tab, "URRM")
