@@ -8,7 +8,7 @@ import contextlib, json, subprocess, tempfile
 
 import chromium
 
-# Bytes are sampled, so a count varies by a few percent. One array for each move adds 40% or more.
+# Bytes are sampled, so a count varies by a few percent. One array for each move adds 80% or more.
 ALLOWANCE = 1.2
 
 
@@ -38,7 +38,32 @@ def the_longest_verdict(tab):
         tab.expect_text(".commentary", "There's no way to finish this room yet. Try moving something.")
 
 
-CASES = [the_longest_verdict]
+def the_par_of_a_link_to_that_room(tab):
+    with expect_megabytes(tab, 563):
+        tab.open_address("?plan=ns.....-s......-.......-..N.A..-.......-...j...-......a&from=home")
+        tab.expect_text("h2", "First Steps")
+
+
+def a_hint_among_jacks(tab):
+    tab.open_address("?room=curtain-call")
+    tab.play("LMULL")
+    with expect_megabytes(tab, 16):
+        tab.click("Hint")
+        tab.expect_text(".commentary", "Declare the new mirror. From here you can finish in 13 moves.")
+
+
+def a_long_detour(tab):
+    open_workshop_with(tab, "n......-s......-.......-..N.A..-.......-...j...-......a")
+    tab.click("Play this room")
+    tab.play("ULD" + "DU" * 9)
+    for label in ["Build a room", "Sofa", "Column 3, row 3"]:
+        tab.click(label)
+    with expect_megabytes(tab, 289):
+        tab.click("Play this room")
+        tab.expect_text(".commentary", "Carrying on from where you left off.")
+
+
+CASES = [the_longest_verdict, the_par_of_a_link_to_that_room, a_hint_among_jacks, a_long_detour]
 
 with tempfile.TemporaryDirectory() as folder:
     # SITE may be a development build, whose JavaScript isn't what players get.
