@@ -101,7 +101,9 @@ Every other rule is only tested. So is the whole page around the rules: that a k
 
 Many tests play long random sessions, and compare the page after every step with model.tests, which has the rules written again and shares no code with the game.
 
-No test checks how the animations look, how the sounds sound, or how long a search takes. Timed by hand on a desktop machine, a 7 by 7 room with jacks and no finish took up to 0.9 seconds, the slowest of 1,000 surprise rooms took 0.12, and a detour of 1,000 moves took 0.3.
+No test checks how the animations look, how the sounds sound, or how long a search takes. Timed by hand in the release build, a 7 by 7 room with jacks and no finish took about half a second and up to 0.9, the slowest of 1,000 Jumbles took 0.33, and carrying on by a detour of 1,000 moves took about 0.5.
+
+site/test/search_garbage.py counts the memory that a verdict, a link's par, a hint and a detour ask for, which catches one common way to slow them. So time any change to course.stet or the searches too. Single loads vary by more than 10%, so load the old and new builds by turns, 30 times each, and compare the medians.
 
 ## The code
     stet prove
